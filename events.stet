@@ -1,0 +1,47 @@
+// What the workstation reports. These types have no ranges, because a value from C that broke one
+// would abort the workstation. `check_events` checks them instead.
+
+// Positions count samples from the start of the song. The last sample is just before this one.
+pub const end_of_timeline = Int.max_value()
+
+pub type Command =
+  // Rolls from the current position.
+  | play
+  // Stops where the song is.
+  | stop
+  // Moves to a position.
+  | locate(Int)
+
+// A command that takes effect just before the block's sample at `offset`.
+pub data Event { offset: u32, command: Command }
+
+pub type Flaw =
+  // The offset isn't less than the block's size.
+  | outside_block
+  // The offset is less than that of the event before.
+  | out_of_order
+  // The position is negative, or at the end of the timeline.
+  | bad_position
+
+// Says which event a block was refused for, and why.
+pub data BadEvent { index: Int, flaw: Flaw }
+
+// Fails on the first event that can't be carried out.
+pub fn check_events(events: [Event], block_size: u32) fails BadEvent {
+  for index, event in events {
+    if event.offset >= block_size { fail BadEvent { index, flaw: :outside_block } }
+
+    if index > 0 and event.offset < events[index - 1].offset {
+      fail BadEvent { index, flaw: :out_of_order }
+    }
+
+    if event.command.flaw() is some(flaw) { fail BadEvent { index, flaw } }
+  }
+}
+
+fn Command.flaw(self) -> Flaw? {
+  match self {
+    :locate(position) => if 0 <= position < end_of_timeline { none } else { :bad_position }
+    :play | :stop => none
+  }
+}
