@@ -7,10 +7,18 @@ pub const end_of_timeline = Int.max_value()
 pub type Command =
   // Rolls from the current position.
   | play
-  // Stops where the song is.
+  // Turns record on, and rolls if the song is stopped. Pressed while rolling, it punches in.
+  | record
+  // Turns record off, and keeps rolling.
+  | punch_out
+  // Turns record off, and stops where the song is.
   | stop
   // Moves to a position.
   | locate(Int)
+  // Lets a track capture. Tracks are numbered from 0.
+  | arm(Int)
+  // Stops a track from capturing.
+  | disarm(Int)
 
 // A command that takes effect just before the block's sample at `offset`.
 pub data Event { offset: u32, command: Command }
@@ -22,12 +30,14 @@ pub type Flaw =
   | out_of_order
   // The position is negative, or at the end of the timeline.
   | bad_position
+  // The controller has no track with that number.
+  | unknown_track
 
 // Says which event a block was refused for, and why.
 pub data BadEvent { index: Int, flaw: Flaw }
 
 // Fails on the first event that can't be carried out.
-pub fn check_events(events: [Event], block_size: u32) fails BadEvent {
+pub fn check_events(events: [Event], block_size: u32, track_count: Int) fails BadEvent {
   for index, event in events {
     if event.offset >= block_size { fail BadEvent { index, flaw: :outside_block } }
 
@@ -35,13 +45,14 @@ pub fn check_events(events: [Event], block_size: u32) fails BadEvent {
       fail BadEvent { index, flaw: :out_of_order }
     }
 
-    if event.command.flaw() is some(flaw) { fail BadEvent { index, flaw } }
+    if event.command.flaw(track_count) is some(flaw) { fail BadEvent { index, flaw } }
   }
 }
 
-fn Command.flaw(self) -> Flaw? {
+fn Command.flaw(self, track_count: Int) -> Flaw? {
   match self {
     :locate(position) => if 0 <= position < end_of_timeline { none } else { :bad_position }
-    :play | :stop => none
+    :arm(track) | :disarm(track) => if 0 <= track < track_count { none } else { :unknown_track }
+    :play | :record | :punch_out | :stop => none
   }
 }

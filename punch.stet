@@ -1,11 +1,13 @@
 // Tells a recording program when to roll, capture and switch what the musician hears.
 
 import ./events { BadEvent, Command, Event, check_events }
-import ./instructions { Instruction, Pass }
+import ./instructions { Instruction, Pass, Take }
+import ./tracks { Tracks }
 import ./transport { Transport }
 
 pub type Controller {
   transport: Transport = Transport.new(),
+  tracks: Tracks,
   // Whether the workstation was last told to play.
   is_playing: Bool = false,
   pass_count: Int = 0,
@@ -13,15 +15,17 @@ pub type Controller {
   instructions: List<Instruction> = [],
 }
 
-// Makes a controller that's stopped at position 0.
-export fn Controller.new() -> Controller { Controller {} }
+// Makes a controller that's stopped at position 0, with no track armed.
+export fn Controller.new(track_count: u16) -> Controller {
+  Controller { tracks: Tracks.new(track_count) }
+}
 
 // Call this once for each block, before working on its audio, with the block's events in order of
 // offset. Then carry out `instructions`. If an event is bad, the call fails, there are no
 // instructions and nothing else changes, so the block can be given again without that event.
 export fn Controller.process(edit self, block_size: u32, events: [Event]) fails BadEvent {
   @instructions.clear()
-  check_events(events, block_size)
+  check_events(events, block_size, @tracks.count())
 
   var offset: u32 = 0
   for event in events {
@@ -39,13 +43,20 @@ export fn Controller.instructions(self) -> [Instruction] { @instructions }
 // Returns the position in the song of the next block's first sample.
 export fn Controller.position(self) -> Int { @transport.position }
 
+// Returns every take so far, in order of id.
+export fn Controller.takes(self) -> [Take] { @tracks.takes }
+
 // A command gives no instructions itself. They're worked out when a sample follows, so commands on
 // one sample have only their combined effect.
 fn Controller.apply(edit self, command: Command) {
   match command {
     :play => @transport.play()
+    :record => @transport.record()
+    :punch_out => @transport.punch_out()
     :stop => @transport.stop()
     :locate(position) => @transport.locate(position)
+    :arm(track) => @tracks.set_armed(track, true)
+    :disarm(track) => @tracks.set_armed(track, false)
   }
 }
 
@@ -55,13 +66,22 @@ fn Controller.run(edit self, from: u32, to: u32) {
   while offset < to {
     samples = u32(min(Int(to - offset), @transport.steady_samples()))
     @instruct(offset)
+    @tracks.extend_takes(samples)
     @transport.advance(samples)
     offset += samples
   }
 }
 
-// Tells the workstation whatever has to change before the next sample.
+// Tells the workstation whatever has to change before the next sample. In this order, a track is
+// never capturing unless the song is playing and the track is live, even between two instructions.
 fn Controller.instruct(edit self, offset: u32) {
+  @tracks.close_takes(@transport, offset, edit @instructions)
+  @instruct_playback(offset)
+  @tracks.switch_monitors(@transport, offset, edit @instructions)
+  @tracks.open_takes(@transport, @pass_count, offset, edit @instructions)
+}
+
+fn Controller.instruct_playback(edit self, offset: u32) {
   if @transport.motion is :starting_pass {
     @pass_count += 1
     pass = Pass { number: @pass_count, start: @transport.position }

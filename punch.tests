@@ -1,5 +1,5 @@
 import ./events { Flaw, end_of_timeline }
-import ./instructions { Action }
+import ./instructions { Action, Monitor, Source }
 
 // Processes one block. Events and instructions are written as pairs that begin with the offset.
 fn Controller.block(edit self, size: u32, events: [(u32, Command)] = []) -> List<(u32, Action)> {
@@ -9,8 +9,15 @@ fn Controller.block(edit self, size: u32, events: [(u32, Command)] = []) -> List
 
 fn play(number: Int, start: Int) -> Action { :play(Pass { number, start }) }
 
+fn hear(track: Int, source: Source) -> Action { :monitor(Monitor { track, source }) }
+
+// Returns each take's track, pass, start and end.
+fn Controller.take_summary(self) -> List<(Int, Int, Int, Int)> {
+  @takes().map(each => (each.track, each.pass, each.start, each.end))
+}
+
 test "play and stop fall on the samples that they were pressed on" {
-  var controller = Controller.new()
+  var controller = Controller.new(2)
   expect controller.block(64, [(0, :locate(1000)), (10, :play)]) == [(10, play(1, 1000))]
   expect controller.block(64) == []
   expect controller.block(64, [(2, :stop)]) == [(2, :stop)]
@@ -19,25 +26,25 @@ test "play and stop fall on the samples that they were pressed on" {
 }
 
 test "locating while rolling starts a pass, and pressing play again doesn't" {
-  var controller = Controller.new()
+  var controller = Controller.new(2)
   expect controller.block(64, [(0, :play), (5, :play), (9, :locate(500))])
     == [(0, play(1, 0)), (9, play(2, 500))]
 }
 
 test "play and stop on one sample cancel out" {
-  var controller = Controller.new()
+  var controller = Controller.new(2)
   expect controller.block(64, [(7, :play), (7, :stop)]) == []
 }
 
 test "an empty block does nothing" {
-  var controller = Controller.new()
+  var controller = Controller.new(2)
   _ = controller.block(8, [(0, :play)])
   expect controller.block(0) == []
   expect controller.position() == 8
 }
 
 test "the song stops at the end of the timeline" {
-  var controller = Controller.new()
+  var controller = Controller.new(2)
   expect controller.block(64, [(0, :locate(end_of_timeline - 3)), (0, :play), (9, :play)])
     == [(0, play(1, end_of_timeline - 3)), (3, :stop)]
 }
@@ -48,11 +55,65 @@ test "a block with a bad event is refused whole" {
     (4, :stop, :out_of_order),
     (5, :locate(-1), :bad_position),
     (5, :locate(end_of_timeline), :bad_position),
+    (5, :arm(2), :unknown_track),
+    (5, :disarm(-1), :unknown_track),
   ]
 
   for (offset, command, flaw) in cases {
-    var controller = Controller.new()
+    var controller = Controller.new(2)
     expect controller.block(64, [(5, :play), (offset, command)]) fails BadEvent { index: 1, flaw }
-    expect controller == Controller.new()
+    expect controller == Controller.new(2)
   }
+}
+
+test "a punch on the fly captures the armed track, with its microphone live" {
+  var controller = Controller.new(2)
+  expect controller.block(64, [(0, :arm(1))]) == [(0, hear(1, :live))]
+  expect controller.block(64, [(0, :play)]) == [(0, play(1, 0)), (0, hear(1, :playback))]
+
+  opened = Take { id: 0, track: 1, pass: 1, start: 127, end: 127, is_open: true }
+  expect controller.block(64, [(63, :record)]) == [(63, hear(1, :live)), (63, :capture(opened))]
+  expect controller.takes() == [Take { ..opened, end: 128 }]
+
+  closed = Take { ..opened, end: 138, is_open: false }
+  expect controller.block(64, [(10, :punch_out)])
+    == [(10, :close_take(closed)), (10, hear(1, :playback))]
+  expect controller.takes() == [closed]
+}
+
+test "stopping closes the take with all that it captured, and turns record off" {
+  var controller = Controller.new(1)
+  _ = controller.block(64, [(0, :arm(0)), (4, :record)])
+
+  closed = Take { id: 0, track: 0, pass: 1, start: 0, end: 61, is_open: false }
+  expect controller.block(64, [(1, :stop)]) == [(1, :close_take(closed)), (1, :stop)]
+
+  _ = controller.block(64, [(0, :play)])
+  expect controller.takes() == [closed]
+}
+
+test "nothing is captured when no track is armed" {
+  var controller = Controller.new(2)
+  expect controller.block(64, [(0, :record)]) == [(0, play(1, 0))]
+}
+
+test "a track joins and leaves a punch without disturbing the others" {
+  var controller = Controller.new(2)
+  _ = controller.block(64, [(0, :arm(0)), (0, :record), (10, :arm(1)), (20, :disarm(1))])
+  expect controller.take_summary() == [(0, 1, 0, 64), (1, 1, 10, 20)]
+}
+
+test "presses on one sample make no empty take and no break in a take" {
+  var controller = Controller.new(1)
+  _ = controller.block(64, [(0, :arm(0)), (0, :play), (5, :record), (5, :punch_out)])
+  expect controller.takes() == []
+
+  _ = controller.block(64, [(0, :record), (5, :punch_out), (5, :record), (9, :record)])
+  expect controller.take_summary() == [(0, 1, 64, 128)]
+}
+
+test "locating while recording goes on in a new take" {
+  var controller = Controller.new(1)
+  _ = controller.block(64, [(0, :arm(0)), (0, :record), (10, :locate(500))])
+  expect controller.take_summary() == [(0, 1, 0, 10), (0, 2, 500, 554)]
 }

@@ -11,17 +11,34 @@ pub type Motion =
   | rolling
 
 // Its fields describe the next sample.
-pub type Transport { pub readonly motion: Motion = :stopped, pub readonly position: Position = 0 }
+pub type Transport {
+  pub readonly motion: Motion = :stopped,
+  pub readonly position: Position = 0,
+  pub readonly is_record_on: Bool = false,
+}
 
 pub fn Transport.new() -> Transport { Transport {} }
 
 pub fn Transport.is_rolling(self) -> Bool { @motion is :starting_pass | :rolling }
 
+// Returns whether armed tracks capture the next sample.
+pub fn Transport.is_punched_in(self) -> Bool { @is_rolling() and @is_record_on }
+
 pub fn Transport.play(edit self) {
   if @motion is :stopped and @position < end_of_timeline { @motion = :starting_pass }
 }
 
-pub fn Transport.stop(edit self) { @motion = :stopped }
+pub fn Transport.record(edit self) {
+  @play()
+  @is_record_on = @motion is not :stopped
+}
+
+pub fn Transport.punch_out(edit self) { @is_record_on = false }
+
+pub fn Transport.stop(edit self) {
+  @motion = :stopped
+  @is_record_on = false
+}
 
 pub fn Transport.locate(edit self, position: Position) {
   require position < end_of_timeline

@@ -22,7 +22,7 @@ static punch_InstructionSlice process(punch_Controller *controller, uint32_t blo
 
 static void test_a_bad_event_is_refused_and_the_song_goes_on(void) {
   punch_Controller controller;
-  punch_Controller_new(&controller);
+  punch_Controller_new(2, &controller);
 
   punch_Event play[] = {{10, {.kind = punch_Command_play}}};
   punch_InstructionSlice instructions = process(&controller, 64, play, COUNT(play));
