@@ -4,6 +4,11 @@
 // Positions count samples from the start of the song. The last sample is just before this one.
 pub const end_of_timeline = Int.max_value()
 
+// The positions from `start` up to but not including `end`.
+pub data Span { start: Int, end: Int }
+
+pub fn Span.is_valid(self) -> Bool { 0 <= @start < @end }
+
 pub type Command =
   // Rolls from the current position.
   | play
@@ -19,6 +24,10 @@ pub type Command =
   | arm(Int)
   // Stops a track from capturing.
   | disarm(Int)
+  // Limits capture to these punch points.
+  | set_punch(Span)
+  // Lets capture happen anywhere.
+  | clear_punch
 
 // A command that takes effect just before the block's sample at `offset`.
 pub data Event { offset: u32, command: Command }
@@ -32,6 +41,8 @@ pub type Flaw =
   | bad_position
   // The controller has no track with that number.
   | unknown_track
+  // The span's start is negative, or isn't before its end.
+  | bad_span
 
 // Says which event a block was refused for, and why.
 pub data BadEvent { index: Int, flaw: Flaw }
@@ -53,6 +64,7 @@ fn Command.flaw(self, track_count: Int) -> Flaw? {
   match self {
     :locate(position) => if 0 <= position < end_of_timeline { none } else { :bad_position }
     :arm(track) | :disarm(track) => if 0 <= track < track_count { none } else { :unknown_track }
-    :play | :record | :punch_out | :stop => none
+    :set_punch(span) => if span.is_valid() { none } else { :bad_span }
+    :play | :record | :punch_out | :stop | :clear_punch => none
   }
 }

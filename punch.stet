@@ -57,6 +57,8 @@ fn Controller.apply(edit self, command: Command) {
     :locate(position) => @transport.locate(position)
     :arm(track) => @tracks.set_armed(track, true)
     :disarm(track) => @tracks.set_armed(track, false)
+    :set_punch(span) => @transport.set_punch(span)
+    :clear_punch => @transport.set_punch(none)
   }
 }
 

@@ -1,4 +1,4 @@
-import ./events { Flaw, end_of_timeline }
+import ./events { Flaw, Span, end_of_timeline }
 import ./instructions { Action, Monitor, Source }
 
 // Processes one block. Events and instructions are written as pairs that begin with the offset.
@@ -8,6 +8,8 @@ fn Controller.block(edit self, size: u32, events: [(u32, Command)] = []) -> List
 }
 
 fn play(number: Int, start: Int) -> Action { :play(Pass { number, start }) }
+
+fn span(start: Int, end: Int) -> Span { Span { start, end } }
 
 fn hear(track: Int, source: Source) -> Action { :monitor(Monitor { track, source }) }
 
@@ -57,6 +59,8 @@ test "a block with a bad event is refused whole" {
     (5, :locate(end_of_timeline), :bad_position),
     (5, :arm(2), :unknown_track),
     (5, :disarm(-1), :unknown_track),
+    (5, :set_punch(span(9, 9)), :bad_span),
+    (5, :set_punch(span(-1, 9)), :bad_span),
   ]
 
   for (offset, command, flaw) in cases {
@@ -116,4 +120,56 @@ test "locating while recording goes on in a new take" {
   var controller = Controller.new(1)
   _ = controller.block(64, [(0, :arm(0)), (0, :record), (10, :locate(500))])
   expect controller.take_summary() == [(0, 1, 0, 10), (0, 2, 500, 554)]
+}
+
+test "punch points are kept to the sample, whatever the block size" {
+  size = u32(each(1, 7, 50, 64, 100, 150, 1000))
+  var controller = Controller.new(1)
+  _ = controller.block(size, [(0, :arm(0)), (0, :set_punch(span(100, 150))), (0, :record)])
+  while controller.position() < 200 { _ = controller.block(size) }
+  expect controller.takes()
+    == [Take { id: 0, track: 0, pass: 1, start: 100, end: 150, is_open: false }]
+}
+
+test "a punch of one sample switches to the microphone and back" {
+  var controller = Controller.new(1)
+  opened = Take { id: 0, track: 0, pass: 1, start: 5, end: 5, is_open: true }
+
+  expect controller.block(64, [(0, :arm(0)), (0, :set_punch(span(5, 6))), (0, :record)]) == [
+    (0, play(1, 0)),
+    (5, hear(0, :live)),
+    (5, :capture(opened)),
+    (6, :close_take(Take { ..opened, end: 6, is_open: false })),
+    (6, hear(0, :playback)),
+  ]
+}
+
+test "record pressed at the last second captures what's left of the punch" {
+  cases: List<(u32, List<(Int, Int, Int, Int)>)> = [
+    (9, [(0, 1, 10, 20)]),
+    (10, [(0, 1, 10, 20)]),
+    (19, [(0, 1, 19, 20)]),
+    (20, []),
+  ]
+
+  for (pressed, takes) in cases {
+    var controller = Controller.new(1)
+    _ = controller.block(64, [
+      (0, :arm(0)),
+      (0, :set_punch(span(10, 20))),
+      (0, :play),
+      (pressed, :record),
+    ])
+    expect controller.take_summary() == takes
+  }
+}
+
+test "punch points can be moved or cleared in the middle of a take" {
+  var controller = Controller.new(1)
+  _ = controller.block(15, [(0, :arm(0)), (0, :set_punch(span(10, 20))), (0, :record)])
+  _ = controller.block(25, [(5, :set_punch(span(10, 30)))])
+  expect controller.take_summary() == [(0, 1, 10, 30)]
+
+  _ = controller.block(20, [(0, :clear_punch), (10, :set_punch(span(0, 5)))])
+  expect controller.take_summary() == [(0, 1, 10, 30), (0, 1, 40, 50)]
 }

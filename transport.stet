@@ -1,8 +1,10 @@
 // Where the song is and how it's moving. The transport knows nothing of blocks or tracks.
 
-import ./events { end_of_timeline }
+import ./events { Span, end_of_timeline }
 
 pub type Position = Int where 0 <= it <= end_of_timeline
+
+pub type ValidSpan = Span where it.is_valid()
 
 pub type Motion =
   | stopped
@@ -15,6 +17,7 @@ pub type Transport {
   pub readonly motion: Motion = :stopped,
   pub readonly position: Position = 0,
   pub readonly is_record_on: Bool = false,
+  pub readonly punch: ValidSpan? = none,
 }
 
 pub fn Transport.new() -> Transport { Transport {} }
@@ -22,7 +25,11 @@ pub fn Transport.new() -> Transport { Transport {} }
 pub fn Transport.is_rolling(self) -> Bool { @motion is :starting_pass | :rolling }
 
 // Returns whether armed tracks capture the next sample.
-pub fn Transport.is_punched_in(self) -> Bool { @is_rolling() and @is_record_on }
+pub fn Transport.is_punched_in(self) -> Bool {
+  if not (@is_rolling() and @is_record_on) { return false }
+  punch = @punch else return true
+  punch.start <= @position < punch.end
+}
 
 pub fn Transport.play(edit self) {
   if @motion is :stopped and @position < end_of_timeline { @motion = :starting_pass }
@@ -47,9 +54,22 @@ pub fn Transport.locate(edit self, position: Position) {
   if @is_rolling() { @motion = :starting_pass }
 }
 
+pub fn Transport.set_punch(edit self, punch: ValidSpan?) { @punch = punch }
+
 // Returns how many samples can go by before the workstation may need another instruction.
 pub fn Transport.steady_samples(self) -> Int {
-  if @is_rolling() { end_of_timeline - @position } else { Int.max_value() }
+  if @is_rolling() { @next_boundary() - @position } else { Int.max_value() }
+}
+
+// Returns the nearest position ahead where something may change.
+fn Transport.next_boundary(self) -> Position {
+  var boundary: Position = end_of_timeline
+  if @punch is some(punch) {
+    if @position < punch.end { boundary = punch.end }
+    if @position < punch.start { boundary = punch.start }
+  }
+
+  boundary
 }
 
 pub fn Transport.advance(edit self, samples: Int) {
