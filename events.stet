@@ -28,6 +28,10 @@ pub type Command =
   | set_punch(Span)
   // Lets capture happen anywhere.
   | clear_punch
+  // Makes the song jump back to the span's start each time that it rolls to its end.
+  | set_loop(Span)
+  // Lets the song roll on.
+  | clear_loop
 
 // A command that takes effect just before the block's sample at `offset`.
 pub data Event { offset: u32, command: Command }
@@ -64,7 +68,7 @@ fn Command.flaw(self, track_count: Int) -> Flaw? {
   match self {
     :locate(position) => if 0 <= position < end_of_timeline { none } else { :bad_position }
     :arm(track) | :disarm(track) => if 0 <= track < track_count { none } else { :unknown_track }
-    :set_punch(span) => if span.is_valid() { none } else { :bad_span }
-    :play | :record | :punch_out | :stop | :clear_punch => none
+    :set_punch(span) | :set_loop(span) => if span.is_valid() { none } else { :bad_span }
+    :play | :record | :punch_out | :stop | :clear_punch | :clear_loop => none
   }
 }

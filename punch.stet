@@ -46,6 +46,12 @@ export fn Controller.position(self) -> Int { @transport.position }
 // Returns every take so far, in order of id.
 export fn Controller.takes(self) -> [Take] { @tracks.takes }
 
+// Returns how many passes have begun, which is also the latest one's number.
+export fn Controller.pass_count(self) -> Int { @pass_count }
+
+// Returns the takes of one pass, in order of id. There are none if it captured nothing.
+export fn Controller.takes_of_pass(self, pass: Int) -> [Take] { @tracks.takes_of_pass(pass) }
+
 // A command gives no instructions itself. They're worked out when a sample follows, so commands on
 // one sample have only their combined effect.
 fn Controller.apply(edit self, command: Command) {
@@ -59,6 +65,8 @@ fn Controller.apply(edit self, command: Command) {
     :disarm(track) => @tracks.set_armed(track, false)
     :set_punch(span) => @transport.set_punch(span)
     :clear_punch => @transport.set_punch(none)
+    :set_loop(span) => @transport.set_loop(span)
+    :clear_loop => @transport.set_loop(none)
   }
 }
 

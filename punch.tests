@@ -61,6 +61,7 @@ test "a block with a bad event is refused whole" {
     (5, :disarm(-1), :unknown_track),
     (5, :set_punch(span(9, 9)), :bad_span),
     (5, :set_punch(span(-1, 9)), :bad_span),
+    (5, :set_loop(span(9, 3)), :bad_span),
   ]
 
   for (offset, command, flaw) in cases {
@@ -172,4 +173,56 @@ test "punch points can be moved or cleared in the middle of a take" {
 
   _ = controller.block(20, [(0, :clear_punch), (10, :set_punch(span(0, 5)))])
   expect controller.take_summary() == [(0, 1, 10, 30), (0, 1, 40, 50)]
+}
+
+test "each loop pass makes its own take, and stopping early keeps the last" {
+  var controller = Controller.new(2)
+  _ = controller.block(1, [(0, :set_loop(span(10, 30))), (0, :set_punch(span(15, 25)))])
+  _ = controller.block(100, [(0, :arm(0)), (0, :arm(1)), (0, :record), (58, :stop)])
+
+  expect controller.pass_count() == 3
+  expect controller.take_summary() == [
+    (0, 1, 15, 25),
+    (1, 1, 15, 25),
+    (0, 2, 15, 25),
+    (1, 2, 15, 25),
+    (0, 3, 15, 18),
+    (1, 3, 15, 18),
+  ]
+
+  expect controller.takes_of_pass(2).map(each => each.id) == [2, 3]
+  expect controller.takes_of_pass(each(Int.min_value(), 0, 4, Int.max_value())) == []
+}
+
+test "the microphone stays live across the loop's seam, even at the edge of a block" {
+  var controller = Controller.new(1)
+  _ = controller.block(8, [(0, :arm(0)), (0, :set_loop(span(0, 8))), (0, :record)])
+
+  expect controller.block(8) == [
+    (0, :close_take(Take { id: 0, track: 0, pass: 1, start: 0, end: 8, is_open: false })),
+    (0, play(2, 0)),
+    (0, :capture(Take { id: 1, track: 0, pass: 2, start: 0, end: 0, is_open: true })),
+  ]
+}
+
+test "stopping on the loop's seam makes no empty pass" {
+  var controller = Controller.new(1)
+  _ = controller.block(64, [(0, :arm(0)), (0, :set_loop(span(0, 8))), (0, :record), (8, :stop)])
+  expect controller.pass_count() == 1 and controller.take_summary() == [(0, 1, 0, 8)]
+}
+
+test "a loop that's behind the song is ignored" {
+  var controller = Controller.new(0)
+  expect controller.block(64, [(0, :set_loop(span(0, 8))), (0, :locate(8)), (0, :play)])
+    == [(0, play(1, 8))]
+}
+
+test "a loop can end where the timeline does" {
+  start = end_of_timeline - 2
+  var controller = Controller.new(0)
+  expect controller.block(4, [
+    (0, :set_loop(span(start, end_of_timeline))),
+    (0, :locate(start)),
+    (0, :play),
+  ]) == [(0, play(1, start)), (2, play(2, start))]
 }

@@ -35,6 +35,11 @@ pub fn Tracks.new(count: u16) -> Tracks { Tracks { tracks: List.filled(count, Tr
 
 pub fn Tracks.count(self) -> Size { @tracks.size }
 
+pub fn Tracks.takes_of_pass(self, pass: Int) -> [Take] {
+  rest = @takes[@takes.partition_point(each => each.pass < pass)..]
+  rest[..rest.partition_point(each => each.pass <= pass)]
+}
+
 pub fn Tracks.set_armed(edit self, track: Int, is_armed: Bool) {
   @tracks[track].is_armed = is_armed
 }

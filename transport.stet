@@ -18,6 +18,7 @@ pub type Transport {
   pub readonly position: Position = 0,
   pub readonly is_record_on: Bool = false,
   pub readonly punch: ValidSpan? = none,
+  pub readonly loop_span: ValidSpan? = none,
 }
 
 pub fn Transport.new() -> Transport { Transport {} }
@@ -56,6 +57,8 @@ pub fn Transport.locate(edit self, position: Position) {
 
 pub fn Transport.set_punch(edit self, punch: ValidSpan?) { @punch = punch }
 
+pub fn Transport.set_loop(edit self, loop_span: ValidSpan?) { @loop_span = loop_span }
+
 // Returns how many samples can go by before the workstation may need another instruction.
 pub fn Transport.steady_samples(self) -> Int {
   if @is_rolling() { @next_boundary() - @position } else { Int.max_value() }
@@ -69,6 +72,7 @@ fn Transport.next_boundary(self) -> Position {
     if @position < punch.start { boundary = punch.start }
   }
 
+  if @loop_span is some(span) and @position < span.end { boundary = min(boundary, span.end) }
   boundary
 }
 
@@ -77,5 +81,7 @@ pub fn Transport.advance(edit self, samples: Int) {
 
   if not @is_rolling() { return }
   @position += samples
-  if @position == end_of_timeline { @stop() } else { @motion = :rolling }
+  @motion = :rolling
+  if @loop_span is some(span) and @position == span.end { @locate(span.start) }
+  if @position == end_of_timeline { @stop() }
 }
