@@ -9,10 +9,15 @@ pub data Span { start: Int, end: Int }
 
 pub fn Span.is_valid(self) -> Bool { 0 <= @start < @end }
 
+// A count-in of `beats` evenly spaced clicks, which lasts for `samples` in all.
+pub data CountIn { beats: u16, samples: u32 }
+
+pub fn CountIn.is_valid(self) -> Bool { 1 <= @beats <= @samples }
+
 pub type Command =
   // Rolls from the current position.
   | play
-  // Turns record on, and rolls if the song is stopped. Pressed while rolling, it punches in.
+  // Turns record on, and rolls after any count-in. Pressed while rolling, it punches in.
   | record
   // Turns record off, and keeps rolling.
   | punch_out
@@ -32,6 +37,10 @@ pub type Command =
   | set_loop(Span)
   // Lets the song roll on.
   | clear_loop
+  // Counts in whenever record is pressed while the song is stopped.
+  | set_count_in(CountIn)
+  // Lets record roll at once.
+  | clear_count_in
 
 // A command that takes effect just before the block's sample at `offset`.
 pub data Event { offset: u32, command: Command }
@@ -47,6 +56,8 @@ pub type Flaw =
   | unknown_track
   // The span's start is negative, or isn't before its end.
   | bad_span
+  // The count-in has no beats, or more beats than samples.
+  | bad_count_in
 
 // Says which event a block was refused for, and why.
 pub data BadEvent { index: Int, flaw: Flaw }
@@ -69,6 +80,7 @@ fn Command.flaw(self, track_count: Int) -> Flaw? {
     :locate(position) => if 0 <= position < end_of_timeline { none } else { :bad_position }
     :arm(track) | :disarm(track) => if 0 <= track < track_count { none } else { :unknown_track }
     :set_punch(span) | :set_loop(span) => if span.is_valid() { none } else { :bad_span }
-    :play | :record | :punch_out | :stop | :clear_punch | :clear_loop => none
+    :set_count_in(count_in) => if count_in.is_valid() { none } else { :bad_count_in }
+    :play | :record | :punch_out | :stop | :clear_punch | :clear_loop | :clear_count_in => none
   }
 }

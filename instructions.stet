@@ -20,6 +20,8 @@ pub type Action =
   | play(Pass)
   // Stop playing.
   | stop
+  // Sound the click for this beat of the count-in. The first is 1.
+  | click(Int)
   // Let the musician hear this source on this track.
   | monitor(Monitor)
   // Begin writing the track's input to this new take.

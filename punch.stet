@@ -67,6 +67,8 @@ fn Controller.apply(edit self, command: Command) {
     :clear_punch => @transport.set_punch(none)
     :set_loop(span) => @transport.set_loop(span)
     :clear_loop => @transport.set_loop(none)
+    :set_count_in(count_in) => @transport.set_count_in(count_in)
+    :clear_count_in => @transport.set_count_in(none)
   }
 }
 
@@ -101,4 +103,7 @@ fn Controller.instruct_playback(edit self, offset: u32) {
   }
 
   @is_playing = @transport.is_rolling()
+  if @transport.click() is some(beat) {
+    @instructions.push(Instruction { offset, action: :click(beat) })
+  }
 }

@@ -1,4 +1,4 @@
-import ./events { Flaw, Span, end_of_timeline }
+import ./events { CountIn, Flaw, Span, end_of_timeline }
 import ./instructions { Action, Monitor, Source }
 
 // Processes one block. Events and instructions are written as pairs that begin with the offset.
@@ -10,6 +10,8 @@ fn Controller.block(edit self, size: u32, events: [(u32, Command)] = []) -> List
 fn play(number: Int, start: Int) -> Action { :play(Pass { number, start }) }
 
 fn span(start: Int, end: Int) -> Span { Span { start, end } }
+
+fn count_in(beats: u16, samples: u32) -> Command { :set_count_in(CountIn { beats, samples }) }
 
 fn hear(track: Int, source: Source) -> Action { :monitor(Monitor { track, source }) }
 
@@ -62,6 +64,8 @@ test "a block with a bad event is refused whole" {
     (5, :set_punch(span(9, 9)), :bad_span),
     (5, :set_punch(span(-1, 9)), :bad_span),
     (5, :set_loop(span(9, 3)), :bad_span),
+    (5, count_in(0, 100), :bad_count_in),
+    (5, count_in(4, 3), :bad_count_in),
   ]
 
   for (offset, command, flaw) in cases {
@@ -225,4 +229,59 @@ test "a loop can end where the timeline does" {
     (0, :locate(start)),
     (0, :play),
   ]) == [(0, play(1, start)), (2, play(2, start))]
+}
+
+test "a count-in doesn't drift when a beat isn't a whole number of samples" {
+  // This is 128 beats a minute at 44.1 kHz, or 20,671.875 samples to the beat.
+  var controller = Controller.new(0)
+  expect controller.block(200_000, [(0, count_in(8, 165_375)), (0, :record)]) == [
+    (0, :click(1)),
+    (20_671, :click(2)),
+    (41_343, :click(3)),
+    (62_015, :click(4)),
+    (82_687, :click(5)),
+    (103_359, :click(6)),
+    (124_031, :click(7)),
+    (144_703, :click(8)),
+    (165_375, play(1, 0)),
+  ]
+}
+
+test "only the first pass of a loop is counted in, and nothing is captured till it's over" {
+  var controller = Controller.new(1)
+  expect controller.block(20, [
+    (0, count_in(2, 20)),
+    (0, :set_loop(span(0, 8))),
+    (0, :arm(0)),
+    (0, :record),
+  ]) == [(0, :click(1)), (0, hear(0, :live)), (10, :click(2))]
+
+  _ = controller.block(10)
+  expect controller.take_summary() == [(0, 1, 0, 8), (0, 2, 0, 2)]
+}
+
+test "play and a punch on the fly aren't counted in" {
+  var controller = Controller.new(1)
+  _ = controller.block(64, [(0, count_in(2, 20)), (0, :arm(0)), (0, :play), (5, :record)])
+  expect controller.take_summary() == [(0, 1, 5, 64)]
+}
+
+test "stopping on the count-in's last sample leaves no pass" {
+  var controller = Controller.new(0)
+  expect controller.block(64, [(0, count_in(2, 20)), (0, :record), (19, :stop)])
+    == [(0, :click(1)), (10, :click(2))]
+}
+
+test "a count-in that's under way keeps its time, whatever else is pressed" {
+  command: Command = each(:play, :record, :punch_out, :locate(0), :clear_count_in, count_in(3, 9))
+  var controller = Controller.new(0)
+  expect controller.block(64, [(0, count_in(2, 20)), (0, :record), (3, command)])
+    == [(0, :click(1)), (10, :click(2)), (20, play(1, 0))]
+}
+
+test "the longest count-in fits in the largest block" {
+  var controller = Controller.new(0)
+  clicks = controller.block(u32.max_value(), [(0, count_in(65_535, u32.max_value())), (0, :record)])
+  expect clicks.size == 65_535 and clicks[65_534] == (u32.max_value() - 65_537, :click(65_535))
+  expect controller.block(1) == [(0, play(1, 0))]
 }

@@ -1,5 +1,6 @@
 // Where the song is and how it's moving. The transport knows nothing of blocks or tracks.
 
+import ./countdown { Countdown, ValidCountIn }
 import ./events { Span, end_of_timeline }
 
 pub type Position = Int where 0 <= it <= end_of_timeline
@@ -8,6 +9,7 @@ pub type ValidSpan = Span where it.is_valid()
 
 pub type Motion =
   | stopped
+  | counting_in(Countdown)
   // Rolling, and the next sample is the first of a pass.
   | starting_pass
   | rolling
@@ -19,6 +21,7 @@ pub type Transport {
   pub readonly is_record_on: Bool = false,
   pub readonly punch: ValidSpan? = none,
   pub readonly loop_span: ValidSpan? = none,
+  pub readonly count_in: ValidCountIn? = none,
 }
 
 pub fn Transport.new() -> Transport { Transport {} }
@@ -32,13 +35,26 @@ pub fn Transport.is_punched_in(self) -> Bool {
   punch.start <= @position < punch.end
 }
 
+// Returns the beat of the count-in to click on the next sample, if there is one.
+pub fn Transport.click(self) -> Int? {
+  if @motion is :counting_in(countdown) { countdown.click() } else { none }
+}
+
 pub fn Transport.play(edit self) {
   if @motion is :stopped and @position < end_of_timeline { @motion = :starting_pass }
 }
 
 pub fn Transport.record(edit self) {
-  @play()
-  @is_record_on = @motion is not :stopped
+  if @position == end_of_timeline { return }
+
+  @is_record_on = true
+  if @motion is :stopped {
+    @motion = if @count_in is some(count_in) {
+      :counting_in(Countdown.new(count_in))
+    } else {
+      :starting_pass
+    }
+  }
 }
 
 pub fn Transport.punch_out(edit self) { @is_record_on = false }
@@ -59,9 +75,15 @@ pub fn Transport.set_punch(edit self, punch: ValidSpan?) { @punch = punch }
 
 pub fn Transport.set_loop(edit self, loop_span: ValidSpan?) { @loop_span = loop_span }
 
+pub fn Transport.set_count_in(edit self, count_in: ValidCountIn?) { @count_in = count_in }
+
 // Returns how many samples can go by before the workstation may need another instruction.
 pub fn Transport.steady_samples(self) -> Int {
-  if @is_rolling() { @next_boundary() - @position } else { Int.max_value() }
+  match @motion {
+    :stopped => Int.max_value()
+    :counting_in(countdown) => countdown.samples_left_in_beat()
+    :starting_pass | :rolling => @next_boundary() - @position
+  }
 }
 
 // Returns the nearest position ahead where something may change.
@@ -79,7 +101,20 @@ fn Transport.next_boundary(self) -> Position {
 pub fn Transport.advance(edit self, samples: Int) {
   require 0 < samples <= @steady_samples()
 
-  if not @is_rolling() { return }
+  match @motion {
+    :stopped => {}
+    :counting_in(countdown) => {
+      @motion = if countdown.after(samples) is some(rest) {
+        :counting_in(rest)
+      } else {
+        :starting_pass
+      }
+    }
+    :starting_pass | :rolling => @roll(samples)
+  }
+}
+
+fn Transport.roll(edit self, samples: Int) {
   @position += samples
   @motion = :rolling
   if @loop_span is some(span) and @position == span.end { @locate(span.start) }
