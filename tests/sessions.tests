@@ -1,0 +1,152 @@
+// Runs whole sessions through the controller, in blocks of any size, and compares each sample with
+// the model's.
+
+import random
+import /events { Command, CountIn, Event, Span }
+import /instructions { Action, Instruction, Source, Take }
+import /punch { Controller }
+import ./model { Model, Sample }
+
+const track_count = 3
+
+// Does only what it's told, and fails the test on an instruction that makes no sense.
+type Workstation {
+  playing: (Int, Int)? = none,
+  sources: List<Source> = List.filled(track_count, Source.playback),
+  capturing: List<Int?> = List.filled(track_count, none),
+  takes: List<Take> = [],
+}
+
+fn Workstation.run_block(edit self, size: u32, instructions: [Instruction]) -> List<Sample> {
+  expect instructions.map(each => each.offset).is_sorted()
+  expect instructions.all(each => each.offset < size)
+
+  var samples = List<Sample>()
+  for offset in 0..size {
+    var click: Int? = none
+    for instruction in instructions.filter(each => each.offset == offset) {
+      if instruction.action is :click(beat) { click = beat }
+      @carry_out(instruction.action)
+    }
+
+    samples.push(Sample { playing: @playing, click, sources: @sources, capturing: @capturing })
+    if @playing is some((pass, position)) { @playing = (pass, position + 1) }
+    for id in @capturing.filter_map(id => id) { @takes[id].end += 1 }
+  }
+
+  samples
+}
+
+fn Workstation.carry_out(edit self, action: Action) {
+  match action {
+    :play(pass) => {
+      expect @capturing.all(id => id is none)
+      @playing = (pass.number, pass.start)
+    }
+    :stop => {
+      expect @playing is not none and @capturing.all(id => id is none)
+      @playing = none
+    }
+    :click(_) => expect @playing is none
+    :monitor(monitor) => {
+      expect @sources[monitor.track] != monitor.source and @capturing[monitor.track] is none
+      @sources[monitor.track] = monitor.source
+    }
+    :capture(opened) => {
+      expect @capturing[opened.track] is none and @sources[opened.track] == :live
+      expect opened.id == @takes.size and @playing == (opened.pass, opened.start)
+      @capturing[opened.track] = opened.id
+      @takes.push(opened)
+    }
+    :close_take(closed) => {
+      expect @capturing[closed.track] == closed.id and closed.start < closed.end
+      @capturing[closed.track] = none
+      @takes[closed.id].is_open = false
+      expect closed == @takes[closed.id]
+    }
+  }
+}
+
+// The script has the commands for each sample of the session.
+fn check_session(script: [List<Command>], block_sizes: [u32]) {
+  var controller = Controller.new(track_count), model = Model.new(track_count)
+  var workstation = Workstation {}
+  var rest = script[..], block = 0
+  while not rest.is_empty() {
+    size = u32(min(Int(block_sizes[block % block_sizes.size]), rest.size))
+    var events = List<Event>(), expected = List<Sample>()
+    for offset in 0..size {
+      for command in rest[offset] {
+        events.push(Event { offset, command })
+        model.apply(command)
+      }
+
+      expected.push(model.next_sample())
+    }
+
+    controller.process(size, events)
+    expect workstation.run_block(size, controller.instructions()) == expected
+    expect controller.takes() == model.takes and workstation.takes == model.takes
+    expect controller.position() == model.position
+    rest = rest[size..]
+    block += 1
+  }
+
+  for pass in 0..=controller.pass_count() + 1 {
+    expect controller.takes_of_pass(pass) == model.takes.filter(each => each.pass == pass)
+  }
+}
+
+// The numbers are small, so that boundaries often fall on each other and on commands.
+fn random_command(edit rng: random.Rng) -> Command {
+  start = rng.below(12)
+  span = Span { start, end: start + 1 + rng.below(8) }
+  beats = u16(1 + rng.below(4))
+  match rng.below(19) {
+    0 => :play
+    1..=3 => :record
+    4 => :punch_out
+    5 => :stop
+    6..=7 => :locate(start)
+    8..=9 => :arm(rng.below(track_count))
+    10 => :disarm(rng.below(track_count))
+    11..=12 => :set_punch(span)
+    13 => :clear_punch
+    14..=15 => :set_loop(span)
+    16 => :clear_loop
+    17 => :set_count_in(CountIn { beats, samples: u32(beats + rng.below(8)) })
+    else => :clear_count_in
+  }
+}
+
+test "a random session matches the model, whatever the block size" {
+  seed = each(0..150)
+  var rng = random.new(seed)
+
+  // Some sessions are busy, with several commands on a sample, and some are quiet.
+  var script = List.filled(300, List<Command>())
+  for _ in 0..10 + rng.below(if seed % 2 == 0 { 40 } else { 400 }) {
+    at = rng.below(script.size)
+    script[at].push(random_command(edit rng))
+  }
+
+  check_session(script, [1])
+  check_session(script, [300])
+  check_session(script, [u32(2 + rng.below(20))])
+  check_session(script, [u32(1 + rng.below(40)), 0, u32(rng.below(9)), u32(rng.below(9))])
+}
+
+test "every way that a small loop and punch can overlap matches the model" {
+  loop_start = each(0..4)
+  punch_start = each(0..5)
+  commands: List<Command> = [
+    :arm(1),
+    :set_loop(Span { start: loop_start, end: each(loop_start + 1..5) }),
+    :set_punch(Span { start: punch_start, end: each(punch_start + 1..6) }),
+    :locate(each(0..5)),
+    :record,
+  ]
+
+  script = [commands] + List.filled(12, List<Command>())
+  for size in 1..=13 { check_session(script, [u32(size)]) }
+}
