@@ -1,5 +1,5 @@
 #!/bin/sh
-# Builds the library for C, and runs the C tests. It runs in the package's folder.
+# Builds the library for C, and runs the C tests and the demo. It runs in the package's folder.
 set -eu
 
 stet build --lib c punch.stet -o dist/c
@@ -10,3 +10,9 @@ compile() {
 
 compile hosts/c/tests.c -o dist/tests
 dist/tests
+
+compile hosts/c/demo.c -o dist/demo
+for block_size in 1 64 441 1000 4096 4294967295; do
+  dist/demo "$block_size" > dist/demo.printed
+  diff hosts/c/demo.expected dist/demo.printed
+done

@@ -1,0 +1,141 @@
+// A small workstation, in which a singer replaces one phrase. The engineer loops the phrase with a
+// lead-in, presses record, and stops partway through the third try.
+//
+// Usage: demo [BLOCK_SIZE]. It prints the same session whatever the block size.
+#include <inttypes.h>
+#include <stdio.h>
+#include <stdlib.h>
+#include "punch.h"
+
+enum { SECOND = 48000, SESSION_LENGTH = 13 * SECOND };
+enum { BAND, VOCAL, TRACK_COUNT };
+
+static const char *const track_names[TRACK_COUNT] = {"band", "vocal"};
+
+// What the engineer does, and when, in samples since the session began.
+static const struct {
+  int64_t time;
+  punch_Command command;
+} script[] = {
+  {0, {.kind = punch_Command_arm, .arm = VOCAL}},
+  {0, {.kind = punch_Command_set_count_in, .set_count_in = {.beats = 4, .samples = 2 * SECOND}}},
+  {0, {.kind = punch_Command_set_loop, .set_loop = {.start = 10 * SECOND, .end = 14 * SECOND}}},
+  {0, {.kind = punch_Command_set_punch, .set_punch = {.start = 11 * SECOND, .end = 13 * SECOND}}},
+  {0, {.kind = punch_Command_locate, .locate = 10 * SECOND}},
+  {1000, {.kind = punch_Command_record}},
+  {560123, {.kind = punch_Command_stop}},
+};
+enum { SCRIPT_SIZE = sizeof script / sizeof script[0] };
+
+typedef struct {
+  bool is_capturing;
+  // This stands in for the disk.
+  int64_t samples_written;
+} Track;
+
+typedef struct {
+  int64_t time;
+  Track tracks[TRACK_COUNT];
+} Workstation;
+
+// A real workstation would play, mix and write this many samples of audio here.
+static void render(Workstation *workstation, uint32_t samples) {
+  for (int track = 0; track < TRACK_COUNT; track++) {
+    if (workstation->tracks[track].is_capturing) workstation->tracks[track].samples_written += samples;
+  }
+  workstation->time += samples;
+}
+
+static void carry_out(Workstation *workstation, const punch_Action *action) {
+  printf("%7" PRId64 "  ", workstation->time);
+  switch (action->kind) {
+    case punch_Action_play:
+      printf("play pass %" PRId64 " from %" PRId64 "\n", action->play.number, action->play.start);
+      break;
+    case punch_Action_stop:
+      printf("stop\n");
+      break;
+    case punch_Action_click:
+      printf("click %" PRId64 "\n", action->click);
+      break;
+    case punch_Action_monitor:
+      printf("hear %s %s\n", track_names[action->monitor.track],
+             action->monitor.source == punch_Source_live ? "live" : "played back");
+      break;
+    case punch_Action_capture:
+      workstation->tracks[action->capture.track] = (Track){.is_capturing = true};
+      printf("capture %s to take %" PRId64 "\n", track_names[action->capture.track], action->capture.id);
+      break;
+    case punch_Action_close_take: {
+      Track *track = &workstation->tracks[action->close_take.track];
+      track->is_capturing = false;
+      printf("close take %" PRId64 ", with %" PRId64 " samples written\n", action->close_take.id,
+             track->samples_written);
+      break;
+    }
+  }
+}
+
+// This is the audio callback. It renders up to each instruction, and then carries that out.
+static void run_block(Workstation *workstation, punch_Controller *controller, uint32_t block_size,
+                      punch_EventSlice events) {
+  punch_NothingOrBadEvent result = punch_Controller_process(controller, block_size, events);
+  if (result.kind == punch_NothingOrBadEvent_failed) {
+    fprintf(stderr, "event %" PRId64 " was refused\n", result.failed.index);
+    exit(1);
+  }
+
+  punch_InstructionSlice instructions = punch_Controller_instructions(controller);
+  uint32_t done = 0;
+  for (size_t i = 0; i < instructions.size; i++) {
+    render(workstation, instructions.data[i].offset - done);
+    done = instructions.data[i].offset;
+    carry_out(workstation, &instructions.data[i].action);
+  }
+  render(workstation, block_size - done);
+}
+
+// Fills `events` with the part of the script that falls in a block.
+static punch_EventSlice events_in_block(int64_t start, uint32_t block_size, punch_Event events[SCRIPT_SIZE]) {
+  size_t count = 0;
+  for (int i = 0; i < SCRIPT_SIZE; i++) {
+    int64_t offset = script[i].time - start;
+    if (0 <= offset && offset < block_size) {
+      events[count++] = (punch_Event){.offset = (uint32_t)offset, .command = script[i].command};
+    }
+  }
+  return (punch_EventSlice){events, count};
+}
+
+static void print_takes(const punch_Controller *controller) {
+  printf("\n");
+  for (int64_t pass = 1; pass <= punch_Controller_pass_count(controller); pass++) {
+    punch_TakeSlice takes = punch_Controller_takes_of_pass(controller, pass);
+    for (size_t i = 0; i < takes.size; i++) {
+      const punch_Take *take = &takes.data[i];
+      printf("pass %" PRId64 ": take %" PRId64 " on %s, from %" PRId64 " to %" PRId64 "\n", pass, take->id,
+             track_names[take->track], take->start, take->end);
+    }
+  }
+}
+
+int main(int argc, char **argv) {
+  char *rest = "";
+  long long block_size = argc > 1 ? strtoll(argv[1], &rest, 10) : 256;
+  if (argc > 2 || *rest || block_size < 1 || block_size > UINT32_MAX) {
+    fprintf(stderr, "usage: demo [BLOCK_SIZE]\n");
+    return 2;
+  }
+
+  punch_Controller controller;
+  punch_Controller_new(TRACK_COUNT, &controller);
+
+  Workstation workstation = {0};
+  while (workstation.time < SESSION_LENGTH) {
+    punch_Event events[SCRIPT_SIZE];
+    run_block(&workstation, &controller, block_size, events_in_block(workstation.time, block_size, events));
+  }
+
+  print_takes(&controller);
+  punch_drop_Controller(&controller);
+}
