@@ -20,6 +20,14 @@ export fn Controller.new(track_count: u16) -> Controller {
   Controller { tracks: Tracks.new(track_count) }
 }
 
+// Sets memory aside for that many more takes, and for that many instructions in a block, so that
+// `process` needn't allocate on the audio thread. These aren't limits: past them, it allocates.
+// One sample gives at most 2 instructions for each track, and 2 more.
+export fn Controller.reserve(edit self, takes: u32, instructions: u32) {
+  @tracks.reserve_takes(takes)
+  if instructions > @instructions.size { @instructions.reserve(instructions - @instructions.size) }
+}
+
 // Call this once for each block, before working on its audio, with the block's events in order of
 // offset. Then carry out `instructions`. If an event is bad, the call fails, there are no
 // instructions and nothing else changes, so the block can be given again without that event.

@@ -40,6 +40,8 @@ pub fn Tracks.takes_of_pass(self, pass: Int) -> [Take] {
   rest[..rest.partition_point(each => each.pass <= pass)]
 }
 
+pub fn Tracks.reserve_takes(edit self, count: u32) { @takes.reserve(count) }
+
 pub fn Tracks.set_armed(edit self, track: Int, is_armed: Bool) {
   @tracks[track].is_armed = is_armed
 }

@@ -24,7 +24,9 @@ fn Workstation.run_block(edit self, size: u32, instructions: [Instruction]) -> L
   var samples = List<Sample>()
   for offset in 0..size {
     var click: Int? = none
-    for instruction in instructions.filter(each => each.offset == offset) {
+    due = instructions.filter(each => each.offset == offset)
+    expect due.size <= 2 * track_count + 2  // Callers size `reserve` by this.
+    for instruction in due {
       if instruction.action is :click(beat) { click = beat }
       @carry_out(instruction.action)
     }

@@ -44,6 +44,80 @@ static void test_a_bad_event_is_refused_and_the_song_goes_on(void) {
   punch_drop_Controller(&controller);
 }
 
+static long heap_calls;
+
+static void *counted_malloc(size_t size) { return heap_calls++, malloc(size); }
+static void *counted_calloc(size_t size) { return heap_calls++, calloc(1, size); }
+static void *counted_realloc(void *block, size_t size) { return heap_calls++, realloc(block, size); }
+static void counted_free(void *block) { heap_calls++, free(block); }
+
+static const punch_Allocator counting_allocator = {
+  .allocate = counted_malloc,
+  .allocate_zeros = counted_calloc,
+  .resize = counted_realloc,
+  .release = counted_free,
+};
+
+// Arms every track, and records whole passes of a loop. Each pass has to leave a take on each track.
+static void record_loop(punch_Controller *controller, int track_count, int64_t loop_length,
+                        int64_t pass_count, uint32_t block_size) {
+  punch_Event *events = calloc(track_count + 2, sizeof *events);
+  EXPECT(events);
+  for (int track = 0; track < track_count; track++) {
+    events[track].command = (punch_Command){.kind = punch_Command_arm, .arm = track};
+  }
+  events[track_count].command = (punch_Command){.kind = punch_Command_set_loop, .set_loop = {0, loop_length}};
+  events[track_count + 1].command = (punch_Command){.kind = punch_Command_record};
+  process(controller, 1, events, track_count + 2);
+  free(events);
+
+  int64_t left = loop_length * pass_count - 1;
+  for (; left >= block_size; left -= block_size) process(controller, block_size, NULL, 0);
+  punch_Event stop = {(uint32_t)left, {.kind = punch_Command_stop}};
+  process(controller, block_size, &stop, 1);
+
+  EXPECT(punch_Controller_pass_count(controller) == pass_count);
+  for (int64_t pass = 1; pass <= pass_count; pass++) {
+    punch_TakeSlice takes = punch_Controller_takes_of_pass(controller, pass);
+    EXPECT(takes.size == (size_t)track_count);
+    for (int track = 0; track < track_count; track++) {
+      const punch_Take *take = &takes.data[track];
+      EXPECT(take->track == track && take->start == 0 && take->end == loop_length && !take->is_open);
+    }
+  }
+}
+
+static void test_an_hour_within_the_reserve_never_touches_the_heap(void) {
+  enum { TRACKS = 128, PASSES = 450 };
+  punch_Controller controller;
+  punch_Controller_new(TRACKS, &controller);
+  punch_Controller_reserve(&controller, TRACKS * PASSES, 2 * TRACKS + 2);
+
+  long before = heap_calls;
+  record_loop(&controller, TRACKS, 8 * 48000 + 1, PASSES, 64);
+  EXPECT(before > 0 && heap_calls == before);
+  punch_drop_Controller(&controller);
+}
+
+static void test_the_most_tracks_lose_nothing_past_the_reserve(void) {
+  punch_Controller controller;
+  punch_Controller_new(UINT16_MAX, &controller);
+  punch_Controller_reserve(&controller, 10, 10);
+  record_loop(&controller, UINT16_MAX, 48000, 10, 512);
+  punch_drop_Controller(&controller);
+}
+
+static void test_the_largest_block_holds_a_million_passes(void) {
+  punch_Controller controller;
+  punch_Controller_new(1, &controller);
+  record_loop(&controller, 1, 1, 1000000, UINT32_MAX);
+  punch_drop_Controller(&controller);
+}
+
 int main(void) {
+  punch_use_allocator(&counting_allocator);
   test_a_bad_event_is_refused_and_the_song_goes_on();
+  test_an_hour_within_the_reserve_never_touches_the_heap();
+  test_the_most_tracks_lose_nothing_past_the_reserve();
+  test_the_largest_block_holds_a_million_passes();
 }
