@@ -10,6 +10,8 @@ pub type Countdown {
   pub readonly beat: u16 = 0,
   pub readonly elapsed: u32 = 0,
 }
+  claim @beat < @count_in.beats and @elapsed < @count_in.samples
+  claim beat_start(@count_in, @beat) <= @elapsed < beat_start(@count_in, @beat + 1)
 
 pub fn Countdown.new(count_in: ValidCountIn) -> Countdown { Countdown { count_in } }
 

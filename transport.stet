@@ -23,6 +23,7 @@ pub type Transport {
   pub readonly loop_span: ValidSpan? = none,
   pub readonly count_in: ValidCountIn? = none,
 }
+  claim @motion is :stopped or @position < end_of_timeline
 
 pub fn Transport.new() -> Transport { Transport {} }
 
@@ -30,6 +31,11 @@ pub fn Transport.is_rolling(self) -> Bool { @motion is :starting_pass | :rolling
 
 // Returns whether armed tracks capture the next sample.
 pub fn Transport.is_punched_in(self) -> Bool {
+  claim result
+    == (@motion is :starting_pass | :rolling
+      and @is_record_on
+      and not (@punch is some(span) and (@position < span.start or @position >= span.end)))
+
   if not (@is_rolling() and @is_record_on) { return false }
   punch = @punch else return true
   punch.start <= @position < punch.end
@@ -79,6 +85,8 @@ pub fn Transport.set_count_in(edit self, count_in: ValidCountIn?) { @count_in = 
 
 // Returns how many samples can go by before the workstation may need another instruction.
 pub fn Transport.steady_samples(self) -> Int {
+  claim result > 0
+
   match @motion {
     :stopped => Int.max_value()
     :counting_in(countdown) => countdown.samples_left_in_beat()
@@ -101,6 +109,17 @@ fn Transport.next_boundary(self) -> Position {
 pub fn Transport.advance(edit self, samples: Int) {
   require 0 < samples <= @steady_samples()
 
+  // The song moves on by exactly that many samples, unless it has reached the loop's end. Then, and
+  // only then, it starts a pass from the loop's start.
+  spec reached = old @position + samples
+  claim if not old @is_rolling() {
+    @position == old @position and @motion is not :rolling
+  } else if @loop_span is some(span) and old @position < span.end <= reached {
+    reached == span.end and @position == span.start and @motion is :starting_pass
+  } else {
+    @position == reached and @motion == if reached == end_of_timeline { :stopped } else { :rolling }
+  }
+
   match @motion {
     :stopped => {}
     :counting_in(countdown) => {
@@ -115,8 +134,15 @@ pub fn Transport.advance(edit self, samples: Int) {
 }
 
 fn Transport.roll(edit self, samples: Int) {
-  @position += samples
-  @motion = :rolling
-  if @loop_span is some(span) and @position == span.end { @locate(span.start) }
-  if @position == end_of_timeline { @stop() }
+  require 0 < samples <= end_of_timeline - @position
+
+  reached = @position + samples
+  if @loop_span is some(span) and reached == span.end {
+    @locate(span.start)
+  } else if reached == end_of_timeline {
+    @stop()
+    @position = reached
+  } else {
+    (@position, @motion) = (reached, :rolling)
+  }
 }
