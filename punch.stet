@@ -2,7 +2,7 @@
 
 import ./events { BadEvent, Command, Event, check_events }
 import ./instructions { Instruction, Pass, Take }
-import ./tracks { Tracks }
+import ./tracks { Tracks, keeps_takes }
 import ./transport { Transport }
 
 pub type Controller {
@@ -14,6 +14,14 @@ pub type Controller {
   // The latest block's instructions. The list is kept so that its memory is used again.
   instructions: List<Instruction> = [],
 }
+  claim every each in @tracks.takes { each.pass <= @pass_count }
+  // While a pass goes on, its open takes reach exactly as far as the song has got.
+  claim if @transport.motion is :rolling {
+    every each in @tracks.takes {
+      if each.is_open { each.pass == @pass_count and each.end == @transport.position }
+    }
+  }
+  claim every method { keeps_takes(old @tracks.takes, @tracks.takes) }
 
 // Makes a controller that's stopped at position 0, with no track armed.
 export fn Controller.new(track_count: u16) -> Controller {
@@ -85,11 +93,39 @@ fn Controller.run(edit self, from: u32, to: u32) {
   var offset = from
   while offset < to {
     samples = u32(min(Int(to - offset), @transport.steady_samples()))
-    @instruct(offset)
-    @tracks.extend_takes(samples)
-    @transport.advance(samples)
+    @run_stretch(offset, samples)
     offset += samples
   }
+}
+
+// Every sample of every block goes through here.
+fn Controller.run_stretch(edit self, offset: u32, samples: u32) {
+  require 0 < samples <= @transport.steady_samples()
+
+  spec transport = old @transport
+
+  // **Capture.** A track captures just when it's armed and the transport is punched in.
+  // **Monitoring.** It's then live.
+  claim every track in @tracks.tracks {
+    (track.open_take is not none) == (track.is_armed and transport.is_punched_in())
+      and (track.open_take is none or track.source == :live)
+  }
+
+  // **Takes.** The samples go to the end of a take of this pass, and a new pass has new takes.
+  claim @pass_count == old @pass_count + if transport.motion is :starting_pass { 1 } else { 0 }
+  claim every each in @tracks.takes {
+    if each.is_open {
+      each.pass == @pass_count and each.end == transport.position + samples
+    }
+  }
+
+  claim every id in (old @tracks.takes.size)..@tracks.takes.size {
+    @tracks.takes[id].start == transport.position
+  }
+
+  @instruct(offset)
+  @tracks.extend_takes(samples)
+  @transport.advance(samples)
 }
 
 // Tells the workstation whatever has to change before the next sample. In this order, a track is

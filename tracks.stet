@@ -3,7 +3,7 @@
 import ./instructions { Instruction, Monitor, Source, Take }
 import ./transport { Transport }
 
-type Track {
+pub data Track {
   is_armed: Bool = false,
   // What the workstation was last told to let the musician hear.
   source: Source = :playback,
@@ -26,9 +26,36 @@ fn Track.wanted_source(self, transport: Transport) -> Source {
 }
 
 pub type Tracks {
-  tracks: List<Track>,
+  pub readonly tracks: List<Track>,
   // In the order that they were opened, so a take's id is its index.
   pub readonly takes: List<Take> = [],
+}
+  // The open takes are exactly those that the tracks are capturing to.
+  claim every index, track in @tracks {
+    if track.open_take is some(id) {
+      id < @takes.size and @takes[id].track == index and @takes[id].is_open
+    }
+  }
+  claim every id, each in @takes {
+    each.id == id
+      and 0 <= each.track < @tracks.size
+      and (not each.is_open or @tracks[each.track].open_take == id)
+  }
+  claim every later in 0..@takes.size {
+    every earlier in 0..later { @takes[earlier].pass <= @takes[later].pass }
+  }
+
+// **Nothing is lost.** Every take is still there. A closed one is unchanged, and an open one can
+// only have grown or been closed.
+pub spec fn keeps_takes(before: [Take], after: [Take]) -> Bool {
+  before.size <= after.size and every id, was in before {
+    now = after[id]
+    now.track == was.track
+      and now.pass == was.pass
+      and now.start == was.start
+      and now.end >= was.end
+      and (was.is_open or now == was)
+  }
 }
 
 pub fn Tracks.new(count: u16) -> Tracks { Tracks { tracks: List.filled(count, Track {}) } }
@@ -36,6 +63,11 @@ pub fn Tracks.new(count: u16) -> Tracks { Tracks { tracks: List.filled(count, Tr
 pub fn Tracks.count(self) -> Size { @tracks.size }
 
 pub fn Tracks.takes_of_pass(self, pass: Int) -> [Take] {
+  claim every each in result { each.pass == pass and @takes.has(each) }
+  claim every each in @takes {
+    if each.pass == pass { result.has(each) }
+  }
+
   rest = @takes[@takes.partition_point(each => each.pass < pass)..]
   rest[..rest.partition_point(each => each.pass <= pass)]
 }
@@ -53,6 +85,16 @@ pub fn Tracks.close_takes(
   offset: u32,
   edit out: List<Instruction>,
 ) {
+  claim @tracks.size == old @tracks.size and @takes.size == old @takes.size
+  claim every index, was in old @tracks {
+    goes_on = was.is_armed and transport.is_punched_in() and transport.motion is :rolling
+    @tracks[index] == Track { ..was, open_take: if goes_on { was.open_take } else { none } }
+  }
+
+  claim every id, was in old @takes {
+    @takes[id] == Take { ..was, is_open: was.is_open and @takes[id].is_open }
+  }
+
   for edit track in @tracks {
     id = track.open_take else continue
     if track.should_capture(transport) and transport.motion is :rolling { continue }
@@ -70,6 +112,11 @@ pub fn Tracks.switch_monitors(
   offset: u32,
   edit out: List<Instruction>,
 ) {
+  claim @tracks.size == old @tracks.size
+  claim every index, was in old @tracks {
+    @tracks[index] == Track { ..was, source: was.wanted_source(transport) }
+  }
+
   for index, edit track in @tracks {
     source = track.wanted_source(transport)
     if source == track.source { continue }
@@ -87,6 +134,31 @@ pub fn Tracks.open_takes(
   offset: u32,
   edit out: List<Instruction>,
 ) {
+  proved require every each in @takes { each.pass <= pass }
+
+  claim @tracks.size == old @tracks.size and @takes.size >= old @takes.size
+  claim every index, was in old @tracks {
+    now = @tracks[index]
+    now.is_armed == was.is_armed
+      and now.source == was.source
+      and if was.open_take is none and was.should_capture(transport) {
+        now.open_take is not none
+      } else {
+        now.open_take == was.open_take
+      }
+  }
+
+  claim every id, each in @takes {
+    if id < old @takes.size {
+      each == (old @takes)[id]
+    } else {
+      each.pass == pass
+        and each.start == transport.position
+        and each.end == each.start
+        and each.is_open
+    }
+  }
+
   for index, edit track in @tracks {
     if track.open_take is not none or not track.should_capture(transport) { continue }
 
@@ -101,7 +173,18 @@ pub fn Tracks.open_takes(
 
 // Adds samples that have gone by to each open take.
 pub fn Tracks.extend_takes(edit self, samples: Int) {
-  for track in @tracks {
+  claim @takes.size == old @takes.size
+  claim every id, was in old @takes {
+    @takes[id] == Take { ..was, end: @takes[id].end }
+      and @takes[id].end == was.end + if was.is_open { samples } else { 0 }
+  }
+
+  for index, track in @tracks {
+    invariant @takes.size == old @takes.size and every id, was in old @takes {
+      @takes[id] == Take { ..was, end: @takes[id].end }
+        and @takes[id].end == was.end + if was.is_open and was.track < index { samples } else { 0 }
+    }
+
     if track.open_take is some(id) { @takes[id].end += samples }
   }
 }
