@@ -31,3 +31,24 @@ pub type Action =
 
 // An action that takes effect just before the block's sample at `offset`.
 pub data Instruction { offset: u32, action: Action }
+
+// Returns the source that the instructions leave a track on, if they switch it at all.
+pub spec fn told_source(instructions: [Instruction], track: Int) -> Source? {
+  last = instructions.last() else return none
+  if last.action is :monitor(monitor) and monitor.track == track { return monitor.source }
+  told_source(instructions[..instructions.size - 1], track)
+}
+
+// Returns the last take that the instructions open or close on a track.
+pub spec fn told_take(instructions: [Instruction], track: Int) -> Take? {
+  last = instructions.last() else return none
+  if last.action is :capture(opened) and opened.track == track {
+    return Take { ..opened, is_open: true }
+  }
+
+  if last.action is :close_take(closed) and closed.track == track {
+    return Take { ..closed, is_open: false }
+  }
+
+  told_take(instructions[..instructions.size - 1], track)
+}

@@ -2,7 +2,7 @@
 
 import ./events { BadEvent, Command, Event, check_events }
 import ./instructions { Instruction, Pass, Take }
-import ./tracks { Tracks, keeps_takes }
+import ./tracks { Tracks, is_told, keeps_takes }
 import ./transport { Transport }
 
 pub type Controller {
@@ -40,6 +40,8 @@ export fn Controller.reserve(edit self, takes: u32, instructions: u32) {
 // offset. Then carry out `instructions`. If an event is bad, the call fails, there are no
 // instructions and nothing else changes, so the block can be given again without that event.
 export fn Controller.process(edit self, block_size: u32, events: [Event]) fails BadEvent {
+  claim is_told(old @tracks.tracks, @tracks.tracks, [], @instructions)
+
   @instructions.clear()
   check_events(events, block_size, @tracks.count())
 
@@ -90,6 +92,8 @@ fn Controller.apply(edit self, command: Command) {
 
 // Runs through a part of the block that has no events, a steady stretch at a time.
 fn Controller.run(edit self, from: u32, to: u32) {
+  claim is_told(old @tracks.tracks, @tracks.tracks, old @instructions, @instructions)
+
   var offset = from
   while offset < to {
     samples = u32(min(Int(to - offset), @transport.steady_samples()))
@@ -103,6 +107,8 @@ fn Controller.run_stretch(edit self, offset: u32, samples: u32) {
   require 0 < samples <= @transport.steady_samples()
 
   spec transport = old @transport
+
+  claim is_told(old @tracks.tracks, @tracks.tracks, old @instructions, @instructions)
 
   // **Capture.** A track captures just when it's armed and the transport is punched in.
   // **Monitoring.** It's then live.

@@ -1,6 +1,6 @@
 // Which tracks are armed, what's heard on each, and the takes that they've captured.
 
-import ./instructions { Instruction, Monitor, Source, Take }
+import ./instructions { Instruction, Monitor, Source, Take, told_source, told_take }
 import ./transport { Transport }
 
 pub data Track {
@@ -58,6 +58,27 @@ pub spec fn keeps_takes(before: [Take], after: [Take]) -> Bool {
   }
 }
 
+// **The workstation is told.** While the instructions went from `earlier` to `later`, each track's
+// source and take either stayed as they were with nothing said, or became what was last said.
+pub spec fn is_told(
+  before: [Track],
+  after: [Track],
+  earlier: [Instruction],
+  later: [Instruction],
+) -> Bool {
+  before.size == after.size and every index, now in after {
+    source = told_source(later, index)
+    latest = told_take(later, index)
+    is_source_untouched =
+      now.source == before[index].source and source == told_source(earlier, index)
+    is_take_untouched =
+      now.open_take == before[index].open_take and latest == told_take(earlier, index)
+    is_take_told = latest is some(told)
+      and if told.is_open { now.open_take == told.id } else { now.open_take is none }
+    (is_source_untouched or source == now.source) and (is_take_untouched or is_take_told)
+  }
+}
+
 pub fn Tracks.new(count: u16) -> Tracks { Tracks { tracks: List.filled(count, Track {}) } }
 
 pub fn Tracks.count(self) -> Size { @tracks.size }
@@ -85,7 +106,8 @@ pub fn Tracks.close_takes(
   offset: u32,
   edit out: List<Instruction>,
 ) {
-  claim @tracks.size == old @tracks.size and @takes.size == old @takes.size
+  claim is_told(old @tracks, @tracks, old out, out)
+  claim @takes.size == old @takes.size
   claim every index, was in old @tracks {
     goes_on = was.is_armed and transport.is_punched_in() and transport.motion is :rolling
     @tracks[index] == Track { ..was, open_take: if goes_on { was.open_take } else { none } }
@@ -112,7 +134,7 @@ pub fn Tracks.switch_monitors(
   offset: u32,
   edit out: List<Instruction>,
 ) {
-  claim @tracks.size == old @tracks.size
+  claim is_told(old @tracks, @tracks, old out, out)
   claim every index, was in old @tracks {
     @tracks[index] == Track { ..was, source: was.wanted_source(transport) }
   }
@@ -136,7 +158,8 @@ pub fn Tracks.open_takes(
 ) {
   proved require every each in @takes { each.pass <= pass }
 
-  claim @tracks.size == old @tracks.size and @takes.size >= old @takes.size
+  claim is_told(old @tracks, @tracks, old out, out)
+  claim @takes.size >= old @takes.size
   claim every index, was in old @tracks {
     now = @tracks[index]
     now.is_armed == was.is_armed
