@@ -62,8 +62,28 @@ pub type Flaw =
 // Says which event a block was refused for, and why.
 pub data BadEvent { index: Int, flaw: Flaw }
 
+pub spec fn are_valid(events: [Event], block_size: u32, track_count: Int) -> Bool {
+  every index, event in events {
+    event.offset < block_size
+      and (index == 0 or events[index - 1].offset <= event.offset)
+      and is_valid_command(event.command, track_count)
+  }
+}
+
+pub spec fn is_valid_command(command: Command, track_count: Int) -> Bool {
+  match command {
+    :locate(position) => 0 <= position < end_of_timeline
+    :arm(track) | :disarm(track) => 0 <= track < track_count
+    :set_punch(span) | :set_loop(span) => 0 <= span.start < span.end
+    :set_count_in(count_in) => 1 <= count_in.beats <= count_in.samples
+    :play | :record | :punch_out | :stop | :clear_punch | :clear_loop | :clear_count_in => true
+  }
+}
+
 // Fails on the first event that can't be carried out.
 pub fn check_events(events: [Event], block_size: u32, track_count: Int) fails BadEvent {
+  claim succeeds == are_valid(events, block_size, track_count)
+
   for index, event in events {
     if event.offset >= block_size { fail BadEvent { index, flaw: :outside_block } }
 

@@ -1,6 +1,9 @@
 // Tells a recording program when to roll, capture and switch what the musician hears.
 
-import ./events { BadEvent, Command, Event, check_events }
+// A panic would abort the workstation in the middle of a take.
+must only panic explicitly
+
+import ./events { BadEvent, Command, Event, are_valid, check_events, is_valid_command }
 import ./instructions { Instruction, Pass, Take }
 import ./tracks { Tracks, is_told, keeps_takes }
 import ./transport { Transport }
@@ -41,6 +44,11 @@ export fn Controller.reserve(edit self, takes: u32, instructions: u32) {
 // instructions and nothing else changes, so the block can be given again without that event.
 export fn Controller.process(edit self, block_size: u32, events: [Event]) fails BadEvent {
   claim is_told(old @tracks.tracks, @tracks.tracks, [], @instructions)
+  claim terminates
+
+  // **Bad reports.** A block is refused only for a bad event, and that spoils nothing.
+  claim succeeds == are_valid(events, block_size, old @tracks.tracks.size)
+  claim if fails { self == Controller { ..old self, instructions: [] } }
 
   @instructions.clear()
   check_events(events, block_size, @tracks.count())
@@ -73,6 +81,14 @@ export fn Controller.takes_of_pass(self, pass: Int) -> [Take] { @tracks.takes_of
 // A command gives no instructions itself. They're worked out when a sample follows, so commands on
 // one sample have only their combined effect.
 fn Controller.apply(edit self, command: Command) {
+  proved require is_valid_command(command, @tracks.tracks.size)
+
+  // A track is armed or disarmed only by a command that names it.
+  claim every index, was in old @tracks.tracks {
+    @tracks.tracks[index].is_armed
+      == (command == :arm(index) or (was.is_armed and command != :disarm(index)))
+  }
+
   match command {
     :play => @transport.play()
     :record => @transport.record()
@@ -92,6 +108,7 @@ fn Controller.apply(edit self, command: Command) {
 
 // Runs through a part of the block that has no events, a steady stretch at a time.
 fn Controller.run(edit self, from: u32, to: u32) {
+  claim every index, was in old @tracks.tracks { @tracks.tracks[index].is_armed == was.is_armed }
   claim is_told(old @tracks.tracks, @tracks.tracks, old @instructions, @instructions)
 
   var offset = from

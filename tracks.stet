@@ -96,6 +96,8 @@ pub fn Tracks.takes_of_pass(self, pass: Int) -> [Take] {
 pub fn Tracks.reserve_takes(edit self, count: u32) { @takes.reserve(count) }
 
 pub fn Tracks.set_armed(edit self, track: Int, is_armed: Bool) {
+  proved require 0 <= track < @tracks.size
+
   @tracks[track].is_armed = is_armed
 }
 
@@ -195,7 +197,9 @@ pub fn Tracks.open_takes(
 }
 
 // Adds samples that have gone by to each open take.
-pub fn Tracks.extend_takes(edit self, samples: Int) {
+pub fn Tracks.extend_takes(edit self, samples: u32) {
+  proved require every each in @takes { not each.is_open or each.end + samples <= Int.max_value() }
+
   claim @takes.size == old @takes.size
   claim every id, was in old @takes {
     @takes[id] == Take { ..was, end: @takes[id].end }
