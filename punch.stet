@@ -50,17 +50,50 @@ export fn Controller.process(edit self, block_size: u32, events: [Event]) fails 
   claim succeeds == are_valid(events, block_size, old @tracks.tracks.size)
   claim if fails { self == Controller { ..old self, instructions: [] } }
 
+  // **Harm.** Nobody is recorded unawares. A new take needs its track to have been armed and record
+  // to have been pressed.
+  claim every id in (old @tracks.takes.size)..@tracks.takes.size {
+    was_armed(old @tracks, events, @tracks.takes[id].track)
+      and was_record_pressed(old @transport, events)
+  }
+
+  // **Harm.** No block leaves a singer being recorded on a disarmed track, or unable to hear it.
+  claim if succeeds and block_size > 0 {
+    every track in @tracks.tracks {
+      track.open_take is none or (track.is_armed and track.source == :live)
+    }
+  }
+
   @instructions.clear()
   check_events(events, block_size, @tracks.count())
 
   var offset: u32 = 0
   for event in events {
+    invariant not @transport.is_record_on or was_record_pressed(old @transport, events)
+    invariant @tracks.tracks.size == old @tracks.tracks.size
+      and every index, track in @tracks.tracks {
+        not track.is_armed or was_armed(old @tracks, events, index)
+      }
+
+    invariant every id in (old @tracks.takes.size)..@tracks.takes.size {
+      was_armed(old @tracks, events, @tracks.takes[id].track)
+        and was_record_pressed(old @transport, events)
+    }
+
     @run(offset, event.offset)
     @apply(event.command)
     offset = event.offset
   }
 
   @run(offset, block_size)
+}
+
+spec fn was_armed(before: Tracks, events: [Event], track: Int) -> Bool {
+  before.tracks.get(track)?.is_armed == true or events.any(event => event.command == :arm(track))
+}
+
+spec fn was_record_pressed(before: Transport, events: [Event]) -> Bool {
+  before.is_record_on or events.any(event => event.command == :record)
 }
 
 // Returns the latest block's instructions, in the order to carry them out.
@@ -109,6 +142,11 @@ fn Controller.apply(edit self, command: Command) {
 // Runs through a part of the block that has no events, a steady stretch at a time.
 fn Controller.run(edit self, from: u32, to: u32) {
   claim every index, was in old @tracks.tracks { @tracks.tracks[index].is_armed == was.is_armed }
+  claim old @transport.is_record_on or not @transport.is_record_on
+  claim every id in (old @tracks.takes.size)..@tracks.takes.size {
+    old @transport.is_record_on and @tracks.tracks[@tracks.takes[id].track].is_armed
+  }
+
   claim is_told(old @tracks.tracks, @tracks.tracks, old @instructions, @instructions)
 
   var offset = from
