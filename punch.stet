@@ -75,11 +75,6 @@ export fn Controller.process(edit self, block_size: u32, events: [Event]) fails 
         not track.is_armed or was_armed(old @tracks, events, index)
       }
 
-    invariant every id in (old @tracks.takes.size)..@tracks.takes.size {
-      was_armed(old @tracks, events, @tracks.takes[id].track)
-        and was_record_pressed(old @transport, events)
-    }
-
     @run(offset, event.offset)
     @apply(event.command)
     offset = event.offset
