@@ -15,3 +15,17 @@ SPEC.md is a short brief. These are the readings that were chosen, and the owner
 5. Stopping early keeps everything captured so far, and a finished take never changes.
 6. The singer hears the live microphone throughout the punch.
 7. A bad report from the workstation is refused, and neither crashes it nor spoils the recording.
+
+## Other rules that a user would notice
+- Events on one sample apply in order, and only their combined effect is carried out. So no take or pass is empty, and a punch out and in on one sample doesn't break a take.
+- Record stays on after the punch's end, so that the next loop pass captures too. Play doesn't turn it off.
+- Every start or jump begins a pass, even one that captures nothing. Locating while recording goes on in a new take.
+- A track can have several takes in one pass, if it's punched in more than once.
+- The jump back happens as the loop's last sample is played. Changing the loop on the next sample is too late for that jump, and stopping there leaves the song at the loop's start.
+- A loop that ends at or before the song's position is ignored.
+- Only record from a stop counts in. Play followed by record doesn't, even on one sample.
+- Only stop cuts a count-in short. A new count-in setting applies from the next one, and a punch out during it lets the song roll without recording.
+- A click that falls between two samples sounds on the earlier.
+- An unarmed track is always on playback.
+- A block may be empty, but then it can't have events.
+- The song begins at position 0, and stops by itself at 2^63 - 1.

@@ -1,3 +1,82 @@
 # punch
+A library for C that tells a recording program when to roll, capture and switch what the musician hears, through count-ins, looped takes and last-second punches. The workstation keeps all the audio, the disk writing and the device timing.
 
-Tells a recording program when to roll, capture and switch what the musician hears. It's a library for C.
+## Build and try it
+```sh
+stet release punch.stet --lib c -o out
+cc -O2 -iquote out hosts/c/demo.c out/punch_rt.c out/libpunch.a -pthread -o out/demo
+out/demo 256
+```
+[The demo](hosts/c/demo.c) is a small workstation to start from. It counts a singer in, loops one phrase, and stops partway through the third take. It prints [the same session](hosts/c/demo.expected) whatever block size it's given.
+
+## Calling it
+For each block, report its events and carry out the instructions. Both take effect just before the block's sample at their `offset`. Give offset 0 to a press that came between blocks.
+```c
+#include <stdio.h>
+#include "punch.h"
+
+int main(void) {
+  punch_Controller controller;
+  punch_Controller_new(8, &controller);             // Tracks 0 to 7.
+  punch_Controller_reserve(&controller, 4096, 256);  // Room for takes, and for a block's instructions.
+
+  punch_Event events[] = {
+    {0, {.kind = punch_Command_arm, .arm = 3}},
+    {0, {.kind = punch_Command_set_punch, .set_punch = {.start = 100, .end = 400}}},
+    {10, {.kind = punch_Command_record}},
+  };
+  punch_NothingOrBadEvent result = punch_Controller_process(&controller, 512, (punch_EventSlice){events, 3});
+  if (result.kind == punch_NothingOrBadEvent_failed) return 1;
+
+  punch_InstructionSlice instructions = punch_Controller_instructions(&controller);
+  for (size_t i = 0; i < instructions.size; i++) {
+    const punch_Instruction *next = &instructions.data[i];
+    if (next->action.kind == punch_Action_capture) printf("capture at %u\n", next->offset);   // 110
+    if (next->action.kind == punch_Action_close_take) printf("close at %u\n", next->offset);  // 410
+  }
+
+  punch_drop_Controller(&controller);
+}
+```
+Positions count samples from the start of the song, and a span includes its start but not its end.
+
+| Event | What it does |
+|-|-|
+| `play` | Rolls from the current position |
+| `record` | Turns record on. From a stop it counts in and rolls, and while rolling it punches in at once |
+| `punch_out`, `stop` | Turn record off. `stop` also stops the song |
+| `locate` | Moves to a position |
+| `arm`, `disarm` | Choose the tracks that capture, even in the middle of a punch |
+| `set_punch`, `clear_punch` | Limit capture to a span |
+| `set_loop`, `clear_loop` | Repeat a span |
+| `set_count_in`, `clear_count_in` | Give the count-in's beats, and its whole length in samples |
+
+| Instruction, in the order that they come on one sample | What the workstation does |
+|-|-|
+| `close_take` | Stops writing to a take, and keeps it |
+| `play`, `stop` | Plays from a position, which begins a numbered pass, or stops playing |
+| `click` | Sounds a beat of the count-in |
+| `monitor` | Switches a track to `live` or `playback`. Every track begins on `playback` |
+| `capture` | Begins writing a track's input to a new take |
+
+`punch_Controller_takes_of_pass` lists one pass's takes, and `punch_Controller_takes` lists them all. out/punch.h documents every function and type.
+
+- **A bad event fails the whole block,** and the failure has its index and flaw. Nothing has changed, so give the block again without it. Only a `kind` that isn't in the header, or running out of memory, aborts the process.
+- **Use a controller on one thread at a time.** The slices that it returns last until the next `process` or `reserve`.
+- **`process` doesn't allocate within what was reserved.** Past that it allocates, and loses nothing. Its time grows with the number of tracks, and was measured at about 0.6 microseconds a block for 128.
+- **If the audio device dies,** process a block of one sample with a `stop` in it to close the open takes.
+
+## What's proved
+The controller runs a block as stretches in which nothing changes. These hold for any events and any block sizes:
+- In each stretch, a track captures exactly when it's armed, the song is rolling, record is on, and the position is inside any punch points. A track that's capturing is live.
+- No take begins unless its track was armed and record was pressed.
+- Cutting a stretch in two makes no punch, loop jump or click at the cut, and leaves the song where the whole stretch would have.
+- Rolling to the loop's end starts a new pass at its start. A take grows only in its own pass, and a pass's list has all its takes and no others.
+- No take is ever dropped or shortened, and a closed one never changes.
+- When a block changes a track's source or its open take, the last instruction about that says what it now is.
+- A block is refused exactly when it has a bad event, and that changes nothing but to empty the instructions.
+- `process` always ends, and no index or sum goes out of range, short of 2^63 passes.
+
+## What's only tested
+- What each button does, the count-in's timing, the `play`, `stop` and `click` instructions, every instruction's offset and order, and what's heard outside the punch. So it's tested, and not proved, that a whole session comes out the same at every block size: [tests/](tests) compares sessions with a model that works one sample at a time.
+- The C interface, and that `process` doesn't allocate within the reserve. [hosts/c/tests.c](hosts/c/tests.c) records an hour on 128 tracks, 65,535 tracks at once, and a million passes in one block.
