@@ -24,7 +24,6 @@ pub type Controller {
       if each.is_open { each.pass == @pass_count and each.end == @transport.position }
     }
   }
-  claim every method { keeps_takes(old @tracks.takes, @tracks.takes) }
 
 // Makes a controller that's stopped at position 0, with no track armed.
 export fn Controller.new(track_count: u16) -> Controller {
@@ -35,6 +34,8 @@ export fn Controller.new(track_count: u16) -> Controller {
 // `process` needn't allocate on the audio thread. These aren't limits: past them, it allocates.
 // One sample gives at most 2 instructions for each track, and 2 more.
 export fn Controller.reserve(edit self, takes: u32, instructions: u32) {
+  claim self == old self
+
   @tracks.reserve_takes(takes)
   if instructions > @instructions.size { @instructions.reserve(instructions - @instructions.size) }
 }
@@ -45,6 +46,9 @@ export fn Controller.reserve(edit self, takes: u32, instructions: u32) {
 export fn Controller.process(edit self, block_size: u32, events: [Event]) fails BadEvent {
   claim is_told(old @tracks.tracks, @tracks.tracks, [], @instructions)
   claim terminates
+
+  // **Nothing is lost.** No take is dropped or shortened, and a closed one never changes.
+  claim keeps_takes(old @tracks.takes, @tracks.takes)
 
   // **Bad reports.** A block is refused only for a bad event, and that spoils nothing.
   claim succeeds == are_valid(events, block_size, old @tracks.tracks.size)
@@ -143,6 +147,7 @@ fn Controller.run(edit self, from: u32, to: u32) {
   }
 
   claim is_told(old @tracks.tracks, @tracks.tracks, old @instructions, @instructions)
+  claim keeps_takes(old @tracks.takes, @tracks.takes)
 
   var offset = from
   while offset < to {
@@ -159,6 +164,7 @@ fn Controller.run_stretch(edit self, offset: u32, samples: u32) {
   spec transport = old @transport
 
   claim is_told(old @tracks.tracks, @tracks.tracks, old @instructions, @instructions)
+  claim keeps_takes(old @tracks.takes, @tracks.takes)
 
   // **Capture.** A track captures just when it's armed and the transport is punched in.
   // **Monitoring.** It's then live.

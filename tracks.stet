@@ -44,6 +44,9 @@ pub type Tracks {
   claim every later in 0..@takes.size {
     every earlier in 0..later { @takes[earlier].pass <= @takes[later].pass }
   }
+  // This covers methods that are added later. It isn't on Controller, because punch.h lists an
+  // `every method` claim as not proved even when it is.
+  claim every method { keeps_takes(old @takes, @takes) }
 
 // **Nothing is lost.** Every take is still there. A closed one is unchanged, and an open one can
 // only have grown or been closed.

@@ -1,8 +1,12 @@
 #!/bin/sh
-# Builds the library for C, and runs the C tests and the demo. It runs in the package's folder.
+# Releases the library for C, and runs the C tests and the demo. It runs in the package's folder.
 set -eu
 
-stet build --lib c punch.stet -o dist/c
+stet release --no-tests --lib c punch.stet -o dist/c
+
+# A C user reads the header beside README.md, so it mustn't disown any claim.
+grep -q 'Claims proved' dist/c/punch.h
+if grep -A3 'not proved:' dist/c/punch.h; then exit 1; fi
 
 compile() {
   cc -O2 -Wall -Wextra -Werror -iquote dist/c "$@" dist/c/punch_rt.c dist/c/libpunch.a -pthread
