@@ -21,9 +21,9 @@ int main(void) {
   punch_Controller_reserve(&controller, 4096, 256);  // Room for takes, and for a block's instructions.
 
   punch_Event events[] = {
-    {0, {.kind = punch_Command_arm, .arm = 3}},
-    {0, {.kind = punch_Command_set_punch, .set_punch = {.start = 100, .end = 400}}},
-    {10, {.kind = punch_Command_record}},
+    {0, {.kind = punch_command_arm, .arm = 3}},
+    {0, {.kind = punch_command_set_punch, .set_punch = {.start = 100, .end = 400}}},
+    {10, {.kind = punch_command_record}},
   };
   punch_NothingOrBadEvent result = punch_Controller_process(&controller, 512, (punch_EventSlice){events, 3});
   if (result.kind == punch_NothingOrBadEvent_failed) return 1;
@@ -61,7 +61,7 @@ Positions count samples from the start of the song, and a span includes its star
 
 `punch_Controller_takes_of_pass` lists one pass's takes, and `punch_Controller_takes` lists them all. out/punch.h documents every function and type.
 
-- **A bad event fails the whole block,** and the failure has its index and flaw. Nothing has changed, so give the block again without it. Only a `kind` that isn't in the header, or running out of memory, aborts the process.
+- **A bad event fails the whole block,** and the failure has its index and flaw. Nothing has changed, so give the block again without it. That goes for any bytes in an event, even an unknown `kind`. The library can't check a pointer or a slice's size, and running out of memory aborts the process.
 - **Use a controller on one thread at a time.** The slices that it returns last until the next `process` or `reserve`.
 - **`process` doesn't allocate within what was reserved.** Past that it allocates, and loses nothing. Its time grows with the number of tracks, and was measured at about 0.6 microseconds a block for 128.
 - **If the audio device dies,** process a block of one sample with a `stop` in it to close the open takes.

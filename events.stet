@@ -1,5 +1,5 @@
-// What the workstation reports. These types have no ranges, because a value from C that broke one
-// would abort the workstation. `check_events` checks them instead.
+// What the workstation reports. What C passes has no ranges or cases, because a value that broke
+// one would abort the workstation. `check_events` checks them instead.
 
 // Positions count samples from the start of the song. The last sample is just before this one.
 pub const end_of_timeline = Int.max_value()
@@ -14,33 +14,95 @@ pub data CountIn { beats: u16, samples: u32 }
 
 pub fn CountIn.is_valid(self) -> Bool { 1 <= @beats <= @samples }
 
-pub type Command =
-  // Rolls from the current position.
+// The kinds of command.
+
+// Rolls from the current position.
+export const command_play: u8 = 0
+
+// Turns record on, and rolls after any count-in. Pressed while rolling, it punches in.
+export const command_record: u8 = 1
+
+// Turns record off, and keeps rolling.
+export const command_punch_out: u8 = 2
+
+// Turns record off, and stops where the song is.
+export const command_stop: u8 = 3
+
+// Moves to a position.
+export const command_locate: u8 = 4
+
+// Lets a track capture. Tracks are numbered from 0.
+export const command_arm: u8 = 5
+
+// Stops a track from capturing.
+export const command_disarm: u8 = 6
+
+// Limits capture to these punch points.
+export const command_set_punch: u8 = 7
+
+// Lets capture happen anywhere.
+export const command_clear_punch: u8 = 8
+
+// Makes the song jump back to the span's start each time that it rolls to its end.
+export const command_set_loop: u8 = 9
+
+// Lets the song roll on.
+export const command_clear_loop: u8 = 10
+
+// Counts in whenever record is pressed while the song is stopped.
+export const command_set_count_in: u8 = 11
+
+// Lets record roll at once.
+export const command_clear_count_in: u8 = 12
+
+// `kind` is one of the `command_` constants. Only the field of the same name is read, if there is
+// one.
+pub data Command {
+  kind: u8,
+  locate: Int = 0,
+  arm: Int = 0,
+  disarm: Int = 0,
+  set_punch: Span = Span { start: 0, end: 0 },
+  set_loop: Span = Span { start: 0, end: 0 },
+  set_count_in: CountIn = CountIn { beats: 0, samples: 0 },
+}
+
+// What a command asks for. C can't pass this itself, since a case that didn't exist would abort the
+// workstation before any code here could refuse it.
+pub type Request =
   | play
-  // Turns record on, and rolls after any count-in. Pressed while rolling, it punches in.
   | record
-  // Turns record off, and keeps rolling.
   | punch_out
-  // Turns record off, and stops where the song is.
   | stop
-  // Moves to a position.
   | locate(Int)
-  // Lets a track capture. Tracks are numbered from 0.
   | arm(Int)
-  // Stops a track from capturing.
   | disarm(Int)
-  // Limits capture to these punch points.
   | set_punch(Span)
-  // Lets capture happen anywhere.
   | clear_punch
-  // Makes the song jump back to the span's start each time that it rolls to its end.
   | set_loop(Span)
-  // Lets the song roll on.
   | clear_loop
-  // Counts in whenever record is pressed while the song is stopped.
   | set_count_in(CountIn)
-  // Lets record roll at once.
   | clear_count_in
+
+// Returns none if the kind is unknown.
+pub fn Command.request(self) -> Request? {
+  match @kind {
+    events.command_play => :play
+    events.command_record => :record
+    events.command_punch_out => :punch_out
+    events.command_stop => :stop
+    events.command_locate => :locate(@locate)
+    events.command_arm => :arm(@arm)
+    events.command_disarm => :disarm(@disarm)
+    events.command_set_punch => :set_punch(@set_punch)
+    events.command_clear_punch => :clear_punch
+    events.command_set_loop => :set_loop(@set_loop)
+    events.command_clear_loop => :clear_loop
+    events.command_set_count_in => :set_count_in(@set_count_in)
+    events.command_clear_count_in => :clear_count_in
+    else => none
+  }
+}
 
 // A command that takes effect just before the block's sample at `offset`.
 pub data Event { offset: u32, command: Command }
@@ -58,6 +120,8 @@ pub type Flaw =
   | bad_span
   // The count-in has no beats, or more beats than samples.
   | bad_count_in
+  // The command's kind isn't one of the `command_` constants.
+  | unknown_kind
 
 // Says which event a block was refused for, and why.
 pub data BadEvent { index: Int, flaw: Flaw }
@@ -66,12 +130,13 @@ pub spec fn are_valid(events: [Event], block_size: u32, track_count: Int) -> Boo
   every index, event in events {
     event.offset < block_size
       and (index == 0 or events[index - 1].offset <= event.offset)
-      and is_valid_command(event.command, track_count)
+      and event.command.request() is some(request)
+      and is_valid_request(request, track_count)
   }
 }
 
-pub spec fn is_valid_command(command: Command, track_count: Int) -> Bool {
-  match command {
+pub spec fn is_valid_request(request: Request, track_count: Int) -> Bool {
+  match request {
     :locate(position) => 0 <= position < end_of_timeline
     :arm(track) | :disarm(track) => 0 <= track < track_count
     :set_punch(span) | :set_loop(span) => 0 <= span.start < span.end
@@ -91,11 +156,12 @@ pub fn check_events(events: [Event], block_size: u32, track_count: Int) fails Ba
       fail BadEvent { index, flaw: :out_of_order }
     }
 
-    if event.command.flaw(track_count) is some(flaw) { fail BadEvent { index, flaw } }
+    request = event.command.request() else fail BadEvent { index, flaw: :unknown_kind }
+    if request.flaw(track_count) is some(flaw) { fail BadEvent { index, flaw } }
   }
 }
 
-fn Command.flaw(self, track_count: Int) -> Flaw? {
+fn Request.flaw(self, track_count: Int) -> Flaw? {
   match self {
     :locate(position) => if 0 <= position < end_of_timeline { none } else { :bad_position }
     :arm(track) | :disarm(track) => if 0 <= track < track_count { none } else { :unknown_track }

@@ -3,7 +3,7 @@
 // A panic would abort the workstation in the middle of a take.
 must only panic explicitly
 
-import ./events { BadEvent, Command, Event, are_valid, check_events, is_valid_command }
+import ./events { BadEvent, Request, Event, are_valid, check_events, is_valid_request }
 import ./instructions { Instruction, Pass, Take }
 import ./tracks { Tracks, is_told, keeps_takes }
 import ./transport { Transport }
@@ -80,7 +80,7 @@ export fn Controller.process(edit self, block_size: u32, events: [Event]) fails 
       }
 
     @run(offset, event.offset)
-    @apply(event.command)
+    @apply(event.command.request() else never)
     offset = event.offset
   }
 
@@ -88,11 +88,12 @@ export fn Controller.process(edit self, block_size: u32, events: [Event]) fails 
 }
 
 spec fn was_armed(before: Tracks, events: [Event], track: Int) -> Bool {
-  before.tracks.get(track)?.is_armed == true or events.any(event => event.command == :arm(track))
+  before.tracks.get(track)?.is_armed == true
+    or events.any(event => event.command.request() == :arm(track))
 }
 
 spec fn was_record_pressed(before: Transport, events: [Event]) -> Bool {
-  before.is_record_on or events.any(event => event.command == :record)
+  before.is_record_on or events.any(event => event.command.request() == :record)
 }
 
 // Returns the latest block's instructions, in the order to carry them out.
@@ -112,16 +113,16 @@ export fn Controller.takes_of_pass(self, pass: Int) -> [Take] { @tracks.takes_of
 
 // A command gives no instructions itself. They're worked out when a sample follows, so commands on
 // one sample have only their combined effect.
-fn Controller.apply(edit self, command: Command) {
-  proved require is_valid_command(command, @tracks.tracks.size)
+fn Controller.apply(edit self, request: Request) {
+  proved require is_valid_request(request, @tracks.tracks.size)
 
   // A track is armed or disarmed only by a command that names it.
   claim every index, was in old @tracks.tracks {
     @tracks.tracks[index].is_armed
-      == (command == :arm(index) or (was.is_armed and command != :disarm(index)))
+      == (request == :arm(index) or (was.is_armed and request != :disarm(index)))
   }
 
-  match command {
+  match request {
     :play => @transport.play()
     :record => @transport.record()
     :punch_out => @transport.punch_out()

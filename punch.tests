@@ -1,9 +1,10 @@
-import ./events { CountIn, Flaw, Span, end_of_timeline }
+import ./events { Command, CountIn, Flaw, Span, end_of_timeline }
 import ./instructions { Action, Monitor, Source }
+import ./tests/commands { event_at }
 
 // Processes one block. Events and instructions are written as pairs that begin with the offset.
-fn Controller.block(edit self, size: u32, events: [(u32, Command)] = []) -> List<(u32, Action)> {
-  @process(size, events.map(((offset, command)) => Event { offset, command }))
+fn Controller.block(edit self, size: u32, events: [(u32, Request)] = []) -> List<(u32, Action)> {
+  @process(size, events.map(((offset, request)) => event_at(offset, request)))
   @instructions().map(instruction => (instruction.offset, instruction.action))
 }
 
@@ -11,7 +12,7 @@ fn play(number: Int, start: Int) -> Action { :play(Pass { number, start }) }
 
 fn span(start: Int, end: Int) -> Span { Span { start, end } }
 
-fn count_in(beats: u16, samples: u32) -> Command { :set_count_in(CountIn { beats, samples }) }
+fn count_in(beats: u16, samples: u32) -> Request { :set_count_in(CountIn { beats, samples }) }
 
 fn hear(track: Int, source: Source) -> Action { :monitor(Monitor { track, source }) }
 
@@ -54,7 +55,7 @@ test "the song stops at the end of the timeline" {
 }
 
 test "a block with a bad event is refused whole" {
-  cases: List<(u32, Command, Flaw)> = [
+  cases: List<(u32, Request, Flaw)> = [
     (64, :stop, :outside_block),
     (4, :stop, :out_of_order),
     (5, :locate(-1), :bad_position),
@@ -73,6 +74,16 @@ test "a block with a bad event is refused whole" {
     expect controller.block(64, [(5, :play), (offset, command)]) fails BadEvent { index: 1, flaw }
     expect controller == Controller.new(2)
   }
+}
+
+test "a command of an unknown kind is refused" {
+  kind = u8(each(13..=255))
+  var controller = Controller.new(2)
+  expect controller.process(64, [
+    event_at(5, :play),
+    Event { offset: 5, command: Command { kind } },
+  ]) fails BadEvent { index: 1, flaw: :unknown_kind }
+  expect controller == Controller.new(2)
 }
 
 test "a punch on the fly captures the armed track, with its microphone live" {
@@ -273,7 +284,7 @@ test "stopping on the count-in's last sample leaves no pass" {
 }
 
 test "a count-in that's under way keeps its time, whatever else is pressed" {
-  command: Command = each(:play, :record, :punch_out, :locate(0), :clear_count_in, count_in(3, 9))
+  command: Request = each(:play, :record, :punch_out, :locate(0), :clear_count_in, count_in(3, 9))
   var controller = Controller.new(0)
   expect controller.block(64, [(0, count_in(2, 20)), (0, :record), (3, command)])
     == [(0, :click(1)), (10, :click(2)), (20, play(1, 0))]

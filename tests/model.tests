@@ -1,7 +1,7 @@
 // A slow, plain version of the controller. It decides every sample afresh, has no blocks and no
 // instructions, and calls none of the library's code.
 
-import /events { Command, CountIn, Span }
+import /events { Request, CountIn, Span }
 import /instructions { Source, Take }
 
 // All that the workstation does on one sample.
@@ -32,7 +32,7 @@ pub type Model {
 
 pub fn Model.new(track_count: Int) -> Model { Model { track_count } }
 
-pub fn Model.apply(edit self, command: Command) {
+pub fn Model.apply(edit self, command: Request) {
   match command {
     :play => @start(none)
     :record => {

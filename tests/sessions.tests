@@ -2,9 +2,10 @@
 // the model's.
 
 import random
-import /events { Command, CountIn, Event, Span }
+import /events { Request, CountIn, Event, Span }
 import /instructions { Action, Instruction, Source, Take }
 import /punch { Controller }
+import ./commands { event_at }
 import ./model { Model, Sample }
 
 const track_count = 3
@@ -70,7 +71,7 @@ fn Workstation.carry_out(edit self, action: Action) {
 }
 
 // The script has the commands for each sample of the session.
-fn check_session(script: [List<Command>], block_sizes: [u32]) {
+fn check_session(script: [List<Request>], block_sizes: [u32]) {
   var controller = Controller.new(track_count), model = Model.new(track_count)
   var workstation = Workstation {}
   var rest = script[..], block = 0
@@ -79,7 +80,7 @@ fn check_session(script: [List<Command>], block_sizes: [u32]) {
     var events = List<Event>(), expected = List<Sample>()
     for offset in 0..size {
       for command in rest[offset] {
-        events.push(Event { offset, command })
+        events.push(event_at(offset, command))
         model.apply(command)
       }
 
@@ -100,7 +101,7 @@ fn check_session(script: [List<Command>], block_sizes: [u32]) {
 }
 
 // The numbers are small, so that boundaries often fall on each other and on commands.
-fn random_command(edit rng: random.Rng) -> Command {
+fn random_command(edit rng: random.Rng) -> Request {
   start = rng.below(12)
   span = Span { start, end: start + 1 + rng.below(8) }
   beats = u16(1 + rng.below(4))
@@ -126,7 +127,7 @@ test "a random session matches the model, whatever the block size" {
   var rng = random.new(seed)
 
   // Some sessions are busy, with several commands on a sample, and some are quiet.
-  var script = List.filled(300, List<Command>())
+  var script = List.filled(300, List<Request>())
   for _ in 0..10 + rng.below(if seed % 2 == 0 { 40 } else { 400 }) {
     at = rng.below(script.size)
     script[at].push(random_command(edit rng))
@@ -141,7 +142,7 @@ test "a random session matches the model, whatever the block size" {
 test "every way that a small loop and punch can overlap matches the model" {
   loop_start = each(0..4)
   punch_start = each(0..5)
-  commands: List<Command> = [
+  commands: List<Request> = [
     :arm(1),
     :set_loop(Span { start: loop_start, end: each(loop_start + 1..5) }),
     :set_punch(Span { start: punch_start, end: each(punch_start + 1..6) }),
@@ -149,6 +150,6 @@ test "every way that a small loop and punch can overlap matches the model" {
     :record,
   ]
 
-  script = [commands] + List.filled(12, List<Command>())
+  script = [commands] + List.filled(12, List<Request>())
   for size in 1..=13 { check_session(script, [u32(size)]) }
 }

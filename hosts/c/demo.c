@@ -17,13 +17,13 @@ static const struct {
   int64_t time;
   punch_Command command;
 } script[] = {
-  {0, {.kind = punch_Command_arm, .arm = VOCAL}},
-  {0, {.kind = punch_Command_set_count_in, .set_count_in = {.beats = 4, .samples = 2 * SECOND}}},
-  {0, {.kind = punch_Command_set_loop, .set_loop = {.start = 10 * SECOND, .end = 14 * SECOND}}},
-  {0, {.kind = punch_Command_set_punch, .set_punch = {.start = 11 * SECOND, .end = 13 * SECOND}}},
-  {0, {.kind = punch_Command_locate, .locate = 10 * SECOND}},
-  {1000, {.kind = punch_Command_record}},
-  {560123, {.kind = punch_Command_stop}},
+  {0, {.kind = punch_command_arm, .arm = VOCAL}},
+  {0, {.kind = punch_command_set_count_in, .set_count_in = {.beats = 4, .samples = 2 * SECOND}}},
+  {0, {.kind = punch_command_set_loop, .set_loop = {.start = 10 * SECOND, .end = 14 * SECOND}}},
+  {0, {.kind = punch_command_set_punch, .set_punch = {.start = 11 * SECOND, .end = 13 * SECOND}}},
+  {0, {.kind = punch_command_locate, .locate = 10 * SECOND}},
+  {1000, {.kind = punch_command_record}},
+  {560123, {.kind = punch_command_stop}},
 };
 enum { SCRIPT_SIZE = sizeof script / sizeof script[0] };
 

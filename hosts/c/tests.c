@@ -24,14 +24,14 @@ static void test_a_bad_event_is_refused_and_the_song_goes_on(void) {
   punch_Controller controller;
   punch_Controller_new(2, &controller);
 
-  punch_Event play[] = {{10, {.kind = punch_Command_play}}};
+  punch_Event play[] = {{10, {.kind = punch_command_play}}};
   punch_InstructionSlice instructions = process(&controller, 64, play, COUNT(play));
   EXPECT(instructions.size == 1 && instructions.data[0].offset == 10);
   EXPECT(instructions.data[0].action.kind == punch_Action_play);
 
   punch_Event bad[] = {
-    {0, {.kind = punch_Command_stop}},
-    {1, {.kind = punch_Command_locate, .locate = INT64_MIN}},
+    {0, {.kind = punch_command_stop}},
+    {1, {.kind = punch_command_locate, .locate = INT64_MIN}},
   };
   punch_NothingOrBadEvent result =
     punch_Controller_process(&controller, 64, (punch_EventSlice){bad, COUNT(bad)});
@@ -41,6 +41,27 @@ static void test_a_bad_event_is_refused_and_the_song_goes_on(void) {
 
   EXPECT(process(&controller, 64, NULL, 0).size == 0);
   EXPECT(punch_Controller_position(&controller) == 54 + 64);
+  punch_drop_Controller(&controller);
+}
+
+static void test_an_unknown_kind_is_refused_and_the_take_goes_on(void) {
+  punch_Controller controller;
+  punch_Controller_new(1, &controller);
+
+  punch_Event record[] = {{0, {.kind = punch_command_arm, .arm = 0}}, {0, {.kind = punch_command_record}}};
+  process(&controller, 64, record, COUNT(record));
+
+  for (int kind = 13; kind <= UINT8_MAX; kind++) {
+    punch_Event bad[] = {{0, {.kind = punch_command_stop}}, {1, {.kind = (uint8_t)kind}}};
+    punch_NothingOrBadEvent result =
+      punch_Controller_process(&controller, 64, (punch_EventSlice){bad, COUNT(bad)});
+    EXPECT(result.kind == punch_NothingOrBadEvent_failed);
+    EXPECT(result.failed.index == 1 && result.failed.flaw == punch_Flaw_unknown_kind);
+  }
+
+  EXPECT(process(&controller, 64, NULL, 0).size == 0);
+  punch_TakeSlice takes = punch_Controller_takes(&controller);
+  EXPECT(takes.size == 1 && takes.data[0].end == 128 && takes.data[0].is_open);
   punch_drop_Controller(&controller);
 }
 
@@ -64,16 +85,16 @@ static void record_loop(punch_Controller *controller, int track_count, int64_t l
   punch_Event *events = calloc(track_count + 2, sizeof *events);
   EXPECT(events);
   for (int track = 0; track < track_count; track++) {
-    events[track].command = (punch_Command){.kind = punch_Command_arm, .arm = track};
+    events[track].command = (punch_Command){.kind = punch_command_arm, .arm = track};
   }
-  events[track_count].command = (punch_Command){.kind = punch_Command_set_loop, .set_loop = {0, loop_length}};
-  events[track_count + 1].command = (punch_Command){.kind = punch_Command_record};
+  events[track_count].command = (punch_Command){.kind = punch_command_set_loop, .set_loop = {0, loop_length}};
+  events[track_count + 1].command = (punch_Command){.kind = punch_command_record};
   process(controller, 1, events, track_count + 2);
   free(events);
 
   int64_t left = loop_length * pass_count - 1;
   for (; left >= block_size; left -= block_size) process(controller, block_size, NULL, 0);
-  punch_Event stop = {(uint32_t)left, {.kind = punch_Command_stop}};
+  punch_Event stop = {(uint32_t)left, {.kind = punch_command_stop}};
   process(controller, block_size, &stop, 1);
 
   EXPECT(punch_Controller_pass_count(controller) == pass_count);
@@ -117,6 +138,7 @@ static void test_the_largest_block_holds_a_million_passes(void) {
 int main(void) {
   punch_use_allocator(&counting_allocator);
   test_a_bad_event_is_refused_and_the_song_goes_on();
+  test_an_unknown_kind_is_refused_and_the_take_goes_on();
   test_an_hour_within_the_reserve_never_touches_the_heap();
   test_the_most_tracks_lose_nothing_past_the_reserve();
   test_the_largest_block_holds_a_million_passes();

@@ -1,0 +1,29 @@
+// Writes a request as a workstation would.
+
+import /events { Command, Event, Request }
+
+pub fn event_at(offset: u32, request: Request) -> Event {
+  Event { offset, command: command_for(request) }
+}
+
+fn command_for(request: Request) -> Command {
+  match request {
+    :play => Command { kind: events.command_play }
+    :record => Command { kind: events.command_record }
+    :punch_out => Command { kind: events.command_punch_out }
+    :stop => Command { kind: events.command_stop }
+    :locate(locate) => Command { kind: events.command_locate, locate }
+    :arm(arm) => Command { kind: events.command_arm, arm }
+    :disarm(disarm) => Command { kind: events.command_disarm, disarm }
+    :set_punch(set_punch) => Command { kind: events.command_set_punch, set_punch }
+    :clear_punch => Command { kind: events.command_clear_punch }
+    :set_loop(set_loop) => Command { kind: events.command_set_loop, set_loop }
+    :clear_loop => Command { kind: events.command_clear_loop }
+    :set_count_in(set_count_in) => Command { kind: events.command_set_count_in, set_count_in }
+    :clear_count_in => Command { kind: events.command_clear_count_in }
+  }
+}
+
+test "a command is read by its kind and its own field" (request: Request) {
+  expect command_for(request).request() == request
+}
