@@ -112,6 +112,19 @@ test "stopping closes the take with all that it captured, and turns record off" 
   expect controller.takes() == [closed]
 }
 
+test "a take that's longer than the largest block ends when it's told to, with its whole span" {
+  ending: Request = each(:punch_out, :stop, :disarm(0))
+  var controller = Controller.new(1)
+  _ = controller.block(u32.max_value(), [(0, :arm(0)), (0, :record)])
+  expect controller.block(u32.max_value()) == []
+
+  end = 3 * Int(u32.max_value()) - 1
+  closed = Take { id: 0, track: 0, pass: 1, start: 0, end, is_open: false }
+  last = u32.max_value() - 1
+  expect controller.block(u32.max_value(), [(last, ending)])[0] == (last, :close_take(closed))
+  expect controller.takes() == [closed]
+}
+
 test "nothing is captured when no track is armed" {
   var controller = Controller.new(2)
   expect controller.block(64, [(0, :record)]) == [(0, play(1, 0))]

@@ -36,7 +36,7 @@ pub fn Model.apply(edit self, command: Request) {
   match command {
     :play => @start(none)
     :record => {
-      @is_record_on = true
+      @is_record_on = @position < Int.max_value()
       @start(@count_in)
     }
     :punch_out => @is_record_on = false
@@ -54,7 +54,7 @@ pub fn Model.apply(edit self, command: Request) {
 }
 
 fn Model.start(edit self, count_in: CountIn?) {
-  if @is_running { return }
+  if @is_running or @position == Int.max_value() { return }
 
   (@is_running, @has_jumped) = (true, true)
   @clicks.clear()
@@ -83,6 +83,7 @@ pub fn Model.next_sample(edit self) -> Sample {
     sample.playing = (@pass, @position)
     @position += 1
     if @loop_span is some(span) and @position == span.end { @apply(:locate(span.start)) }
+    if @position == Int.max_value() { @apply(:stop) }
   }
 
   sample

@@ -100,9 +100,14 @@ fn check_session(script: [List<Request>], block_sizes: [u32]) {
   }
 }
 
-// The numbers are small, so that boundaries often fall on each other and on commands.
-fn random_command(edit rng: random.Rng) -> Request {
-  start = rng.below(12)
+// Every position is within this many samples of the session's origin, so that boundaries often fall
+// on each other and on commands.
+const reach = 19
+
+type Origin = Int where 0 <= it <= Int.max_value() - reach
+
+fn random_command(edit rng: random.Rng, origin: Origin) -> Request {
+  start = origin + rng.below(12)
   span = Span { start, end: start + 1 + rng.below(8) }
   beats = u16(1 + rng.below(4))
   match rng.below(19) {
@@ -122,21 +127,34 @@ fn random_command(edit rng: random.Rng) -> Request {
   }
 }
 
-test "a random session matches the model, whatever the block size" {
-  seed = each(0..150)
+fn check_random_session(seed: Int, origin: Origin) {
   var rng = random.new(seed)
 
   // Some sessions are busy, with several commands on a sample, and some are quiet.
   var script = List.filled(300, List<Request>())
+  script[0].push(:locate(origin))
   for _ in 0..10 + rng.below(if seed % 2 == 0 { 40 } else { 400 }) {
     at = rng.below(script.size)
-    script[at].push(random_command(edit rng))
+    script[at].push(random_command(edit rng, origin))
   }
 
   check_session(script, [1])
   check_session(script, [300])
   check_session(script, [u32(2 + rng.below(20))])
   check_session(script, [u32(1 + rng.below(40)), 0, u32(rng.below(9)), u32(rng.below(9))])
+}
+
+test "a random session matches the model, whatever the block size" {
+  check_random_session(each(0..150), 0)
+}
+
+test "so does one that crosses a round number, or runs off the end of the timeline" {
+  edge = each(1 << 16, 100_000, 1 << 24, 1 << 31, 1 << 32, 1 << 53, Int.max_value())
+  check_random_session(each(0..20), edge - reach)
+}
+
+test "so does one anywhere in the song" (seed: u32, origin: Origin) {
+  check_random_session(seed, origin)
 }
 
 test "every way that a small loop and punch can overlap matches the model" {
