@@ -116,6 +116,8 @@ export fn Controller.takes_of_pass(self, pass: Int) -> [Take] { @tracks.takes_of
 fn Controller.apply(edit self, request: Request) {
   proved require is_valid_request(request, @tracks.tracks.size)
 
+  claim @transport.song() == (old @transport).song().given(request)
+
   // A track is armed or disarmed only by a command that names it.
   claim every index, was in old @tracks.tracks {
     @tracks.tracks[index].is_armed

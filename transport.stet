@@ -2,6 +2,7 @@
 
 import ./countdown { Countdown, ValidCountIn }
 import ./events { Span, end_of_timeline }
+import ./rules/song { Phase, Song }
 
 pub type Position = Int where 0 <= it <= end_of_timeline
 
@@ -24,6 +25,25 @@ pub type Transport {
   pub readonly count_in: ValidCountIn? = none,
 }
   claim @motion is :stopped or @position < end_of_timeline
+
+// Returns the transport in the terms of the rules.
+pub spec fn Transport.song(self) -> Song {
+  phase: Phase = match @motion {
+    :stopped => :stopped
+    :counting_in(countdown) => :counting_in(countdown.count_in, countdown.elapsed)
+    :starting_pass => :starting_pass
+    :rolling => :rolling
+  }
+
+  Song {
+    phase,
+    position: @position,
+    is_record_on: @is_record_on,
+    punch: @punch,
+    loop_span: @loop_span,
+    count_in: @count_in,
+  }
+}
 
 pub fn Transport.new() -> Transport { Transport {} }
 
