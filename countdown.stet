@@ -37,3 +37,14 @@ pub fn Countdown.after(self, samples: Int) -> Countdown? {
 fn beat_start(count_in: ValidCountIn, beat: u16) -> Int {
   Int(beat) * count_in.samples / count_in.beats
 }
+
+// No other beat begins within the one that the countdown is in.
+pub proof fn beats_are_apart(countdown: Countdown) {
+  spec count_in = countdown.count_in
+
+  claim every beat in 0..Int(count_in.beats) {
+    start = beat * count_in.samples / count_in.beats
+    (beat >= countdown.beat or start < beat_start(count_in, countdown.beat))
+      and (beat <= countdown.beat or start >= beat_start(count_in, countdown.beat + 1))
+  }
+}

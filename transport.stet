@@ -1,6 +1,8 @@
 // Where the song is and how it's moving. The transport knows nothing of blocks or tracks.
 
-import ./countdown { Countdown, ValidCountIn }
+part proofs/transport
+
+import ./countdown { Countdown, ValidCountIn, beats_are_apart }
 import ./events { Span, end_of_timeline }
 import ./rules/song { Phase, Song }
 
@@ -63,6 +65,9 @@ pub fn Transport.is_punched_in(self) -> Bool {
 
 // Returns the beat of the count-in to click on the next sample, if there is one.
 pub fn Transport.click(self) -> Int? {
+  claim every beat: Int { (result == beat) == @song().has_click(beat) }
+
+  proof if @motion is :counting_in(countdown) { beats_are_apart(countdown) }
   if @motion is :counting_in(countdown) { countdown.click() } else { none }
 }
 
@@ -114,6 +119,20 @@ pub fn Transport.steady_samples(self) -> Int {
   }
 }
 
+// Nothing is due in the samples that `advance` may skip.
+pub proof fn stretch_is_steady(transport: Transport, samples: Int) {
+  require samples <= transport.steady_samples()
+
+  claim transport.song().is_steady_for(samples)
+
+  if transport.motion is :counting_in(countdown) { beats_are_apart(countdown) }
+  prove every elapsed in 1..samples {
+    transport.song().after(elapsed).carries_on_from(transport.song())
+  } by {
+    coasts(transport, elapsed)
+  }
+}
+
 // Returns the nearest position ahead where something may change.
 fn Transport.next_boundary(self) -> Position {
   var boundary: Position = end_of_timeline
@@ -129,6 +148,9 @@ fn Transport.next_boundary(self) -> Position {
 pub fn Transport.advance(edit self, samples: Int) {
   require 0 < samples <= @steady_samples()
 
+  // Skipping ahead is the same as going a sample at a time.
+  claim @song() == (old self).song().after(samples)
+
   // The song moves on by exactly that many samples, unless it has reached the loop's end. Then, and
   // only then, it starts a pass from the loop's start.
   spec reached = old @position + samples
@@ -140,6 +162,7 @@ pub fn Transport.advance(edit self, samples: Int) {
     @position == reached and @motion == if reached == end_of_timeline { :stopped } else { :rolling }
   }
 
+  proof coasts(self, samples - 1)
   match @motion {
     :stopped => {}
     :counting_in(countdown) => {

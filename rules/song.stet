@@ -22,6 +22,20 @@ pub spec data Song {
 
 pub spec fn Song.is_playing(self) -> Bool { @phase is :starting_pass | :rolling }
 
+// Returns whether armed tracks capture this sample.
+pub spec fn Song.is_in_punch(self) -> Bool {
+  @is_playing()
+    and @is_record_on
+    and if @punch is some(punch) { punch.start <= @position < punch.end } else { true }
+}
+
+// **Count-in.** Returns whether that beat, counting from 1, sounds on this sample.
+pub spec fn Song.has_click(self, beat: Int) -> Bool {
+  @phase is :counting_in(count_in, elapsed)
+    and 1 <= beat <= count_in.beats
+    and elapsed == (beat - 1) * count_in.samples / count_in.beats
+}
+
 // **Buttons.** Returns the song on the same sample, once the request has taken effect.
 pub spec fn Song.given(self, request: Request) -> Song {
   can_start = @phase is :stopped and @position < end_of_timeline
@@ -49,4 +63,42 @@ pub spec fn Song.given(self, request: Request) -> Song {
     :set_count_in(count_in) => Song { ..self, count_in }
     :clear_count_in => Song { ..self, count_in: none }
   }
+}
+
+// **Time.** Returns the song on the next sample.
+pub spec fn Song.next(self) -> Song {
+  match @phase {
+    :stopped => self
+    :counting_in(count_in, elapsed) if elapsed + 1 < count_in.samples => Song {
+      ..self,
+      phase: :counting_in(count_in, elapsed + 1),
+    }
+    :counting_in(_, _) => Song { ..self, phase: :starting_pass }
+    :starting_pass | :rolling => {
+      position = @position + 1
+      if @loop_span is some(span) and position == span.end {
+        Song { ..self, position: span.start, phase: :starting_pass }
+      } else if position == end_of_timeline {
+        Song { ..self, position, phase: :stopped, is_record_on: false }
+      } else {
+        Song { ..self, position, phase: :rolling }
+      }
+    }
+  }
+}
+
+pub spec fn Song.after(self, samples: Int) -> Song {
+  if samples <= 0 { self } else { @after(samples - 1).next() }
+}
+
+// Returns whether no punch, pass, stop or click falls on any of that many samples but the first.
+pub spec fn Song.is_steady_for(self, samples: Int) -> Bool {
+  every elapsed in 1..samples { @after(elapsed).carries_on_from(self) }
+}
+
+pub spec fn Song.carries_on_from(self, first: Song) -> Bool {
+  @is_playing() == first.is_playing()
+    and @is_in_punch() == first.is_in_punch()
+    and @phase is not :starting_pass
+    and every beat: Int { not @has_click(beat) }
 }
