@@ -1,12 +1,16 @@
 // Tells a recording program when to roll, capture and switch what the musician hears.
 
+part proofs/punch
+
 // A panic would abort the workstation in the middle of a take.
 must only panic explicitly
 
 import ./events { BadEvent, Request, Event, are_valid, check_events, is_valid_request }
 import ./instructions { Instruction, Pass, Take }
-import ./tracks { Tracks, is_told, keeps_takes }
-import ./transport { Transport }
+import ./proofs/stretches { lengthened, runs_in_one_step, stretched }
+import ./rules/session { Session }
+import ./tracks { Track, Tracks, is_told, keeps_takes, recording, waiting_tracks }
+import ./transport { Transport, stretch_is_steady }
 
 pub type Controller {
   transport: Transport = Transport.new(),
@@ -24,6 +28,17 @@ pub type Controller {
       if each.is_open { each.pass == @pass_count and each.end == @transport.position }
     }
   }
+
+// Returns the controller in the terms of the rules.
+pub spec fn Controller.session(self) -> Session {
+  Session {
+    song: @transport.song(),
+    lanes: @tracks.tracks.map(track => track.lane()),
+    takes: @tracks.takes.map(each => recording(each)),
+    pass_count: @pass_count,
+    was_playing: @is_playing,
+  }
+}
 
 // Makes a controller that's stopped at position 0, with no track armed.
 export fn Controller.new(track_count: u16) -> Controller {
@@ -116,7 +131,7 @@ export fn Controller.takes_of_pass(self, pass: Int) -> [Take] { @tracks.takes_of
 fn Controller.apply(edit self, request: Request) {
   proved require is_valid_request(request, @tracks.tracks.size)
 
-  claim @transport.song() == (old @transport).song().given(request)
+  claim @session() == (old self).session().given(request)
 
   // A track is armed or disarmed only by a command that names it.
   claim every index, was in old @tracks.tracks {
@@ -165,7 +180,9 @@ fn Controller.run_stretch(edit self, offset: u32, samples: u32) {
   require 0 < samples <= @transport.steady_samples()
 
   spec transport = old @transport
+  spec start = (old self).session()
 
+  claim @session() == start.after(samples)
   claim is_told(old @tracks.tracks, @tracks.tracks, old @instructions, @instructions)
   claim keeps_takes(old @tracks.takes, @tracks.takes)
 
@@ -188,17 +205,31 @@ fn Controller.run_stretch(edit self, offset: u32, samples: u32) {
     @tracks.takes[id].start == transport.position
   }
 
+  proof stretch_is_steady(@transport, samples)
+  proof runs_in_one_step(start, samples)
   @instruct(offset)
   @tracks.extend_takes(samples)
   @transport.advance(samples)
+  prove @session().lanes == stretched(start, samples).lanes
+  prove @session().takes == stretched(start, samples).takes
 }
 
 // Tells the workstation whatever has to change before the next sample. In this order, a track is
 // never capturing unless the song is playing and the track is live, even between two instructions.
 fn Controller.instruct(edit self, offset: u32) {
+  spec start = (old self).session()
+  spec next = start.next()
+
+  claim @transport == old @transport
+  claim @pass_count == next.pass_count and @is_playing == next.was_playing
+  claim @session().lanes == next.lanes
+  claim @tracks.takes.size == next.takes.size
+  claim every id, each in @tracks.takes { lengthened(recording(each), 1) == next.takes[id] }
+
   @tracks.close_takes(@transport, offset, edit @instructions)
   @instruct_playback(offset)
   @tracks.switch_monitors(@transport, offset, edit @instructions)
+  proof same_tracks(start, @tracks.tracks, @transport, start.lanes.size)
   @tracks.open_takes(@transport, @pass_count, offset, edit @instructions)
 }
 

@@ -1,6 +1,7 @@
 // Which tracks are armed, what's heard on each, and the takes that they've captured.
 
 import ./instructions { Instruction, Monitor, Source, Take, told_source, told_take }
+import ./rules/session { Lane, Recording }
 import ./transport { Transport }
 
 pub data Track {
@@ -9,6 +10,16 @@ pub data Track {
   source: Source = :playback,
   // The id of the take that's being captured.
   open_take: Size? = none,
+}
+
+// Returns the track in the terms of the rules.
+pub spec fn Track.lane(self) -> Lane {
+  Lane { is_armed: @is_armed, source: @source, is_capturing: @open_take is not none }
+}
+
+// Returns a take in the terms of the rules.
+pub spec fn recording(of: Take) -> Recording {
+  Recording { track: of.track, pass: of.pass, start: of.start, end: of.end, is_open: of.is_open }
 }
 
 fn Track.should_capture(self, transport: Transport) -> Bool {
@@ -153,6 +164,16 @@ pub fn Tracks.switch_monitors(
   }
 }
 
+// Returns which of the first `count` tracks should capture and have no take open.
+pub spec fn waiting_tracks(tracks: [Track], transport: Transport, count: Int) -> [Int] {
+  require 0 <= count <= tracks.size
+
+  if count == 0 { return [] }
+  track = tracks[count - 1]
+  is_waiting = track.open_take is none and track.should_capture(transport)
+  waiting_tracks(tracks, transport, count - 1) + if is_waiting { [count - 1] } else { [] }
+}
+
 // Opens a take on each track that should capture the next sample and has none open.
 pub fn Tracks.open_takes(
   edit self,
@@ -187,7 +208,15 @@ pub fn Tracks.open_takes(
     }
   }
 
+  // The new takes are in order of track.
+  claim @takes[old @takes.size..].map(each => each.track)
+    == waiting_tracks(old @tracks, transport, @tracks.size)
+
   for index, edit track in @tracks {
+    invariant @takes.size >= old @takes.size
+      and @takes[old @takes.size..].map(each => each.track)
+        == waiting_tracks(old @tracks, transport, index)
+
     if track.open_take is not none or not track.should_capture(transport) { continue }
 
     id = @takes.size

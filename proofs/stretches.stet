@@ -1,0 +1,55 @@
+// Why a steady stretch can be run in one step.
+
+import /rules/session { Recording, Session }
+
+// Returns the session after a steady stretch. Only its first sample does more than add to the
+// takes.
+pub spec fn stretched(start: Session, samples: Int) -> Session {
+  first = start.next()
+  takes = first.takes.map(each => lengthened(each, samples - 1))
+  Session { ..first, song: start.song.after(samples), takes }
+}
+
+pub spec fn lengthened(recording: Recording, samples: Int) -> Recording {
+  if recording.is_open {
+    Recording { ..recording, end: recording.end + samples }
+  } else {
+    recording
+  }
+}
+
+pub proof fn runs_in_one_step(start: Session, samples: Int) {
+  require samples > 0, start.song.is_steady_for(samples)
+
+  claim start.after(samples) == stretched(start, samples)
+
+  if samples > 1 {
+    runs_in_one_step(start, samples - 1)
+    one_more_sample(start, samples - 1)
+  }
+}
+
+proof fn one_more_sample(start: Session, elapsed: Int) {
+  require elapsed > 0, start.song.after(elapsed).carries_on_from(start.song)
+
+  spec now = stretched(start, elapsed)
+
+  claim now.next() == stretched(start, elapsed + 1)
+
+  nothing_changes(start, elapsed)
+  prove now.next().lanes == now.lanes
+  prove now.next().takes == stretched(start, elapsed + 1).takes
+}
+
+pub proof fn nothing_changes(start: Session, elapsed: Int) {
+  require elapsed > 0, start.song.after(elapsed).carries_on_from(start.song)
+
+  spec now = stretched(start, elapsed)
+
+  claim every lane in now.lanes {
+    lane.during(now.song) == lane and not lane.begins_take(now.song)
+  }
+
+  claim now.new_take_tracks().size == 0
+  claim every each in now.takes { now.extends(each) == each.is_open }
+}

@@ -1,0 +1,90 @@
+// What a session has to do on each sample. It knows nothing of blocks or stretches. Only claims use
+// this, and it calls none of the controller's code.
+
+import /events { Request }
+import /instructions { Source }
+import ./song { Song }
+
+// A track. Its `source` and `is_capturing` are those of the sample before.
+pub spec data Lane { is_armed: Bool, source: Source, is_capturing: Bool }
+
+// A take. Its id is its index.
+pub spec data Recording { track: Int, pass: Int, start: Int, end: Int, is_open: Bool }
+
+// A session just before one of its samples.
+pub spec data Session {
+  song: Song,
+  lanes: List<Lane>,
+  takes: List<Recording>,
+  pass_count: Int,
+  was_playing: Bool,
+}
+
+// Returns the session before the same sample, once the request has taken effect.
+pub spec fn Session.given(self, request: Request) -> Session {
+  lanes = match request {
+    :arm(track) | :disarm(track) if 0 <= track < @lanes.size =>
+      @lanes.with_item_at(track, Lane { ..@lanes[track], is_armed: request is :arm(_) })
+    else => @lanes
+  }
+
+  Session { ..self, song: @song.given(request), lanes }
+}
+
+// **Capture and monitoring.** Returns what a track does on the song's sample.
+pub spec fn Lane.during(self, song: Song) -> Lane {
+  is_capturing = @is_armed and song.is_in_punch()
+  is_live = is_capturing or (@is_armed and not song.is_playing())
+  Lane { ..self, is_capturing, source: if is_live { :live } else { :playback } }
+}
+
+// **Takes.** A take goes on only while its track captures without a break, in one pass.
+pub spec fn Lane.continues_take(self, song: Song) -> Bool {
+  @is_capturing and @during(song).is_capturing and song.phase is not :starting_pass
+}
+
+pub spec fn Lane.begins_take(self, song: Song) -> Bool {
+  @during(song).is_capturing and not @continues_take(song)
+}
+
+// Returns whether the sample is added to that take.
+pub spec fn Session.extends(self, recording: Recording) -> Bool {
+  recording.is_open
+    and 0 <= recording.track < @lanes.size
+    and @lanes[recording.track].continues_take(@song)
+}
+
+// Returns the tracks that begin a take on this sample, lowest first.
+pub spec fn Session.new_take_tracks(self) -> [Int] {
+  range_list(0, @lanes.size).filter(track => @lanes[track].begins_take(@song))
+}
+
+// Returns the number of the pass that the sample is in, or else of the latest.
+pub spec fn Session.pass(self) -> Int {
+  @pass_count + if @song.phase is :starting_pass { 1 } else { 0 }
+}
+
+// Returns the session once the sample has gone by.
+pub spec fn Session.next(self) -> Session {
+  kept = @takes.map(each => if @extends(each) {
+    Recording { ..each, end: each.end + 1 }
+  } else {
+    Recording { ..each, is_open: false }
+  })
+
+  start = @song.position
+  begun = @new_take_tracks()
+    .map(track => Recording { track, pass: @pass(), start, end: start + 1, is_open: true })
+
+  Session {
+    song: @song.next(),
+    lanes: @lanes.map(lane => lane.during(@song)),
+    takes: kept + begun,
+    pass_count: @pass(),
+    was_playing: @song.is_playing(),
+  }
+}
+
+pub spec fn Session.after(self, samples: Int) -> Session {
+  if samples <= 0 { self } else { @after(samples - 1).next() }
+}
