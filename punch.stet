@@ -7,6 +7,7 @@ must only panic explicitly
 
 import ./events { BadEvent, Request, Event, are_valid, check_events, is_valid_request }
 import ./instructions { Instruction, Pass, Take }
+import ./proofs/blocks { coasts_after_events, event_takes_effect, waits_add_up }
 import ./proofs/stretches { lengthened, runs_in_one_step, stretched }
 import ./rules/session { Session }
 import ./tracks { Track, Tracks, is_told, keeps_takes, recording, waiting_tracks }
@@ -59,6 +60,12 @@ export fn Controller.reserve(edit self, takes: u32, instructions: u32) {
 // offset. Then carry out `instructions`. If an event is bad, the call fails, there are no
 // instructions and nothing else changes, so the block can be given again without that event.
 export fn Controller.process(edit self, block_size: u32, events: [Event]) fails BadEvent {
+  spec start = (old self).session()
+
+  // **Every sample once.** The block leaves the session just as the rules do, which go one sample
+  // at a time, and apply each event just before its own sample.
+  claim if succeeds { @session() == start.at(events, block_size) }
+
   claim is_told(old @tracks.tracks, @tracks.tracks, [], @instructions)
   claim terminates
 
@@ -87,18 +94,25 @@ export fn Controller.process(edit self, block_size: u32, events: [Event]) fails 
   check_events(events, block_size, @tracks.count())
 
   var offset: u32 = 0
-  for event in events {
+  for done, event in events {
+    invariant @session() == start.at(events[..done], offset)
+    invariant offset == if done == 0 { 0 } else { events[done - 1].offset }
+    invariant every earlier in events[..done] { earlier.offset <= offset }
     invariant not @transport.is_record_on or was_record_pressed(old @transport, events)
     invariant @tracks.tracks.size == old @tracks.tracks.size
       and every index, track in @tracks.tracks {
         not track.is_armed or was_armed(old @tracks, events, index)
       }
 
+    proof coasts_after_events(start, events[..done], offset, event.offset)
+    proof event_takes_effect(start, events[..done], event)
+    prove events[..done] + [event] == events[..done + 1]
     @run(offset, event.offset)
     @apply(event.command.request() else never)
     offset = event.offset
   }
 
+  proof coasts_after_events(start, events, offset, block_size)
   @run(offset, block_size)
 }
 
@@ -158,6 +172,11 @@ fn Controller.apply(edit self, request: Request) {
 
 // Runs through a part of the block that has no events, a steady stretch at a time.
 fn Controller.run(edit self, from: u32, to: u32) {
+  proved require from <= to
+
+  spec start = (old self).session()
+
+  claim @session() == start.after(to - from)
   claim every index, was in old @tracks.tracks { @tracks.tracks[index].is_armed == was.is_armed }
   claim old @transport.is_record_on or not @transport.is_record_on
   claim every id in (old @tracks.takes.size)..@tracks.takes.size {
@@ -169,7 +188,10 @@ fn Controller.run(edit self, from: u32, to: u32) {
 
   var offset = from
   while offset < to {
+    invariant from <= offset <= to and @session() == start.after(offset - from)
+
     samples = u32(min(Int(to - offset), @transport.steady_samples()))
+    proof waits_add_up(start, offset - from, samples)
     @run_stretch(offset, samples)
     offset += samples
   }

@@ -1,7 +1,7 @@
-// What a session has to do on each sample. It knows nothing of blocks or stretches. Only claims use
+// What a session has to do on each sample. It knows nothing of stretches. Only claims use
 // this, and it calls none of the controller's code.
 
-import /events { Request }
+import /events { Event, Request }
 import /instructions { Source }
 import ./song { Song }
 
@@ -87,4 +87,23 @@ pub spec fn Session.next(self) -> Session {
 
 pub spec fn Session.after(self, samples: Int) -> Session {
   if samples <= 0 { self } else { @after(samples - 1).next() }
+}
+
+// **Blocks.** Each sample goes by once, in order, and each event comes just before its own sample.
+// Returns the session just before the block's sample at `offset`, once that sample's events have
+// taken effect. With the block's size for `offset`, that's the session that the block leaves.
+pub spec fn Session.at(self, events: [Event], offset: Int) -> Session {
+  reached = if offset <= 0 { self } else { @at(events, offset - 1).next() }
+  reached.given_events(events, offset)
+}
+
+// Returns the session once the events that have that offset have taken effect, in order.
+pub spec fn Session.given_events(self, events: [Event], offset: Int) -> Session {
+  last = events.last() else return self
+  earlier = @given_events(events[..events.size - 1], offset)
+  if last.offset == offset and last.command.request() is some(request) {
+    earlier.given(request)
+  } else {
+    earlier
+  }
 }

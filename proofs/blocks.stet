@@ -1,0 +1,50 @@
+// Why a block can be run from one event to the next.
+
+import /events { Event, Request }
+import /rules/session { Session }
+
+pub proof fn waits_add_up(start: Session, first: Int, second: Int) {
+  require first >= 0, second >= 0
+
+  claim start.after(first).after(second) == start.after(first + second)
+
+  if second > 0 { waits_add_up(start, first, second - 1) }
+}
+
+pub proof fn other_offsets_are_ignored(session: Session, events: [Event], offset: Int) {
+  require every event in events { event.offset != offset }
+
+  claim session.given_events(events, offset) == session
+}
+
+// After the last event, samples just go by.
+pub proof fn coasts_after_events(start: Session, events: [Event], from: Int, to: Int) {
+  require 0 <= from <= to, every event in events { event.offset <= from }
+  decreases to - from
+
+  claim start.at(events, to) == start.at(events, from).after(to - from)
+
+  if from < to {
+    coasts_after_events(start, events, from, to - 1)
+    other_offsets_are_ignored(start.at(events, to - 1).next(), events, to)
+  }
+}
+
+// An event doesn't reach back to an earlier sample.
+pub proof fn later_event_is_ignored(start: Session, events: [Event], event: Event, offset: Int) {
+  require 0 <= offset < event.offset
+
+  claim start.at(events + [event], offset) == start.at(events, offset)
+
+  if offset > 0 { later_event_is_ignored(start, events, event, offset - 1) }
+}
+
+pub proof fn event_takes_effect(start: Session, events: [Event], event: Event) {
+  claim if event.command.request() is some(request) {
+    start.at(events + [event], event.offset) == start.at(events, event.offset).given(request)
+  }
+
+  if event.offset > 0 {
+    later_event_is_ignored(start, events, event, event.offset - 1)
+  }
+}
