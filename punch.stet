@@ -7,10 +7,15 @@ must only panic explicitly
 
 import ./events { BadEvent, Request, Event, are_valid, check_events, is_valid_request }
 import ./instructions { Instruction, Pass, Take }
-import ./proofs/blocks { coasts_after_events, event_takes_effect, waits_add_up }
-import ./proofs/stretches { lengthened, runs_in_one_step, stretched }
-import ./rules/session { Session }
-import ./tracks { Track, Tracks, is_told, keeps_takes, recording, waiting_tracks }
+import ./proofs/blocks {
+  coasts_after_events, dues_add_up, dues_after_events, event_leaves_earlier_dues,
+  event_takes_effect, waits_add_up,
+}
+import ./proofs/stretches {
+  is_due_between, lengthened, only_the_first_sample_instructs, runs_in_one_step, stretched,
+}
+import ./rules/session { Session, recording }
+import ./tracks { Track, Tracks, is_told, keeps_takes, waiting_tracks }
 import ./transport { Transport, stretch_is_steady }
 
 pub type Controller {
@@ -66,6 +71,13 @@ export fn Controller.process(edit self, block_size: u32, events: [Event]) fails 
   // at a time, and apply each event just before its own sample.
   claim if succeeds { @session() == start.at(events, block_size) }
 
+  // **Instructions.** They're exactly those that the rules make due, each at its sample's offset.
+  claim if succeeds {
+    every each: Instruction {
+      @instructions.has(each) == start.is_due_in(events, block_size, each)
+    }
+  }
+
   claim is_told(old @tracks.tracks, @tracks.tracks, [], @instructions)
   claim terminates
 
@@ -96,6 +108,10 @@ export fn Controller.process(edit self, block_size: u32, events: [Event]) fails 
   var offset: u32 = 0
   for done, event in events {
     invariant @session() == start.at(events[..done], offset)
+    invariant every each: Instruction {
+      @instructions.has(each) == start.is_due_in(events[..done], offset, each)
+    }
+
     invariant offset == if done == 0 { 0 } else { events[done - 1].offset }
     invariant every earlier in events[..done] { earlier.offset <= offset }
     invariant not @transport.is_record_on or was_record_pressed(old @transport, events)
@@ -105,6 +121,8 @@ export fn Controller.process(edit self, block_size: u32, events: [Event]) fails 
       }
 
     proof coasts_after_events(start, events[..done], offset, event.offset)
+    proof dues_after_events(start, events[..done], offset, event.offset)
+    proof event_leaves_earlier_dues(start, events[..done], event)
     proof event_takes_effect(start, events[..done], event)
     prove events[..done] + [event] == events[..done + 1]
     @run(offset, event.offset)
@@ -113,6 +131,7 @@ export fn Controller.process(edit self, block_size: u32, events: [Event]) fails 
   }
 
   proof coasts_after_events(start, events, offset, block_size)
+  proof dues_after_events(start, events, offset, block_size)
   @run(offset, block_size)
 }
 
@@ -177,6 +196,11 @@ fn Controller.run(edit self, from: u32, to: u32) {
   spec start = (old self).session()
 
   claim @session() == start.after(to - from)
+  claim every each: Instruction {
+    @instructions.has(each)
+      == ((old @instructions).has(each) or is_due_between(start, from, to, each))
+  }
+
   claim every index, was in old @tracks.tracks { @tracks.tracks[index].is_armed == was.is_armed }
   claim old @transport.is_record_on or not @transport.is_record_on
   claim every id in (old @tracks.takes.size)..@tracks.takes.size {
@@ -189,9 +213,14 @@ fn Controller.run(edit self, from: u32, to: u32) {
   var offset = from
   while offset < to {
     invariant from <= offset <= to and @session() == start.after(offset - from)
+    invariant every each: Instruction {
+      @instructions.has(each)
+        == ((old @instructions).has(each) or is_due_between(start, from, offset, each))
+    }
 
     samples = u32(min(Int(to - offset), @transport.steady_samples()))
     proof waits_add_up(start, offset - from, samples)
+    proof dues_add_up(start, from, offset, offset + samples)
     @run_stretch(offset, samples)
     offset += samples
   }
@@ -205,6 +234,11 @@ fn Controller.run_stretch(edit self, offset: u32, samples: u32) {
   spec start = (old self).session()
 
   claim @session() == start.after(samples)
+  claim every each: Instruction {
+    @instructions.has(each)
+      == ((old @instructions).has(each) or is_due_between(start, offset, offset + samples, each))
+  }
+
   claim is_told(old @tracks.tracks, @tracks.tracks, old @instructions, @instructions)
   claim keeps_takes(old @tracks.takes, @tracks.takes)
 
@@ -229,6 +263,7 @@ fn Controller.run_stretch(edit self, offset: u32, samples: u32) {
 
   proof stretch_is_steady(@transport, samples)
   proof runs_in_one_step(start, samples)
+  proof only_the_first_sample_instructs(start, offset, samples)
   @instruct(offset)
   @tracks.extend_takes(samples)
   @transport.advance(samples)
@@ -242,11 +277,16 @@ fn Controller.instruct(edit self, offset: u32) {
   spec start = (old self).session()
   spec next = start.next()
 
+  claim is_told(old @tracks.tracks, @tracks.tracks, old @instructions, @instructions)
   claim @transport == old @transport
   claim @pass_count == next.pass_count and @is_playing == next.was_playing
   claim @session().lanes == next.lanes
   claim @tracks.takes.size == next.takes.size
   claim every id, each in @tracks.takes { lengthened(recording(each), 1) == next.takes[id] }
+  claim every each: Instruction {
+    @instructions.has(each)
+      == ((old @instructions).has(each) or (each.offset == offset and start.is_due(each.action)))
+  }
 
   @tracks.close_takes(@transport, offset, edit @instructions)
   @instruct_playback(offset)

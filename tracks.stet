@@ -1,7 +1,7 @@
 // Which tracks are armed, what's heard on each, and the takes that they've captured.
 
-import ./instructions { Instruction, Monitor, Source, Take, told_source, told_take }
-import ./rules/session { Lane, Recording }
+import ./instructions { Action, Instruction, Monitor, Source, Take, told_source, told_take }
+import ./rules/session { Lane }
 import ./transport { Transport }
 
 pub data Track {
@@ -15,11 +15,6 @@ pub data Track {
 // Returns the track in the terms of the rules.
 pub spec fn Track.lane(self) -> Lane {
   Lane { is_armed: @is_armed, source: @source, is_capturing: @open_take is not none }
-}
-
-// Returns a take in the terms of the rules.
-pub spec fn recording(of: Take) -> Recording {
-  Recording { track: of.track, pass: of.pass, start: of.start, end: of.end, is_open: of.is_open }
 }
 
 fn Track.should_capture(self, transport: Transport) -> Bool {
@@ -115,6 +110,15 @@ pub fn Tracks.set_armed(edit self, track: Int, is_armed: Bool) {
   @tracks[track].is_armed = is_armed
 }
 
+// Returns whether the action reports a take that was closed between the two lists.
+pub spec fn closes(before: [Take], after: [Take], action: Action) -> Bool {
+  action is :close_take(closed)
+    and 0 <= closed.id < before.size == after.size
+    and before[closed.id].is_open
+    and not closed.is_open
+    and closed == after[closed.id]
+}
+
 // Closes each take that the next sample doesn't belong to.
 pub fn Tracks.close_takes(
   edit self,
@@ -133,7 +137,19 @@ pub fn Tracks.close_takes(
     @takes[id] == Take { ..was, is_open: was.is_open and @takes[id].is_open }
   }
 
+  claim every each: Instruction {
+    out.has(each)
+      == ((old out).has(each)
+        or (each.offset == offset and closes(old @takes, @takes, each.action)))
+  }
+
   for edit track in @tracks {
+    invariant @takes.size == old @takes.size and every each: Instruction {
+      out.has(each)
+        == ((old out).has(each)
+          or (each.offset == offset and closes(old @takes, @takes, each.action)))
+    }
+
     id = track.open_take else continue
     if track.should_capture(transport) and transport.motion is :rolling { continue }
 
@@ -141,6 +157,14 @@ pub fn Tracks.close_takes(
     @takes[id].is_open = false
     out.push(Instruction { offset, action: :close_take(@takes[id]) })
   }
+}
+
+// Returns whether the action reports a source that changed between the two lists.
+pub spec fn switches(before: [Track], after: [Track], action: Action) -> Bool {
+  action is :monitor(monitor)
+    and 0 <= monitor.track < before.size == after.size
+    and monitor.source != before[monitor.track].source
+    and monitor.source == after[monitor.track].source
 }
 
 // Switches each track whose musician should hear something else on the next sample.
@@ -155,7 +179,19 @@ pub fn Tracks.switch_monitors(
     @tracks[index] == Track { ..was, source: was.wanted_source(transport) }
   }
 
+  claim every each: Instruction {
+    out.has(each)
+      == ((old out).has(each)
+        or (each.offset == offset and switches(old @tracks, @tracks, each.action)))
+  }
+
   for index, edit track in @tracks {
+    invariant @tracks.size == old @tracks.size and every each: Instruction {
+      out.has(each)
+        == ((old out).has(each)
+          or (each.offset == offset and switches(old @tracks, @tracks, each.action)))
+    }
+
     source = track.wanted_source(transport)
     if source == track.source { continue }
 
@@ -172,6 +208,13 @@ pub spec fn waiting_tracks(tracks: [Track], transport: Transport, count: Int) ->
   track = tracks[count - 1]
   is_waiting = track.open_take is none and track.should_capture(transport)
   waiting_tracks(tracks, transport, count - 1) + if is_waiting { [count - 1] } else { [] }
+}
+
+// Returns whether the action reports a take that was added between the two lists.
+pub spec fn opens(before: [Take], after: [Take], action: Action) -> Bool {
+  action is :capture(opened)
+    and before.size <= opened.id < after.size
+    and opened == after[opened.id]
 }
 
 // Opens a take on each track that should capture the next sample and has none open.
@@ -208,6 +251,11 @@ pub fn Tracks.open_takes(
     }
   }
 
+  claim every each: Instruction {
+    out.has(each)
+      == ((old out).has(each) or (each.offset == offset and opens(old @takes, @takes, each.action)))
+  }
+
   // The new takes are in order of track.
   claim @takes[old @takes.size..].map(each => each.track)
     == waiting_tracks(old @tracks, transport, @tracks.size)
@@ -216,6 +264,11 @@ pub fn Tracks.open_takes(
     invariant @takes.size >= old @takes.size
       and @takes[old @takes.size..].map(each => each.track)
         == waiting_tracks(old @tracks, transport, index)
+    invariant every each: Instruction {
+      out.has(each)
+        == ((old out).has(each)
+          or (each.offset == offset and opens(old @takes, @takes, each.action)))
+    }
 
     if track.open_take is not none or not track.should_capture(transport) { continue }
 

@@ -1,7 +1,9 @@
 // Why a block can be run from one event to the next.
 
-import /events { Event, Request }
+import /events { Event }
+import /instructions { Instruction }
 import /rules/session { Session }
+import ./stretches { is_due_between }
 
 pub proof fn waits_add_up(start: Session, first: Int, second: Int) {
   require first >= 0, second >= 0
@@ -46,5 +48,38 @@ pub proof fn event_takes_effect(start: Session, events: [Event], event: Event) {
 
   if event.offset > 0 {
     later_event_is_ignored(start, events, event, event.offset - 1)
+  }
+}
+
+pub proof fn dues_add_up(start: Session, from: Int, middle: Int, to: Int) {
+  require from <= middle <= to
+
+  claim every each: Instruction {
+    is_due_between(start, from, to, each)
+      == (is_due_between(start, from, middle, each)
+        or is_due_between(start.after(middle - from), middle, to, each))
+  } by {
+    if middle <= each.offset { waits_add_up(start, middle - from, each.offset - middle) }
+  }
+}
+
+pub proof fn dues_after_events(start: Session, events: [Event], from: Int, to: Int) {
+  require 0 <= from <= to, every event in events { event.offset <= from }
+
+  claim every each: Instruction {
+    start.is_due_in(events, to, each)
+      == (start.is_due_in(events, from, each)
+        or is_due_between(start.at(events, from), from, to, each))
+  } by {
+    if from <= each.offset { coasts_after_events(start, events, from, each.offset) }
+  }
+}
+
+pub proof fn event_leaves_earlier_dues(start: Session, events: [Event], event: Event) {
+  claim every each: Instruction {
+    start.is_due_in(events + [event], event.offset, each)
+      == start.is_due_in(events, event.offset, each)
+  } by {
+    if each.offset < event.offset { later_event_is_ignored(start, events, event, each.offset) }
   }
 }

@@ -1,5 +1,6 @@
 // Why a steady stretch can be run in one step.
 
+import /instructions { Action, Instruction }
 import /rules/session { Recording, Session }
 
 // Returns the session after a steady stretch. Only its first sample does more than add to the
@@ -41,7 +42,7 @@ proof fn one_more_sample(start: Session, elapsed: Int) {
   prove now.next().takes == stretched(start, elapsed + 1).takes
 }
 
-pub proof fn nothing_changes(start: Session, elapsed: Int) {
+proof fn nothing_changes(start: Session, elapsed: Int) {
   require elapsed > 0, start.song.after(elapsed).carries_on_from(start.song)
 
   spec now = stretched(start, elapsed)
@@ -52,4 +53,33 @@ pub proof fn nothing_changes(start: Session, elapsed: Int) {
 
   claim now.new_take_tracks().size == 0
   claim every each in now.takes { now.extends(each) == each.is_open }
+}
+
+// Returns whether the instruction is due in a part of a block that has no events. `start` is the
+// session at `from`.
+pub spec fn is_due_between(start: Session, from: Int, to: Int, instruction: Instruction) -> Bool {
+  from <= instruction.offset < to
+    and start.after(instruction.offset - from).is_due(instruction.action)
+}
+
+pub proof fn only_the_first_sample_instructs(start: Session, offset: Int, samples: Int) {
+  require samples > 0, start.song.is_steady_for(samples)
+
+  claim every each: Instruction {
+    is_due_between(start, offset, offset + samples, each)
+      == (each.offset == offset and start.is_due(each.action))
+  } by {
+    if offset < each.offset < offset + samples {
+      nothing_is_due(start, each.offset - offset, each.action)
+    }
+  }
+}
+
+proof fn nothing_is_due(start: Session, elapsed: Int, action: Action) {
+  require elapsed > 0, start.song.is_steady_for(elapsed + 1)
+
+  claim not start.after(elapsed).is_due(action)
+
+  runs_in_one_step(start, elapsed)
+  nothing_changes(start, elapsed)
 }

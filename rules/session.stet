@@ -2,7 +2,7 @@
 // this, and it calls none of the controller's code.
 
 import /events { Event, Request }
-import /instructions { Source }
+import /instructions { Action, Instruction, Source, Take }
 import ./song { Song }
 
 // A track. Its `source` and `is_capturing` are those of the sample before.
@@ -10,6 +10,11 @@ pub spec data Lane { is_armed: Bool, source: Source, is_capturing: Bool }
 
 // A take. Its id is its index.
 pub spec data Recording { track: Int, pass: Int, start: Int, end: Int, is_open: Bool }
+
+// Returns a take in the terms of the rules.
+pub spec fn recording(of: Take) -> Recording {
+  Recording { track: of.track, pass: of.pass, start: of.start, end: of.end, is_open: of.is_open }
+}
 
 // A session just before one of its samples.
 pub spec data Session {
@@ -64,6 +69,31 @@ pub spec fn Session.pass(self) -> Int {
   @pass_count + if @song.phase is :starting_pass { 1 } else { 0 }
 }
 
+// **Instructions.** Returns whether the workstation has to be told this just before the sample.
+pub spec fn Session.is_due(self, action: Action) -> Bool {
+  match action {
+    :close_take(closed) => @takes.get(closed.id) is some(was)
+      and was.is_open
+      and not @extends(was)
+      and recording(closed) == Recording { ..was, is_open: false }
+    :play(pass) =>
+      @song.phase is :starting_pass and pass.number == @pass() and pass.start == @song.position
+    :stop => @was_playing and not @song.is_playing()
+    :click(beat) => @song.has_click(beat)
+    :monitor(monitor) => @lanes.get(monitor.track) is some(lane)
+      and monitor.source == lane.during(@song).source
+      and monitor.source != lane.source
+    :capture(opened) => @new_take_tracks().get(opened.id - @takes.size) is some(track)
+      and recording(opened) == Recording {
+        track,
+        pass: @pass(),
+        start: @song.position,
+        end: @song.position,
+        is_open: true,
+      }
+  }
+}
+
 // Returns the session once the sample has gone by.
 pub spec fn Session.next(self) -> Session {
   kept = @takes.map(each => if @extends(each) {
@@ -106,4 +136,9 @@ pub spec fn Session.given_events(self, events: [Event], offset: Int) -> Session 
   } else {
     earlier
   }
+}
+
+// Returns whether a block of that size, with those events, has to give the instruction.
+pub spec fn Session.is_due_in(self, events: [Event], size: Int, instruction: Instruction) -> Bool {
+  instruction.offset < size and @at(events, instruction.offset).is_due(instruction.action)
 }
