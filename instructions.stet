@@ -52,3 +52,24 @@ pub spec fn told_take(instructions: [Instruction], track: Int) -> Take? {
 
   told_take(instructions[..instructions.size - 1], track)
 }
+
+// Where an instruction comes in its block: by its offset, then its kind, and then its track.
+pub type Place = (Int, Int, Int)
+
+pub spec fn place(instruction: Instruction) -> Place {
+  offset = instruction.offset
+  match instruction.action {
+    :close_take(closed) => (offset, 0, closed.track)
+    :play(_) | :stop => (offset, 1, 0)
+    :click(_) => (offset, 2, 0)
+    :monitor(monitor) => (offset, 3, monitor.track)
+    :capture(opened) => (offset, 4, opened.track)
+  }
+}
+
+// Returns whether the instructions are in order, with no two in one place, and all before `limit`.
+pub spec fn are_in_order(instructions: [Instruction], limit: Place) -> Bool {
+  every later, each in instructions {
+    place(each) < limit and every earlier in 0..later { place(instructions[earlier]) < place(each) }
+  }
+}

@@ -1,6 +1,8 @@
 // Which tracks are armed, what's heard on each, and the takes that they've captured.
 
-import ./instructions { Action, Instruction, Monitor, Source, Take, told_source, told_take }
+import ./instructions {
+  Action, Instruction, Monitor, Source, Take, are_in_order, told_source, told_take,
+}
 import ./rules/session { Lane }
 import ./transport { Transport }
 
@@ -126,6 +128,9 @@ pub fn Tracks.close_takes(
   offset: u32,
   edit out: List<Instruction>,
 ) {
+  proved require are_in_order(out, (offset, 0, 0))
+
+  claim are_in_order(out, (offset, 1, 0))
   claim is_told(old @tracks, @tracks, old out, out)
   claim @takes.size == old @takes.size
   claim every index, was in old @tracks {
@@ -143,7 +148,8 @@ pub fn Tracks.close_takes(
         or (each.offset == offset and closes(old @takes, @takes, each.action)))
   }
 
-  for edit track in @tracks {
+  for index, edit track in @tracks {
+    invariant are_in_order(out, (offset, 0, index))
     invariant @takes.size == old @takes.size and every each: Instruction {
       out.has(each)
         == ((old out).has(each)
@@ -174,6 +180,9 @@ pub fn Tracks.switch_monitors(
   offset: u32,
   edit out: List<Instruction>,
 ) {
+  proved require are_in_order(out, (offset, 3, 0))
+
+  claim are_in_order(out, (offset, 4, 0))
   claim is_told(old @tracks, @tracks, old out, out)
   claim every index, was in old @tracks {
     @tracks[index] == Track { ..was, source: was.wanted_source(transport) }
@@ -186,6 +195,7 @@ pub fn Tracks.switch_monitors(
   }
 
   for index, edit track in @tracks {
+    invariant are_in_order(out, (offset, 3, index))
     invariant @tracks.size == old @tracks.size and every each: Instruction {
       out.has(each)
         == ((old out).has(each)
@@ -226,7 +236,9 @@ pub fn Tracks.open_takes(
   edit out: List<Instruction>,
 ) {
   proved require every each in @takes { each.pass <= pass }
+  proved require are_in_order(out, (offset, 4, 0))
 
+  claim are_in_order(out, (offset, 5, 0))
   claim is_told(old @tracks, @tracks, old out, out)
   claim @takes.size >= old @takes.size
   claim every index, was in old @tracks {
@@ -261,6 +273,7 @@ pub fn Tracks.open_takes(
     == waiting_tracks(old @tracks, transport, @tracks.size)
 
   for index, edit track in @tracks {
+    invariant are_in_order(out, (offset, 4, index))
     invariant @takes.size >= old @takes.size
       and @takes[old @takes.size..].map(each => each.track)
         == waiting_tracks(old @tracks, transport, index)
