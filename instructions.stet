@@ -73,3 +73,16 @@ pub spec fn are_in_order(instructions: [Instruction], limit: Place) -> Bool {
     place(each) < limit and every earlier in 0..later { place(instructions[earlier]) < place(each) }
   }
 }
+
+// Returns whether each take in the instructions is the one that the list has under its id. A
+// `close_take` has all of it, and a `capture` has it as it was before its first sample.
+pub spec fn agree_with_takes(instructions: [Instruction], takes: [Take]) -> Bool {
+  every each in instructions {
+    match each.action {
+      :close_take(closed) => takes.get(closed.id) == closed and not closed.is_open
+      :capture(opened) => takes.get(opened.id) is some(listed)
+        and opened == Take { ..listed, end: listed.start, is_open: true }
+      :play(_) | :stop | :click(_) | :monitor(_) => true
+    }
+  }
+}

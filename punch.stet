@@ -6,7 +6,7 @@ part proofs/punch
 must only panic explicitly
 
 import ./events { BadEvent, Request, Event, are_valid, check_events, is_valid_request }
-import ./instructions { Instruction, Pass, Take, are_in_order }
+import ./instructions { Instruction, Pass, Take, agree_with_takes, are_in_order }
 import ./proofs/blocks {
   coasts_after_events, dues_add_up, dues_after_events, event_leaves_earlier_dues,
   event_takes_effect, waits_add_up,
@@ -81,6 +81,9 @@ export fn Controller.process(edit self, block_size: u32, events: [Event]) fails 
   // **Order.** They're in the order to carry them out, and none comes twice.
   claim are_in_order(@instructions, (block_size, 0, 0))
 
+  // **Harm.** What the workstation is told of a take is what the list of takes has.
+  claim agree_with_takes(@instructions, @tracks.takes)
+
   claim is_told(old @tracks.tracks, @tracks.tracks, [], @instructions)
   claim terminates
 
@@ -116,6 +119,7 @@ export fn Controller.process(edit self, block_size: u32, events: [Event]) fails 
     }
 
     invariant are_in_order(@instructions, (offset, 0, 0))
+    invariant agree_with_takes(@instructions, @tracks.takes)
     invariant offset == if done == 0 { 0 } else { events[done - 1].offset }
     invariant every earlier in events[..done] { earlier.offset <= offset }
     invariant not @transport.is_record_on or was_record_pressed(old @transport, events)
@@ -196,11 +200,13 @@ fn Controller.apply(edit self, request: Request) {
 // Runs through a part of the block that has no events, a steady stretch at a time.
 fn Controller.run(edit self, from: u32, to: u32) {
   proved require from <= to, are_in_order(@instructions, (from, 0, 0))
+  proved require agree_with_takes(@instructions, @tracks.takes)
 
   spec start = (old self).session()
 
   claim @session() == start.after(to - from)
   claim are_in_order(@instructions, (to, 0, 0))
+  claim agree_with_takes(@instructions, @tracks.takes)
   claim every each: Instruction {
     @instructions.has(each)
       == ((old @instructions).has(each) or is_due_between(start, from, to, each))
@@ -221,6 +227,7 @@ fn Controller.run(edit self, from: u32, to: u32) {
     invariant @tracks.tracks.size == old @tracks.tracks.size
       and every index, was in old @tracks.tracks { @tracks.tracks[index].is_armed == was.is_armed }
     invariant old @transport.is_record_on or not @transport.is_record_on
+    invariant agree_with_takes(@instructions, @tracks.takes)
     invariant keeps_takes(old @tracks.takes, @tracks.takes)
     invariant every id in (old @tracks.takes.size)..@tracks.takes.size {
       old @transport.is_record_on and @tracks.tracks[@tracks.takes[id].track].is_armed
@@ -244,12 +251,14 @@ fn Controller.run(edit self, from: u32, to: u32) {
 fn Controller.run_stretch(edit self, offset: u32, samples: u32) {
   require 0 < samples <= @transport.steady_samples()
   proved require are_in_order(@instructions, (offset, 0, 0))
+  proved require agree_with_takes(@instructions, @tracks.takes)
 
   spec transport = old @transport
   spec start = (old self).session()
 
   claim @session() == start.after(samples)
   claim are_in_order(@instructions, (offset + samples, 0, 0))
+  claim agree_with_takes(@instructions, @tracks.takes)
   claim every each: Instruction {
     @instructions.has(each)
       == ((old @instructions).has(each) or is_due_between(start, offset, offset + samples, each))
@@ -291,12 +300,14 @@ fn Controller.run_stretch(edit self, offset: u32, samples: u32) {
 // never capturing unless the song is playing and the track is live, even between two instructions.
 fn Controller.instruct(edit self, offset: u32) {
   proved require are_in_order(@instructions, (offset, 0, 0))
+  proved require agree_with_takes(@instructions, @tracks.takes)
 
   spec start = (old self).session()
   spec next = start.next()
 
   claim is_told(old @tracks.tracks, @tracks.tracks, old @instructions, @instructions)
   claim are_in_order(@instructions, (offset + 1, 0, 0))
+  claim agree_with_takes(@instructions, @tracks.takes)
   claim @transport == old @transport
   claim @pass_count == next.pass_count and @is_playing == next.was_playing
   claim @session().lanes == next.lanes
