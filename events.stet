@@ -145,9 +145,16 @@ pub spec fn is_valid_request(request: Request, track_count: Int) -> Bool {
   }
 }
 
+pub spec fn is_first_bad(index: Int, events: [Event], block_size: u32, track_count: Int) -> Bool {
+  0 <= index < events.size
+    and are_valid(events[..index], block_size, track_count)
+    and not are_valid(events[..=index], block_size, track_count)
+}
+
 // Fails on the first event that can't be carried out.
 pub fn check_events(events: [Event], block_size: u32, track_count: Int) fails BadEvent {
   claim succeeds == are_valid(events, block_size, track_count)
+  claim if fails bad { is_first_bad(bad.index, events, block_size, track_count) }
 
   for index, event in events {
     if event.offset >= block_size { fail BadEvent { index, flaw: :outside_block } }

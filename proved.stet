@@ -3,6 +3,7 @@
 import ./events { BadEvent, Event }
 import ./instructions { Instruction }
 import ./proofs/cuts { instructions_split, sessions_split }
+import ./proofs/endings { record_stays_off, takes_are_closed }
 import ./punch { Controller }
 import ./transport { Transport }
 
@@ -77,4 +78,41 @@ pub fn cutting_a_stretch_changes_nothing(start: Transport, first: Int, second: I
 
   parts.advance(second)
   is_nothing_due and parts == whole
+}
+
+// **Harm.** Recording can always be ended. Wherever the song is, and whatever else is pressed, no
+// sample is captured from a `punch_out` or a `stop` on, until record is pressed again.
+pub fn recording_ends_when_asked(
+  start: Controller,
+  block_size: u32,
+  events: [Event],
+  index: Int,
+) -> ProofOnly<Bool> fails BadEvent {
+  require 0 <= index < events.size, events[index].command.request() is some(:punch_out | :stop)
+  require every later in index..events.size { events[later].command.request() != :record }
+
+  claim if succeeds { result }
+
+  var controller = copy start
+  controller.process(block_size, events)
+  spec asked = events[index].offset
+  prove every offset in asked..=Int(block_size) {
+    not start.session().at(events, offset).song.is_record_on
+  } by {
+    record_stays_off(start.session(), events, index, offset)
+  }
+
+  prove every offset in asked + 1..=Int(block_size) {
+    every each in start.session().at(events, offset).takes { not each.is_open }
+  } by {
+    takes_are_closed(start.session(), events, offset)
+  }
+
+  proof_only(
+    (every each in controller.takes() { not each.is_open })
+      and every each in controller.instructions() {
+        (each.action is not :capture(_) or each.offset < asked)
+          and (each.action is not :close_take(_) or each.offset <= asked)
+      }
+  )
 }

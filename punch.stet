@@ -5,7 +5,9 @@ part proofs/punch
 // A panic would abort the workstation in the middle of a take.
 must only panic explicitly
 
-import ./events { BadEvent, Request, Event, are_valid, check_events, is_valid_request }
+import ./events {
+  BadEvent, Request, Event, are_valid, check_events, is_first_bad, is_valid_request,
+}
 import ./instructions { Instruction, Pass, Take, agree_with_takes, are_in_order }
 import ./proofs/blocks {
   coasts_after_events, dues_add_up, dues_after_events, event_leaves_earlier_dues,
@@ -48,6 +50,8 @@ pub spec fn Controller.session(self) -> Session {
 
 // Makes a controller that's stopped at position 0, with no track armed.
 export fn Controller.new(track_count: u16) -> Controller {
+  claim result.session() == Session.new(track_count)
+
   Controller { tracks: Tracks.new(track_count) }
 }
 
@@ -93,6 +97,9 @@ export fn Controller.process(edit self, block_size: u32, events: [Event]) fails 
   // **Bad reports.** A block is refused only for a bad event, and that spoils nothing.
   claim succeeds == are_valid(events, block_size, old @tracks.tracks.size)
   claim if fails { self == Controller { ..old self, instructions: [] } }
+  claim if fails bad {
+    is_first_bad(bad.index, events, block_size, old @tracks.tracks.size)
+  }
 
   // **Harm.** Nobody is recorded unawares. A new take needs its track to have been armed and record
   // to have been pressed.
@@ -156,16 +163,37 @@ spec fn was_record_pressed(before: Transport, events: [Event]) -> Bool {
 export fn Controller.instructions(self) -> [Instruction] { @instructions }
 
 // Returns the position in the song of the next block's first sample.
-export fn Controller.position(self) -> Int { @transport.position }
+export fn Controller.position(self) -> Int {
+  claim result == @session().song.position
+
+  @transport.position
+}
 
 // Returns every take so far, in order of id.
-export fn Controller.takes(self) -> [Take] { @tracks.takes }
+export fn Controller.takes(self) -> [Take] {
+  claim result.map(each => recording(each)) == @session().takes
+  claim every id, each in result { each.id == id }
+
+  @tracks.takes
+}
 
 // Returns how many passes have begun, which is also the latest one's number.
-export fn Controller.pass_count(self) -> Int { @pass_count }
+export fn Controller.pass_count(self) -> Int {
+  claim result == @session().pass_count
+
+  @pass_count
+}
 
 // Returns the takes of one pass, in order of id. There are none if it captured nothing.
-export fn Controller.takes_of_pass(self, pass: Int) -> [Take] { @tracks.takes_of_pass(pass) }
+export fn Controller.takes_of_pass(self, pass: Int) -> [Take] {
+  claim every each: Take {
+    result.has(each) == (each.pass == pass and @takes().has(each))
+  }
+
+  claim every index, each in result { each.id == result[0].id + index }
+
+  @tracks.takes_of_pass(pass)
+}
 
 // A command gives no instructions itself. They're worked out when a sample follows, so commands on
 // one sample have only their combined effect.

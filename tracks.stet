@@ -100,6 +100,8 @@ pub fn Tracks.takes_of_pass(self, pass: Int) -> [Take] {
     if each.pass == pass { result.has(each) }
   }
 
+  claim every index, each in result { each.id == result[0].id + index }
+
   rest = @takes[@takes.partition_point(each => each.pass < pass)..]
   rest[..rest.partition_point(each => each.pass <= pass)]
 }

@@ -25,6 +25,21 @@ pub spec data Session {
   was_playing: Bool,
 }
 
+pub spec fn Session.new(track_count: u16) -> Session {
+  song = Song {
+    phase: :stopped,
+    position: 0,
+    is_record_on: false,
+    punch: none,
+    loop_span: none,
+    count_in: none,
+  }
+
+  idle = Lane { is_armed: false, source: :playback, is_capturing: false }
+  lanes = range_list(0, track_count).map(_ => idle)
+  Session { song, lanes, takes: [], pass_count: 0, was_playing: false }
+}
+
 // Returns the session before the same sample, once the request has taken effect.
 pub spec fn Session.given(self, request: Request) -> Session {
   lanes = match request {
