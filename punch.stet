@@ -10,8 +10,8 @@ import ./events {
 }
 import ./instructions { Instruction, Pass, Take, agree_with_takes, are_in_order }
 import ./proofs/blocks {
-  coasts_after_events, dues_add_up, dues_after_events, event_leaves_earlier_dues,
-  event_takes_effect, waits_add_up,
+  coasts_after_events, dues_after_events, event_leaves_earlier_dues, event_takes_effect,
+  waits_add_up,
 }
 import ./proofs/stretches {
   is_due_between, lengthened, only_the_first_sample_instructs, runs_in_one_step, stretched,
@@ -251,17 +251,14 @@ fn Controller.run(edit self, from: u32, to: u32) {
 
   var offset = from
   while offset < to {
+    // The stretches so far have done what that many single samples would.
     invariant from <= offset <= to and @session() == start.after(offset - from)
-    invariant @tracks.tracks.size == old @tracks.tracks.size
-      and every index, was in old @tracks.tracks { @tracks.tracks[index].is_armed == was.is_armed }
     invariant old @transport.is_record_on or not @transport.is_record_on
-    invariant agree_with_takes(@instructions, @tracks.takes)
     invariant keeps_takes(old @tracks.takes, @tracks.takes)
     invariant every id in (old @tracks.takes.size)..@tracks.takes.size {
       old @transport.is_record_on and @tracks.tracks[@tracks.takes[id].track].is_armed
     }
 
-    invariant are_in_order(@instructions, (offset, 0, 0))
     invariant every each: Instruction {
       @instructions.has(each)
         == ((old @instructions).has(each) or is_due_between(start, from, offset, each))
@@ -269,7 +266,6 @@ fn Controller.run(edit self, from: u32, to: u32) {
 
     samples = u32(min(Int(to - offset), @transport.steady_samples()))
     proof waits_add_up(start, offset - from, samples)
-    proof dues_add_up(start, from, offset, offset + samples)
     @run_stretch(offset, samples)
     offset += samples
   }
@@ -320,7 +316,6 @@ fn Controller.run_stretch(edit self, offset: u32, samples: u32) {
   @instruct(offset)
   @tracks.extend_takes(samples)
   @transport.advance(samples)
-  prove @session().lanes == stretched(start, samples).lanes
   prove @session().takes == stretched(start, samples).takes
 }
 

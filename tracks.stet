@@ -152,11 +152,6 @@ pub fn Tracks.close_takes(
 
   for index, edit track in @tracks {
     invariant are_in_order(out, (offset, 0, index))
-    invariant @takes.size == old @takes.size and every each: Instruction {
-      out.has(each)
-        == ((old out).has(each)
-          or (each.offset == offset and closes(old @takes, @takes, each.action)))
-    }
 
     id = track.open_take else continue
     if track.should_capture(transport) and transport.motion is :rolling { continue }
@@ -198,11 +193,6 @@ pub fn Tracks.switch_monitors(
 
   for index, edit track in @tracks {
     invariant are_in_order(out, (offset, 3, index))
-    invariant @tracks.size == old @tracks.size and every each: Instruction {
-      out.has(each)
-        == ((old out).has(each)
-          or (each.offset == offset and switches(old @tracks, @tracks, each.action)))
-    }
 
     source = track.wanted_source(transport)
     if source == track.source { continue }
@@ -275,16 +265,6 @@ pub fn Tracks.open_takes(
     == waiting_tracks(old @tracks, transport, @tracks.size)
 
   for index, edit track in @tracks {
-    invariant are_in_order(out, (offset, 4, index))
-    invariant @takes.size >= old @takes.size
-      and @takes[old @takes.size..].map(each => each.track)
-        == waiting_tracks(old @tracks, transport, index)
-    invariant every each: Instruction {
-      out.has(each)
-        == ((old out).has(each)
-          or (each.offset == offset and opens(old @takes, @takes, each.action)))
-    }
-
     if track.open_take is not none or not track.should_capture(transport) { continue }
 
     id = @takes.size

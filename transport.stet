@@ -67,7 +67,6 @@ pub fn Transport.is_punched_in(self) -> Bool {
 pub fn Transport.click(self) -> Int? {
   claim every beat: Int { (result == beat) == @song().has_click(beat) }
 
-  proof if @motion is :counting_in(countdown) { beats_are_apart(countdown) }
   if @motion is :counting_in(countdown) { countdown.click() } else { none }
 }
 

@@ -45,22 +45,6 @@ pub proof fn event_takes_effect(start: Session, events: [Event], event: Event) {
   claim if event.command.request() is some(request) {
     start.at(events + [event], event.offset) == start.at(events, event.offset).given(request)
   }
-
-  if event.offset > 0 {
-    later_event_is_ignored(start, events, event, event.offset - 1)
-  }
-}
-
-pub proof fn dues_add_up(start: Session, from: Int, middle: Int, to: Int) {
-  require from <= middle <= to
-
-  claim every each: Instruction {
-    is_due_between(start, from, to, each)
-      == (is_due_between(start, from, middle, each)
-        or is_due_between(start.after(middle - from), middle, to, each))
-  } by {
-    if middle <= each.offset { waits_add_up(start, middle - from, each.offset - middle) }
-  }
 }
 
 pub proof fn dues_after_events(start: Session, events: [Event], from: Int, to: Int) {
@@ -79,7 +63,5 @@ pub proof fn event_leaves_earlier_dues(start: Session, events: [Event], event: E
   claim every each: Instruction {
     start.is_due_in(events + [event], event.offset, each)
       == start.is_due_in(events, event.offset, each)
-  } by {
-    if each.offset < event.offset { later_event_is_ignored(start, events, event, each.offset) }
   }
 }

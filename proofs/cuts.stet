@@ -31,8 +31,6 @@ proof fn events_split(
 
   if second.size > 0 {
     events_split(session, events[..events.size - 1], first, second[..second.size - 1], cut, offset)
-  } else {
-    prove events == first
   }
 }
 

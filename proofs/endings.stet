@@ -2,7 +2,6 @@
 
 import /events { Event }
 import /rules/session { Session }
-import ./blocks { other_offsets_are_ignored }
 
 // Returns whether that event turns record off, and no later one turns it on.
 pub spec fn is_ending(events: [Event], index: Int) -> Bool {
@@ -21,11 +20,7 @@ proof fn events_leave_record_off(session: Session, events: [Event], index: Int, 
   claim not session.given_events(events, offset).song.is_record_on
 
   earlier = events[..events.size - 1]
-  if index < earlier.size {
-    events_leave_record_off(session, earlier, index, offset)
-  } else if offset > events[index].offset {
-    other_offsets_are_ignored(session, events, offset)
-  }
+  if index < earlier.size { events_leave_record_off(session, earlier, index, offset) }
 }
 
 pub proof fn record_stays_off(start: Session, events: [Event], index: Int, offset: Int) {

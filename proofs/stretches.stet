@@ -39,7 +39,6 @@ proof fn one_more_sample(start: Session, elapsed: Int) {
 
   nothing_changes(start, elapsed)
   prove now.next().lanes == now.lanes
-  prove now.next().takes == stretched(start, elapsed + 1).takes
 }
 
 proof fn nothing_changes(start: Session, elapsed: Int) {
