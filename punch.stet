@@ -78,15 +78,15 @@ export fn Controller.process(edit self, block_size: u32, events: [Event]) fails 
   // **Instructions.** They're exactly those that the rules make due, each at its sample's offset.
   claim if succeeds {
     every each: Instruction {
-      @instructions.has(each) == start.is_due_in(events, block_size, each)
+      @instructions().has(each) == start.is_due_in(events, block_size, each)
     }
   }
 
   // **Order.** They're in the order to carry them out, and none comes twice.
-  claim are_in_order(@instructions, (block_size, 0, 0))
+  claim are_in_order(@instructions(), (block_size, 0, 0))
 
   // **Harm.** What the workstation is told of a take is what the list of takes has.
-  claim agree_with_takes(@instructions, @tracks.takes)
+  claim agree_with_takes(@instructions(), @takes())
 
   claim is_told(old @tracks.tracks, @tracks.tracks, [], @instructions)
   claim terminates
