@@ -14,7 +14,7 @@ SPEC.md is a short brief. These are the readings that were chosen, and the owner
 4. Each loop pass makes its own take.
 5. Stopping early keeps everything captured so far, and a finished take never changes.
 6. The singer hears the live microphone throughout the punch.
-7. A bad report from the workstation is refused, and neither crashes it nor spoils the recording.
+7. A bad report from the workstation is refused, and neither crashes it nor spoils the recording. That goes for any bytes in its events, even an unknown `kind`. The pointers and the count of events that it passes have to be true, since no library can check those.
 
 ## Other rules that a user would notice
 - Events on one sample apply in order, and only their combined effect is carried out. So no take or pass is empty, and a punch out and in on one sample doesn't break a take.

@@ -67,16 +67,26 @@ Positions count samples from the start of the song, and a span includes its star
 - **If the audio device dies,** process a block of one sample with a `stop` in it to close the open takes.
 
 ## What's proved
-The controller runs a block as stretches in which nothing changes. These hold for any events and any block sizes:
-- In each stretch, a track captures exactly when it's armed, the song is rolling, record is on, and the position is inside any punch points. A track that's capturing is live.
-- No take begins unless its track was armed and record was pressed.
-- Cutting a stretch in two makes no punch, loop jump or click at the cut, and leaves the song where the whole stretch would have.
+[rules/](rules) says what a session has to do, one sample at a time: what each button does, when the count-in clicks, when the loop jumps, who captures, what's heard, and which instructions are due. For any events, any block sizes and anywhere in the song:
+- **`process` follows those rules.** It runs each sample of a block exactly once, and each event takes effect on its own sample. The position, the pass count and the takes are the ones that the rules give.
+- **The instructions are exactly those that are due,** each once and at its own sample's offset, inside the block. They come by offset, then in the order of the table above, and then by track.
+- **The block size doesn't matter.** Two blocks give the same instructions on the same samples as one that covers both, and leave the same session.
+- On each sample, a track captures exactly when it's armed, the song is rolling, record is on, and the position is inside any punch points. A track that's capturing is live.
 - Rolling to the loop's end starts a new pass at its start. A take grows only in its own pass, and a pass's list has all its takes and no others.
-- No take is ever dropped or shortened, and a closed one never changes.
-- When a block changes a track's source or its open take, the last instruction about that says what it now is.
-- A block is refused exactly when it has a bad event, and that changes nothing but to empty the instructions.
+- A block is refused exactly when it has a bad event. The failure gives the first one's index, and changes nothing but to empty the instructions.
 - `process` always ends, and no index or sum goes out of range, short of 2^63 passes.
 
+The rules could be wrong themselves, so these are claimed beside them:
+- No take begins unless its track was armed and record was pressed.
+- After a `punch_out` or a `stop`, nothing is captured until record is pressed again.
+- No take is ever dropped or shortened, and a closed one never changes.
+- A `close_take` has the very take that the list of takes has. A `capture` has that take's id, track, pass and start.
+- When a block changes a track's source or its open take, the last instruction about that says what it now is.
+
+The proofs are about the Stet source, and stop at the generated C. The header from `stet release` lists their claims as proved. One from `stet build` lists the same claims as not proved, since that command doesn't prove them.
+
 ## What's only tested
-- What each button does, the count-in's timing, the `play`, `stop` and `click` instructions, every instruction's offset and order, and what's heard outside the punch. So it's tested, and not proved, that a whole session comes out the same at every block size: [tests/](tests) compares sessions with a model that works one sample at a time.
-- The C interface, and that `process` doesn't allocate within the reserve. [hosts/c/tests.c](hosts/c/tests.c) records an hour on 128 tracks, 65,535 tracks at once, and a million passes in one block.
+- That a workstation which does just what it's told plays, hears and writes the right thing on every sample, and is never given an empty take. [tests/](tests) runs one against a separate model, at the song's start, at its end and in between.
+- Which command each `kind` stands for, and which `flaw` a refusal gives.
+- That one sample gives at most 2 instructions for each track, and 2 more.
+- The C interface, and that `process` doesn't allocate within the reserve. [hosts/c/tests.c](hosts/c/tests.c) records an hour on 128 tracks, 65,535 tracks at once, and a million passes in one block, and reports every unknown `kind` in the middle of a take.

@@ -6,7 +6,7 @@ part proofs/punch
 must only panic explicitly
 
 import ./events {
-  BadEvent, Request, Event, are_valid, check_events, is_first_bad, is_valid_request,
+  BadEvent, Event, Request, are_valid, check_events, is_first_bad, is_valid_request,
 }
 import ./instructions { Instruction, Pass, Take, agree_with_takes, are_in_order }
 import ./proofs/blocks {
