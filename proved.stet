@@ -59,8 +59,8 @@ pub fn cutting_a_block_changes_nothing(
   )
 }
 
-// The edge of a block can cut a steady stretch anywhere. Nothing is due at the cut,
-// and the two parts leave the transport just where the whole would have.
+// The edge of a block can cut a steady stretch anywhere. Nothing is due at the cut, and the two
+// parts leave the transport just where the whole would have.
 pub fn cutting_a_stretch_changes_nothing(start: Transport, first: Int, second: Int) -> Bool {
   require first > 0 and 0 < second <= start.steady_samples() - first
 
@@ -109,7 +109,8 @@ pub fn recording_ends_when_asked(
   }
 
   proof_only(
-    (every each in controller.takes() { not each.is_open })
+    not controller.session().song.is_record_on
+      and (every each in controller.takes() { not each.is_open })
       and every each in controller.instructions() {
         (each.action is not :capture(_) or each.offset < asked)
           and (each.action is not :close_take(_) or each.offset <= asked)
