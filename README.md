@@ -74,7 +74,7 @@ Positions count samples from the start of the song, and a span includes its star
 - On each sample, a track captures exactly when it's armed, the song is rolling, record is on, and the position is inside any punch points. A track that's capturing is live.
 - Rolling to the loop's end starts a new pass at its start. A take grows only in its own pass, and a pass's list has all its takes and no others.
 - A block is refused exactly when it has a bad event. The failure gives the first one's index, and changes nothing but to empty the instructions.
-- `process` always ends, and no index or sum goes out of range, short of 2^63 passes.
+- `process` always returns and never crashes, unless memory runs out or there have been 2^63 - 1 passes.
 
 The rules could be wrong themselves, so these are claimed beside them:
 - No take begins unless its track was armed and record was pressed.

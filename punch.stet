@@ -91,6 +91,9 @@ export fn Controller.process(edit self, block_size: u32, events: [Event]) fails 
   claim is_told(old @tracks.tracks, @tracks.tracks, [], @instructions)
   claim terminates
 
+  // **No crash.** The other claims say nothing of a call that panics.
+  claim never panics except [out_of_pass_numbers]
+
   // **Nothing is lost.** No take is dropped or shortened, and a closed one never changes.
   claim keeps_takes(old @tracks.takes, @tracks.takes)
 
@@ -350,7 +353,7 @@ fn Controller.instruct(edit self, offset: u32) {
 
 fn Controller.instruct_playback(edit self, offset: u32) {
   if @transport.motion is :starting_pass {
-    @pass_count += 1
+    @pass_count = @pass_count.checked_add(1) else out_of_pass_numbers()
     pass = Pass { number: @pass_count, start: @transport.position }
     @instructions.push(Instruction { offset, action: :play(pass) })
   } else if @is_playing and not @transport.is_rolling() {
@@ -362,3 +365,6 @@ fn Controller.instruct_playback(edit self, offset: u32) {
     @instructions.push(Instruction { offset, action: :click(beat) })
   }
 }
+
+// With a new pass on every sample at 192 kHz, this is over a million years away.
+fn out_of_pass_numbers() -> never { panic("there have been 2^63 - 1 passes") }
