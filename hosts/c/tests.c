@@ -120,6 +120,34 @@ static void test_an_hour_within_the_reserve_never_touches_the_heap(void) {
   punch_drop_Controller(&controller);
 }
 
+static void test_a_reserve_in_the_middle_of_a_take_is_enough_even_after_a_refusal(void) {
+  punch_Controller controller;
+  punch_Controller_new(1, &controller);
+
+  punch_Event record[] = {
+    {0, {.kind = punch_command_arm, .arm = 0}},
+    {0, {.kind = punch_command_set_loop, .set_loop = {0, 1}}},
+    {0, {.kind = punch_command_record}},
+  };
+  process(&controller, 1, record, COUNT(record));
+
+  // Each sample closes a take, begins a pass and opens a take. Each block is longer than the last,
+  // so that both lists keep outgrowing their memory.
+  for (uint32_t block_size = 2; block_size <= 200; block_size++) {
+    punch_Controller_reserve(&controller, block_size, 3 * block_size);
+    long before = heap_calls;
+
+    punch_Event bad = {block_size, {.kind = punch_command_stop}};
+    punch_NothingOrBadEvent result =
+      punch_Controller_process(&controller, block_size, (punch_EventSlice){&bad, 1});
+    EXPECT(result.kind == punch_NothingOrBadEvent_failed);
+    EXPECT(process(&controller, block_size, NULL, 0).size == 3 * block_size);
+    EXPECT(heap_calls == before);
+  }
+
+  punch_drop_Controller(&controller);
+}
+
 static void test_the_most_tracks_lose_nothing_past_the_reserve(void) {
   punch_Controller controller;
   punch_Controller_new(UINT16_MAX, &controller);
@@ -140,6 +168,7 @@ int main(void) {
   test_a_bad_event_is_refused_and_the_song_goes_on();
   test_an_unknown_kind_is_refused_and_the_take_goes_on();
   test_an_hour_within_the_reserve_never_touches_the_heap();
+  test_a_reserve_in_the_middle_of_a_take_is_enough_even_after_a_refusal();
   test_the_most_tracks_lose_nothing_past_the_reserve();
   test_the_largest_block_holds_a_million_passes();
 }
