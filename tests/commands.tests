@@ -27,3 +27,18 @@ fn command_for(request: Request) -> Command {
 test "a command is read by its kind and its own field" (request: Request) {
   expect command_for(request).request() == request
 }
+
+// A workstation that uses an event again leaves old values in it.
+test "what's in a command's other fields makes no difference" (request: Request, stale: Command) {
+  fields = match request {
+    :locate(locate) => Command { ..stale, locate }
+    :arm(arm) => Command { ..stale, arm }
+    :disarm(disarm) => Command { ..stale, disarm }
+    :set_punch(set_punch) => Command { ..stale, set_punch }
+    :set_loop(set_loop) => Command { ..stale, set_loop }
+    :set_count_in(set_count_in) => Command { ..stale, set_count_in }
+    :play | :record | :punch_out | :stop | :clear_punch | :clear_loop | :clear_count_in => stale
+  }
+
+  expect Command { ..fields, kind: command_for(request).kind }.request() == request
+}
