@@ -61,7 +61,10 @@ Positions count samples from the start of the song, and a span includes its star
 
 `punch_Controller_takes_of_pass` lists one pass's takes, and `punch_Controller_takes` lists them all. out/punch.h documents every function and type.
 
-- **A bad event fails the whole block,** and the failure has its index and flaw. Nothing has changed, so give the block again without it. That goes for any bytes in an event, even an unknown `kind`. The library can't check a pointer or a slice's size, and running out of memory aborts the process.
+- **A bad event fails the whole block,** and the failure has its index and flaw. Nothing has changed, so give the block again as follows. That goes for any bytes in an event, even an unknown `kind`.
+  - For `outside_block` or `out_of_order`, **keep the press,** which may be a good `stop` or `record`. Put the events in order of offset, and hold any that don't fit for the next block. None fits in an empty block.
+  - For any other flaw, leave the event out and tell the engineer, since the old setting stays. After a refused `set_punch`, `record` captures between the old punch points, or everywhere if there were none.
+- **The library can't check a pointer, a slice's size or the block's size,** and running out of memory aborts the process.
 - **Use a controller on one thread at a time.** The slices that it returns last until the next `process` or `reserve`.
 - **`process` doesn't allocate within what was reserved.** Past that it allocates, and loses nothing. Its time grows with the number of tracks, and was measured at about 0.6 microseconds a block for 128.
 - **If the audio device dies,** process a block of one sample with a `stop` in it to close the open takes.

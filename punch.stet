@@ -67,7 +67,9 @@ export fn Controller.reserve(edit self, takes: u32, instructions: u32) {
 
 // Call this once for each block, before working on its audio, with the block's events in order of
 // offset. Then carry out `instructions`. If an event is bad, the call fails, there are no
-// instructions and nothing else changes, so the block can be given again without that event.
+// instructions and nothing else changes, so the block can be given again. If the flaw is
+// `outside_block` or `out_of_order`, mend the offset or the order, or hold the event for the next
+// block, since dropping it may lose a good `stop` or `record`. An empty block takes no events.
 export fn Controller.process(edit self, block_size: u32, events: [Event]) fails BadEvent {
   spec start = (old self).session()
 

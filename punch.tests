@@ -76,6 +76,17 @@ test "a block with a bad event is refused whole" {
   }
 }
 
+test "a stop that doesn't fit in its block ends the take on the same sample in the next" {
+  size = u32(each(0, 1, 64))
+  var controller = Controller.new(1)
+  _ = controller.block(64, [(0, :arm(0)), (0, :record)])
+  expect controller.block(size, [(size, :stop)]) fails BadEvent { index: 0, flaw: :outside_block }
+  expect controller.block(size) == []
+
+  closed = Take { id: 0, track: 0, pass: 1, start: 0, end: 64 + size, is_open: false }
+  expect controller.block(64, [(0, :stop)]) == [(0, :close_take(closed)), (0, :stop)]
+}
+
 test "a command of an unknown kind is refused" {
   kind = u8(each(13..=255))
   var controller = Controller.new(2)
