@@ -6,6 +6,12 @@ SPEC.md is a short brief. These are the readings that were chosen, and the owner
 - **What is a "last-second punch"?** It's read as record pressed, or the punch points moved, while the song is already rolling. That takes effect on the very sample that it's reported for. It never reaches back to samples that have gone by, since the library holds no audio.
 - **Does record override the punch points?** No. While there are punch points, nothing outside them is captured. To go in earlier, move or clear them.
 - **What does the singer hear outside the punch?** An armed track plays back while the song rolls, so that the singer hears the lead-in, and is live while stopped or counting in.
+- **Should a press with a bad offset be accepted?** Today it's refused, even a `stop` at offset 0 of an empty block, and the workstation has to give it again. The library could instead hold a press at the block's very end for the next sample.
+- **Should a loop have a shortest length?** It has none, and takes are never freed. Recording a loop of one sample on 128 tracks at 48 kHz fills about 300 MB a second, until the process aborts with its takes open. A minimum would refuse such a slip of the mouse, but the spec gives no number.
+- **Should a block have a largest size?** It has none. A negative error code passed as the size is read as about 4 billion samples, so a day goes by at once, and a loop lists thousands of takes that have no audio. That falls short of rule 7.
+- **Should the workstation be able to report lost audio?** It can't. If the device dies during a block, that block still counts in the open takes, so they end later than their audio does.
+- **Should record turn off at the punch's end when there's no loop?** It stays on. So clearing the punch points later in that pass starts capturing at once, and locating back records the phrase again, with no new press of record.
+- **Should a change of loop exactly at its end count?** It doesn't. `clear_loop` on the sample of the jump is too late, so the song plays on from the loop's start. And a loop that's set to end just where the song is never repeats.
 
 ## Rules that must always hold
 1. Only armed tracks ever capture.

@@ -67,7 +67,7 @@ Positions count samples from the start of the song, and a span includes its star
 - **The library can't check a pointer, a slice's size or the block's size,** and running out of memory aborts the process.
 - **Use a controller on one thread at a time.** The slices that it returns last until the next `process` or `reserve`.
 - **`process` doesn't allocate within what was reserved.** Past that it allocates, and loses nothing. Its time grows with the number of tracks, and was measured at about 0.6 microseconds a block for 128.
-- **If the audio device dies,** process a block of one sample with a `stop` in it to close the open takes.
+- **If the audio device dies,** process a block of one sample with a `stop` in it to close the open takes. A take's `end` counts every block that was processed, even one whose audio never came, so trim the take to what you wrote.
 
 ## What's proved
 [rules/](rules) says what a session has to do, one sample at a time: what each button does, when the count-in clicks, when the loop jumps, who captures, what's heard, and which instructions are due. For any events, any block sizes and anywhere in the song:
@@ -90,6 +90,6 @@ The proofs are about the Stet source, and stop at the generated C. The header fr
 
 ## What's only tested
 - That a workstation which does just what it's told plays, hears and writes the right thing on every sample, and is never given an empty take. [tests/](tests) runs one against a separate model, at the song's start, at its end and in between.
-- Which command each `kind` stands for, and which `flaw` a refusal gives.
+- Which command an event's `kind` and fields stand for, that an unknown `kind` counts as bad, and which `flaw` a refusal gives. The proofs take that reading of an event as given.
 - That one sample gives at most 2 instructions for each track, and 2 more.
 - The C interface, and that `process` doesn't allocate within the reserve. [hosts/c/tests.c](hosts/c/tests.c) records an hour on 128 tracks, 65,535 tracks at once, and a million passes in one block, and reports every unknown `kind` in the middle of a take.
