@@ -16,8 +16,9 @@ For each block, report its events and carry out the instructions. Both take effe
 #include "punch.h"
 
 int main(void) {
+  // Tracks 0 to 7, blocks of up to 4,096 samples, and loops of at least half a second at 48 kHz.
   punch_Controller controller;
-  punch_Controller_new(8, &controller);             // Tracks 0 to 7.
+  punch_Controller_new(8, 4096, 24000, &controller);
   punch_Controller_reserve(&controller, 4096, 256);  // Room for takes, and for a block's instructions.
 
   punch_Event events[] = {

@@ -21,6 +21,9 @@ import ./tracks { Track, Tracks, is_told, keeps_takes, waiting_tracks }
 import ./transport { Transport, stretch_is_steady }
 
 pub type Controller {
+  // The workstation's limits, in samples.
+  pub readonly largest_block: u32,
+  pub readonly shortest_loop: u32,
   transport: Transport = Transport.new(),
   tracks: Tracks,
   // Whether the workstation was last told to play.
@@ -48,11 +51,14 @@ pub spec fn Controller.session(self) -> Session {
   }
 }
 
-// Makes a controller that's stopped at position 0, with no track armed.
-export fn Controller.new(track_count: u16) -> Controller {
+// Makes a controller that's stopped at position 0, with no track armed. Its limits are in samples,
+// and are fixed for its life. Give the largest block that the device can deliver. Half a second is
+// a good shortest loop.
+export fn Controller.new(track_count: u16, largest_block: u32, shortest_loop: u32) -> Controller {
   claim result.session() == Session.new(track_count)
+  claim result.largest_block == largest_block and result.shortest_loop == shortest_loop
 
-  Controller { tracks: Tracks.new(track_count) }
+  Controller { largest_block, shortest_loop, tracks: Tracks.new(track_count) }
 }
 
 // Sets memory aside for that many more takes, and for that many instructions in a block, so that
@@ -98,6 +104,9 @@ export fn Controller.process(edit self, block_size: u32, events: [Event]) fails 
 
   // **Nothing is lost.** No take is dropped or shortened, and a closed one never changes.
   claim keeps_takes(old @tracks.takes, @tracks.takes)
+
+  // **Limits.** They never change.
+  claim @largest_block == old @largest_block and @shortest_loop == old @shortest_loop
 
   // **Bad reports.** A block is refused only for a bad event, and that spoils nothing.
   claim succeeds == are_valid(events, block_size, old @tracks.tracks.size)

@@ -2,6 +2,9 @@ import ./events { Command, CountIn, Flaw, Span, end_of_timeline }
 import ./instructions { Action, Monitor, Source }
 import ./tests/commands { event_at }
 
+// Returns a controller whose limits refuse nothing.
+fn unlimited(track_count: u16) -> Controller { Controller.new(track_count, u32.max_value(), 0) }
+
 // Processes one block. Events and instructions are written as pairs that begin with the offset.
 fn Controller.block(edit self, size: u32, events: [(u32, Request)] = []) -> List<(u32, Action)> {
   @process(size, events.map(((offset, request)) => event_at(offset, request)))
@@ -22,7 +25,7 @@ fn Controller.take_summary(self) -> List<(Int, Int, Int, Int)> {
 }
 
 test "play and stop fall on the samples that they were pressed on" {
-  var controller = Controller.new(2)
+  var controller = unlimited(2)
   expect controller.block(64, [(0, :locate(1000)), (10, :play)]) == [(10, play(1, 1000))]
   expect controller.block(64) == []
   expect controller.block(64, [(2, :stop)]) == [(2, :stop)]
@@ -31,25 +34,25 @@ test "play and stop fall on the samples that they were pressed on" {
 }
 
 test "locating while rolling starts a pass, and pressing play again doesn't" {
-  var controller = Controller.new(2)
+  var controller = unlimited(2)
   expect controller.block(64, [(0, :play), (5, :play), (9, :locate(500))])
     == [(0, play(1, 0)), (9, play(2, 500))]
 }
 
 test "play and stop on one sample cancel out" {
-  var controller = Controller.new(2)
+  var controller = unlimited(2)
   expect controller.block(64, [(7, :play), (7, :stop)]) == []
 }
 
 test "an empty block does nothing" {
-  var controller = Controller.new(2)
+  var controller = unlimited(2)
   _ = controller.block(8, [(0, :play)])
   expect controller.block(0) == []
   expect controller.position() == 8
 }
 
 test "the song stops at the end of the timeline" {
-  var controller = Controller.new(2)
+  var controller = unlimited(2)
   expect controller.block(64, [(0, :locate(end_of_timeline - 3)), (0, :play), (9, :play)])
     == [(0, play(1, end_of_timeline - 3)), (3, :stop)]
 }
@@ -70,15 +73,15 @@ test "a block with a bad event is refused whole" {
   ]
 
   for (offset, command, flaw) in cases {
-    var controller = Controller.new(2)
+    var controller = unlimited(2)
     expect controller.block(64, [(5, :play), (offset, command)]) fails BadEvent { index: 1, flaw }
-    expect controller == Controller.new(2)
+    expect controller == unlimited(2)
   }
 }
 
 test "a stop that doesn't fit in its block ends the take on the same sample in the next" {
   size = u32(each(0, 1, 64))
-  var controller = Controller.new(1)
+  var controller = unlimited(1)
   _ = controller.block(64, [(0, :arm(0)), (0, :record)])
   expect controller.block(size, [(size, :stop)]) fails BadEvent { index: 0, flaw: :outside_block }
   expect controller.block(size) == []
@@ -89,16 +92,16 @@ test "a stop that doesn't fit in its block ends the take on the same sample in t
 
 test "a command of an unknown kind is refused" {
   kind = u8(each(13..=255))
-  var controller = Controller.new(2)
+  var controller = unlimited(2)
   expect controller.process(64, [
     event_at(5, :play),
     Event { offset: 5, command: Command { kind } },
   ]) fails BadEvent { index: 1, flaw: :unknown_kind }
-  expect controller == Controller.new(2)
+  expect controller == unlimited(2)
 }
 
 test "a punch on the fly captures the armed track, with its microphone live" {
-  var controller = Controller.new(2)
+  var controller = unlimited(2)
   expect controller.block(64, [(0, :arm(1))]) == [(0, hear(1, :live))]
   expect controller.block(64, [(0, :play)]) == [(0, play(1, 0)), (0, hear(1, :playback))]
 
@@ -113,7 +116,7 @@ test "a punch on the fly captures the armed track, with its microphone live" {
 }
 
 test "stopping closes the take with all that it captured, and turns record off" {
-  var controller = Controller.new(1)
+  var controller = unlimited(1)
   _ = controller.block(64, [(0, :arm(0)), (4, :record)])
 
   closed = Take { id: 0, track: 0, pass: 1, start: 0, end: 61, is_open: false }
@@ -125,7 +128,7 @@ test "stopping closes the take with all that it captured, and turns record off" 
 
 test "a take that's longer than the largest block ends when it's told to, with its whole span" {
   ending: Request = each(:punch_out, :stop, :disarm(0))
-  var controller = Controller.new(1)
+  var controller = unlimited(1)
   _ = controller.block(u32.max_value(), [(0, :arm(0)), (0, :record)])
   expect controller.block(u32.max_value()) == []
 
@@ -137,18 +140,18 @@ test "a take that's longer than the largest block ends when it's told to, with i
 }
 
 test "nothing is captured when no track is armed" {
-  var controller = Controller.new(2)
+  var controller = unlimited(2)
   expect controller.block(64, [(0, :record)]) == [(0, play(1, 0))]
 }
 
 test "a track joins and leaves a punch without disturbing the others" {
-  var controller = Controller.new(2)
+  var controller = unlimited(2)
   _ = controller.block(64, [(0, :arm(0)), (0, :record), (10, :arm(1)), (20, :disarm(1))])
   expect controller.take_summary() == [(0, 1, 0, 64), (1, 1, 10, 20)]
 }
 
 test "presses on one sample make no empty take and no break in a take" {
-  var controller = Controller.new(1)
+  var controller = unlimited(1)
   _ = controller.block(64, [(0, :arm(0)), (0, :play), (5, :record), (5, :punch_out)])
   expect controller.takes() == []
 
@@ -157,14 +160,14 @@ test "presses on one sample make no empty take and no break in a take" {
 }
 
 test "locating while recording goes on in a new take" {
-  var controller = Controller.new(1)
+  var controller = unlimited(1)
   _ = controller.block(64, [(0, :arm(0)), (0, :record), (10, :locate(500))])
   expect controller.take_summary() == [(0, 1, 0, 10), (0, 2, 500, 554)]
 }
 
 test "punch points are kept to the sample, whatever the block size" {
   size = u32(each(1, 7, 50, 64, 100, 150, 1000))
-  var controller = Controller.new(1)
+  var controller = unlimited(1)
   _ = controller.block(size, [(0, :arm(0)), (0, :set_punch(span(100, 150))), (0, :record)])
   while controller.position() < 200 { _ = controller.block(size) }
   expect controller.takes()
@@ -172,7 +175,7 @@ test "punch points are kept to the sample, whatever the block size" {
 }
 
 test "a punch of one sample switches to the microphone and back" {
-  var controller = Controller.new(1)
+  var controller = unlimited(1)
   opened = Take { id: 0, track: 0, pass: 1, start: 5, end: 5, is_open: true }
 
   expect controller.block(64, [(0, :arm(0)), (0, :set_punch(span(5, 6))), (0, :record)]) == [
@@ -193,7 +196,7 @@ test "record pressed at the last second captures what's left of the punch" {
   ]
 
   for (pressed, takes) in cases {
-    var controller = Controller.new(1)
+    var controller = unlimited(1)
     _ = controller.block(64, [
       (0, :arm(0)),
       (0, :set_punch(span(10, 20))),
@@ -205,7 +208,7 @@ test "record pressed at the last second captures what's left of the punch" {
 }
 
 test "punch points can be moved or cleared in the middle of a take" {
-  var controller = Controller.new(1)
+  var controller = unlimited(1)
   _ = controller.block(15, [(0, :arm(0)), (0, :set_punch(span(10, 20))), (0, :record)])
   _ = controller.block(25, [(5, :set_punch(span(10, 30)))])
   expect controller.take_summary() == [(0, 1, 10, 30)]
@@ -215,7 +218,7 @@ test "punch points can be moved or cleared in the middle of a take" {
 }
 
 test "each loop pass makes its own take, and stopping early keeps the last" {
-  var controller = Controller.new(2)
+  var controller = unlimited(2)
   _ = controller.block(1, [(0, :set_loop(span(10, 30))), (0, :set_punch(span(15, 25)))])
   _ = controller.block(100, [(0, :arm(0)), (0, :arm(1)), (0, :record), (58, :stop)])
 
@@ -234,7 +237,7 @@ test "each loop pass makes its own take, and stopping early keeps the last" {
 }
 
 test "the microphone stays live across the loop's seam, even at the edge of a block" {
-  var controller = Controller.new(1)
+  var controller = unlimited(1)
   _ = controller.block(8, [(0, :arm(0)), (0, :set_loop(span(0, 8))), (0, :record)])
 
   expect controller.block(8) == [
@@ -245,20 +248,20 @@ test "the microphone stays live across the loop's seam, even at the edge of a bl
 }
 
 test "stopping on the loop's seam makes no empty pass" {
-  var controller = Controller.new(1)
+  var controller = unlimited(1)
   _ = controller.block(64, [(0, :arm(0)), (0, :set_loop(span(0, 8))), (0, :record), (8, :stop)])
   expect controller.pass_count() == 1 and controller.take_summary() == [(0, 1, 0, 8)]
 }
 
 test "a loop that's behind the song is ignored" {
-  var controller = Controller.new(0)
+  var controller = unlimited(0)
   expect controller.block(64, [(0, :set_loop(span(0, 8))), (0, :locate(8)), (0, :play)])
     == [(0, play(1, 8))]
 }
 
 test "a loop can end where the timeline does" {
   start = end_of_timeline - 2
-  var controller = Controller.new(0)
+  var controller = unlimited(0)
   expect controller.block(4, [
     (0, :set_loop(span(start, end_of_timeline))),
     (0, :locate(start)),
@@ -268,7 +271,7 @@ test "a loop can end where the timeline does" {
 
 test "a count-in doesn't drift when a beat isn't a whole number of samples" {
   // This is 128 beats a minute at 44.1 kHz, or 20,671.875 samples to the beat.
-  var controller = Controller.new(0)
+  var controller = unlimited(0)
   expect controller.block(200_000, [(0, count_in(8, 165_375)), (0, :record)]) == [
     (0, :click(1)),
     (20_671, :click(2)),
@@ -283,7 +286,7 @@ test "a count-in doesn't drift when a beat isn't a whole number of samples" {
 }
 
 test "only the first pass of a loop is counted in, and nothing is captured till it's over" {
-  var controller = Controller.new(1)
+  var controller = unlimited(1)
   expect controller.block(20, [
     (0, count_in(2, 20)),
     (0, :set_loop(span(0, 8))),
@@ -296,26 +299,26 @@ test "only the first pass of a loop is counted in, and nothing is captured till 
 }
 
 test "play and a punch on the fly aren't counted in" {
-  var controller = Controller.new(1)
+  var controller = unlimited(1)
   _ = controller.block(64, [(0, count_in(2, 20)), (0, :arm(0)), (0, :play), (5, :record)])
   expect controller.take_summary() == [(0, 1, 5, 64)]
 }
 
 test "stopping on the count-in's last sample leaves no pass" {
-  var controller = Controller.new(0)
+  var controller = unlimited(0)
   expect controller.block(64, [(0, count_in(2, 20)), (0, :record), (19, :stop)])
     == [(0, :click(1)), (10, :click(2))]
 }
 
 test "a count-in that's under way keeps its time, whatever else is pressed" {
   command: Request = each(:play, :record, :punch_out, :locate(0), :clear_count_in, count_in(3, 9))
-  var controller = Controller.new(0)
+  var controller = unlimited(0)
   expect controller.block(64, [(0, count_in(2, 20)), (0, :record), (3, command)])
     == [(0, :click(1)), (10, :click(2)), (20, play(1, 0))]
 }
 
 test "the longest count-in fits in the largest block" {
-  var controller = Controller.new(0)
+  var controller = unlimited(0)
   clicks = controller.block(u32.max_value(), [(0, count_in(65_535, u32.max_value())), (0, :record)])
   expect clicks.size == 65_535 and clicks[65_534] == (u32.max_value() - 65_537, :click(65_535))
   expect controller.block(1) == [(0, play(1, 0))]

@@ -72,7 +72,7 @@ fn Workstation.carry_out(edit self, action: Action) {
 
 // The script has the commands for each sample of the session.
 fn check_session(script: [List<Request>], block_sizes: [u32]) {
-  var controller = Controller.new(track_count), model = Model.new(track_count)
+  var controller = Controller.new(track_count, u32.max_value(), 0), model = Model.new(track_count)
   var workstation = Workstation {}
   var rest = script[..], block = 0
   while not rest.is_empty() {

@@ -7,7 +7,7 @@
 #include <stdlib.h>
 #include "punch.h"
 
-enum { SECOND = 48000, SESSION_LENGTH = 13 * SECOND };
+enum { SECOND = 48000, SESSION_LENGTH = 13 * SECOND, SHORTEST_LOOP = SECOND / 2 };
 enum { BAND, VOCAL, TRACK_COUNT };
 
 static const char *const track_names[TRACK_COUNT] = {"band", "vocal"};
@@ -127,8 +127,9 @@ int main(int argc, char **argv) {
     return 2;
   }
 
+  // The largest block is the size that the device was opened with, since it never delivers more.
   punch_Controller controller;
-  punch_Controller_new(TRACK_COUNT, &controller);
+  punch_Controller_new(TRACK_COUNT, block_size, SHORTEST_LOOP, &controller);
 
   Workstation workstation = {0};
   while (workstation.time < SESSION_LENGTH) {

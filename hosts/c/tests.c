@@ -22,7 +22,7 @@ static punch_InstructionSlice process(punch_Controller *controller, uint32_t blo
 
 static void test_a_bad_event_is_refused_and_the_song_goes_on(void) {
   punch_Controller controller;
-  punch_Controller_new(2, &controller);
+  punch_Controller_new(2, UINT32_MAX, 0, &controller);
 
   punch_Event play[] = {{10, {.kind = punch_command_play}}};
   punch_InstructionSlice instructions = process(&controller, 64, play, COUNT(play));
@@ -46,7 +46,7 @@ static void test_a_bad_event_is_refused_and_the_song_goes_on(void) {
 
 static void test_an_unknown_kind_is_refused_and_the_take_goes_on(void) {
   punch_Controller controller;
-  punch_Controller_new(1, &controller);
+  punch_Controller_new(1, UINT32_MAX, 0, &controller);
 
   punch_Event record[] = {{0, {.kind = punch_command_arm, .arm = 0}}, {0, {.kind = punch_command_record}}};
   process(&controller, 64, record, COUNT(record));
@@ -111,7 +111,7 @@ static void record_loop(punch_Controller *controller, int track_count, int64_t l
 static void test_an_hour_within_the_reserve_never_touches_the_heap(void) {
   enum { TRACKS = 128, PASSES = 450 };
   punch_Controller controller;
-  punch_Controller_new(TRACKS, &controller);
+  punch_Controller_new(TRACKS, UINT32_MAX, 0, &controller);
   punch_Controller_reserve(&controller, TRACKS * PASSES, 2 * TRACKS + 2);
 
   long before = heap_calls;
@@ -122,7 +122,7 @@ static void test_an_hour_within_the_reserve_never_touches_the_heap(void) {
 
 static void test_a_reserve_in_the_middle_of_a_take_is_enough_even_after_a_refusal(void) {
   punch_Controller controller;
-  punch_Controller_new(1, &controller);
+  punch_Controller_new(1, UINT32_MAX, 0, &controller);
 
   punch_Event record[] = {
     {0, {.kind = punch_command_arm, .arm = 0}},
@@ -150,7 +150,7 @@ static void test_a_reserve_in_the_middle_of_a_take_is_enough_even_after_a_refusa
 
 static void test_the_most_tracks_lose_nothing_past_the_reserve(void) {
   punch_Controller controller;
-  punch_Controller_new(UINT16_MAX, &controller);
+  punch_Controller_new(UINT16_MAX, UINT32_MAX, 0, &controller);
   punch_Controller_reserve(&controller, 10, 10);
   record_loop(&controller, UINT16_MAX, 48000, 10, 512);
   punch_drop_Controller(&controller);
@@ -158,7 +158,7 @@ static void test_the_most_tracks_lose_nothing_past_the_reserve(void) {
 
 static void test_the_largest_block_holds_a_million_passes(void) {
   punch_Controller controller;
-  punch_Controller_new(1, &controller);
+  punch_Controller_new(1, UINT32_MAX, 0, &controller);
   record_loop(&controller, 1, 1, 1000000, UINT32_MAX);
   punch_drop_Controller(&controller);
 }
