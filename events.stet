@@ -122,8 +122,11 @@ pub type Flaw =
   | bad_count_in
   // The command's kind isn't one of the `command_` constants.
   | unknown_kind
+  // The block's size is above the controller's largest block.
+  | block_too_large
 
-// Says which event a block was refused for, and why.
+// Says which event a block was refused for, and why. For `block_too_large` no event is to blame, so
+// the index is -1.
 pub data BadEvent { index: Int, flaw: Flaw }
 
 pub spec fn are_valid(events: [Event], block_size: u32, track_count: Int) -> Bool {

@@ -5,6 +5,9 @@ import ./tests/commands { event_at }
 // Returns a controller whose limits refuse nothing.
 fn unlimited(track_count: u16) -> Controller { Controller.new(track_count, u32.max_value(), 0) }
 
+// Returns a controller with the limits of a workstation at 48 kHz.
+fn studio(track_count: u16) -> Controller { Controller.new(track_count, 4096, 24_000) }
+
 // Processes one block. Events and instructions are written as pairs that begin with the offset.
 fn Controller.block(edit self, size: u32, events: [(u32, Request)] = []) -> List<(u32, Action)> {
   @process(size, events.map(((offset, request)) => event_at(offset, request)))
@@ -18,6 +21,15 @@ fn span(start: Int, end: Int) -> Span { Span { start, end } }
 fn count_in(beats: u16, samples: u32) -> Request { :set_count_in(CountIn { beats, samples }) }
 
 fn hear(track: Int, source: Source) -> Action { :monitor(Monitor { track, source }) }
+
+fn arm_all(track_count: Int) -> List<(u32, Request)> {
+  List.filled_by(track_count, track => (u32(0), Request.arm(track)))
+}
+
+// Returns the first pass's takes, when every track has captured from 0 to `end`.
+fn first_takes(track_count: Int, end: Int, is_open: Bool) -> List<Take> {
+  List.filled_by(track_count, track => Take { id: track, track, pass: 1, start: 0, end, is_open })
+}
 
 // Returns each take's track, pass, start and end.
 fn Controller.take_summary(self) -> List<(Int, Int, Int, Int)> {
@@ -322,4 +334,42 @@ test "the longest count-in fits in the largest block" {
   clicks = controller.block(u32.max_value(), [(0, count_in(65_535, u32.max_value())), (0, :record)])
   expect clicks.size == 65_535 and clicks[65_534] == (u32.max_value() - 65_537, :click(65_535))
   expect controller.block(1) == [(0, play(1, 0))]
+}
+
+const too_large = BadEvent { index: -1, flaw: :block_too_large }
+
+test "an error code that's passed as the block's size is refused, and the takes go on" {
+  var controller = studio(8)
+  _ = controller.block(512, arm_all(8) + [(0, :set_loop(span(0, 192_000))), (0, :record)])
+
+  expect controller.block(4_294_967_264) fails too_large
+  expect controller.instructions() == [] and controller.position() == 512
+  expect controller.takes() == first_takes(8, 512, is_open: true)
+
+  _ = controller.block(512, [(100, :stop)])
+  expect controller.takes() == first_takes(8, 612, is_open: false)
+}
+
+test "a stop in a block that's one sample too large can be given again" {
+  var controller = studio(8)
+  _ = controller.block(4096, [(0, :arm(0)), (0, :record)])
+
+  expect controller.block(4097, [(10, :stop)]) fails too_large
+  expect controller.takes() == first_takes(1, 4096, is_open: true)
+
+  _ = controller.block(4096, [(10, :stop)])
+  expect controller.takes() == first_takes(1, 4106, is_open: false)
+}
+
+test "a block's size is judged before its events" {
+  var controller = studio(8)
+  unknown = [Event { offset: 0, command: Command { kind: 200 } }]
+  expect controller.process(4097, unknown) fails too_large
+  expect controller.process(4096, unknown) fails BadEvent { index: 0, flaw: :unknown_kind }
+}
+
+test "a largest block of 0 allows only empty blocks" {
+  var controller = Controller.new(8, 0, 24_000)
+  expect controller.block(0) == []
+  expect controller.block(1) fails too_large
 }

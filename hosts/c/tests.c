@@ -65,6 +65,24 @@ static void test_an_unknown_kind_is_refused_and_the_take_goes_on(void) {
   punch_drop_Controller(&controller);
 }
 
+static void test_an_error_code_for_a_size_is_refused_and_the_take_goes_on(void) {
+  punch_Controller controller;
+  punch_Controller_new(1, 4096, 24000, &controller);
+
+  punch_Event record[] = {{0, {.kind = punch_command_arm, .arm = 0}}, {0, {.kind = punch_command_record}}};
+  process(&controller, 512, record, COUNT(record));
+
+  punch_NothingOrBadEvent result = punch_Controller_process(&controller, -32, (punch_EventSlice){NULL, 0});
+  EXPECT(result.kind == punch_NothingOrBadEvent_failed);
+  EXPECT(result.failed.index == -1 && result.failed.flaw == punch_Flaw_block_too_large);
+  EXPECT(punch_Controller_instructions(&controller).size == 0);
+
+  EXPECT(process(&controller, 4096, NULL, 0).size == 0);
+  punch_TakeSlice takes = punch_Controller_takes(&controller);
+  EXPECT(takes.size == 1 && takes.data[0].end == 512 + 4096 && takes.data[0].is_open);
+  punch_drop_Controller(&controller);
+}
+
 static long heap_calls;
 
 static void *counted_malloc(size_t size) { return heap_calls++, malloc(size); }
@@ -167,6 +185,7 @@ int main(void) {
   punch_use_allocator(&counting_allocator);
   test_a_bad_event_is_refused_and_the_song_goes_on();
   test_an_unknown_kind_is_refused_and_the_take_goes_on();
+  test_an_error_code_for_a_size_is_refused_and_the_take_goes_on();
   test_an_hour_within_the_reserve_never_touches_the_heap();
   test_a_reserve_in_the_middle_of_a_take_is_enough_even_after_a_refusal();
   test_the_most_tracks_lose_nothing_past_the_reserve();
