@@ -4,12 +4,13 @@ import ./events { BadEvent, Event }
 import ./instructions { Instruction }
 import ./proofs/cuts { instructions_split, sessions_split }
 import ./proofs/endings { record_stays_off, takes_are_closed }
+import ./proofs/growth { takes_grow_with_time }
 import ./punch { Controller }
 import ./transport { Transport }
 
 // **Block size.** Two blocks give the same instructions on the same samples as one that covers
-// both, and leave the same session. `process` depends on nothing else, so that goes for any number
-// of cuts.
+// both and isn't too large, and leave the same session. `process` depends on nothing else, so that
+// goes for any number of cuts.
 pub fn cutting_a_block_changes_nothing(
   start: Controller,
   first_size: u32,
@@ -17,7 +18,7 @@ pub fn cutting_a_block_changes_nothing(
   second_size: u32,
   second_events: [Event],
 ) -> ProofOnly<Bool> fails BadEvent {
-  require first_size + second_size <= u32.max_value()
+  require first_size + second_size <= start.largest_block
 
   claim if succeeds { result }
 
@@ -115,5 +116,27 @@ pub fn recording_ends_when_asked(
         (each.action is not :capture(_) or each.offset < asked)
           and (each.action is not :close_take(_) or each.offset <= asked)
       }
+  )
+}
+
+// **Harm.** Whatever size is reported, no take gains more audio than the device could have
+// delivered in one block.
+pub fn no_take_outruns_the_device(
+  start: Controller,
+  block_size: u32,
+  events: [Event],
+) -> ProofOnly<Bool> {
+  claim result
+
+  var controller = copy start
+  controller.process(block_size, events) catch _ {}
+  proof takes_grow_with_time(start.session(), events, block_size)
+
+  proof_only(
+    every id,
+    now in controller.takes() {
+      end_before = start.takes().get(id)?.end else now.start
+      now.end - end_before <= start.largest_block
+    },
   )
 }

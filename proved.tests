@@ -8,4 +8,5 @@ test "the laws apply to an ordinary punch" {
   punch_out = [event_at(5, :punch_out)]
   expect cutting_a_block_changes_nothing(start, 8, punch_in, 8, punch_out) succeeds
   expect recording_ends_when_asked(start, 8, punch_in[..] + punch_out, 2) succeeds
+  _ = no_take_outruns_the_device(start, 16, punch_in)
 }

@@ -108,11 +108,17 @@ export fn Controller.process(edit self, block_size: u32, events: [Event]) fails 
   // **Limits.** They never change.
   claim @largest_block == old @largest_block and @shortest_loop == old @shortest_loop
 
-  // **Bad reports.** A block is refused only for a bad event, and that spoils nothing.
-  claim succeeds == are_valid(events, block_size, old @tracks.tracks.size)
+  // **Bad reports.** A block is refused just when it's too large or has a bad event, and that
+  // spoils nothing.
+  claim succeeds
+    == (block_size <= @largest_block and are_valid(events, block_size, old @tracks.tracks.size))
   claim if fails { self == Controller { ..old self, instructions: [] } }
   claim if fails bad {
-    is_first_bad(bad.index, events, block_size, old @tracks.tracks.size)
+    if block_size > @largest_block {
+      bad.index == -1 and bad.flaw == :block_too_large
+    } else {
+      is_first_bad(bad.index, events, block_size, old @tracks.tracks.size)
+    }
   }
 
   // **Harm.** Nobody is recorded unawares. A new take needs its track to have been armed and record
@@ -241,7 +247,7 @@ fn Controller.apply(edit self, request: Request) {
 
 // Runs through a part of the block that has no events, a steady stretch at a time.
 fn Controller.run(edit self, from: u32, to: u32) {
-  proved require from <= to, are_in_order(@instructions, (from, 0, 0))
+  proved require from <= to <= @largest_block, are_in_order(@instructions, (from, 0, 0))
   proved require agree_with_takes(@instructions, @tracks.takes)
 
   spec start = (old self).session()
@@ -288,6 +294,7 @@ fn Controller.run(edit self, from: u32, to: u32) {
 // Every sample of every block goes through here.
 fn Controller.run_stretch(edit self, offset: u32, samples: u32) {
   require 0 < samples <= @transport.steady_samples()
+  proved require offset + samples <= @largest_block
   proved require are_in_order(@instructions, (offset, 0, 0))
   proved require agree_with_takes(@instructions, @tracks.takes)
 

@@ -34,7 +34,7 @@ pub proof fn record_stays_off(start: Session, events: [Event], index: Int, offse
   events_leave_record_off(reached, events, index, offset)
 }
 
-proof fn events_leave_takes(session: Session, events: [Event], offset: Int) {
+pub proof fn events_leave_takes(session: Session, events: [Event], offset: Int) {
   claim session.given_events(events, offset).takes == session.takes
 }
 

@@ -14,6 +14,10 @@ pub data Sample {
   capturing: List<Int?>,
 }
 
+pub data Limits { largest_block: u32 = u32.max_value(), shortest_loop: u32 = 0 }
+
+pub fn Limits.allow_block(self, size: u32) -> Bool { size <= @largest_block }
+
 pub type Model {
   track_count: Int,
   armed: Set<Int> = Set(),

@@ -2,11 +2,11 @@
 // the model's.
 
 import random
-import /events { Request, CountIn, Event, Span }
+import /events { BadEvent, Request, CountIn, Event, Span }
 import /instructions { Action, Instruction, Source, Take }
 import /punch { Controller }
 import ./commands { event_at }
-import ./model { Model, Sample }
+import ./model { Limits, Model, Sample }
 
 const track_count = 3
 
@@ -70,13 +70,25 @@ fn Workstation.carry_out(edit self, action: Action) {
   }
 }
 
-// The script has the commands for each sample of the session.
-fn check_session(script: [List<Request>], block_sizes: [u32]) {
-  var controller = Controller.new(track_count, u32.max_value(), 0), model = Model.new(track_count)
-  var workstation = Workstation {}
+fn expect_refusal(edit controller: Controller, size: u32, events: [Event], refusal: BadEvent) {
+  expect controller.process(size, events) fails refusal
+  expect controller.instructions() == []
+}
+
+// The script has the commands for each sample of the session. After a refusal, this does what
+// README.md says. The model never hears of it, so it has to leave no trace.
+fn check_session(script: [List<Request>], block_sizes: [u32], limits: Limits = Limits {}) {
+  var controller = Controller.new(track_count, limits.largest_block, limits.shortest_loop)
+  var model = Model.new(track_count), workstation = Workstation {}
   var rest = script[..], block = 0
   while not rest.is_empty() {
-    size = u32(min(Int(block_sizes[block % block_sizes.size]), rest.size))
+    var size = u32(min(Int(block_sizes[block % block_sizes.size]), rest.size))
+    while not limits.allow_block(size) {
+      presses = rest[0].map(command => event_at(0, command))
+      expect_refusal(edit controller, size, presses, BadEvent { index: -1, flaw: :block_too_large })
+      size /= 2
+    }
+
     var events = List<Event>(), expected = List<Sample>()
     for offset in 0..size {
       for command in rest[offset] {
@@ -127,7 +139,7 @@ fn random_command(edit rng: random.Rng, origin: Origin) -> Request {
   }
 }
 
-fn check_random_session(seed: Int, origin: Origin) {
+fn check_random_session(seed: Int, origin: Origin, limits: Limits = Limits {}) {
   var rng = random.new(seed)
 
   // Some sessions are busy, with several commands on a sample, and some are quiet.
@@ -138,10 +150,10 @@ fn check_random_session(seed: Int, origin: Origin) {
     script[at].push(random_command(edit rng, origin))
   }
 
-  check_session(script, [1])
-  check_session(script, [300])
-  check_session(script, [u32(2 + rng.below(20))])
-  check_session(script, [u32(1 + rng.below(40)), 0, u32(rng.below(9)), u32(rng.below(9))])
+  check_session(script, [1], limits)
+  check_session(script, [300], limits)
+  check_session(script, [u32(2 + rng.below(20))], limits)
+  check_session(script, [u32(1 + rng.below(40)), 0, u32(rng.below(9)), u32(rng.below(9))], limits)
 }
 
 test "a random session matches the model, whatever the block size" {
@@ -155,6 +167,10 @@ test "so does one that crosses a round number, or runs off the end of the timeli
 
 test "so does one anywhere in the song" (seed: u32, origin: Origin) {
   check_random_session(seed, origin)
+}
+
+test "so does one whose blocks are often too large" {
+  check_random_session(each(0..10), 0, Limits { largest_block: u32(each(1, 2, 7, 20, 299)) })
 }
 
 test "every way that a small loop and punch can overlap matches the model" {
