@@ -8,7 +8,6 @@ SPEC.md is a short brief. These are the readings that were chosen, and the owner
 - **What does the singer hear outside the punch?** An armed track plays back while the song rolls, so that the singer hears the lead-in, and is live while stopped or counting in.
 - **Should a press with a bad offset be accepted?** Today it's refused, even a `stop` at offset 0 of an empty block, and the workstation has to give it again. The library could instead hold a press at the block's very end for the next sample.
 - **Should a loop have a shortest length?** It has none, and takes are never freed. Recording a loop of one sample on 128 tracks at 48 kHz fills about 300 MB a second, until the process aborts with its takes open. A minimum would refuse such a slip of the mouse, but the spec gives no number.
-- **Should a block have a largest size?** It has none. A negative error code passed as the size is read as about 4 billion samples, so a day goes by at once, and a loop lists thousands of takes that have no audio. That falls short of rule 7.
 - **Should the workstation be able to report lost audio?** It can't. If the device dies during a block, that block still counts in the open takes, so they end later than their audio does.
 - **Should record turn off at the punch's end when there's no loop?** It stays on. So clearing the punch points later in that pass starts capturing at once, and locating back records the phrase again, with no new press of record.
 - **Should a change of loop exactly at its end count?** It doesn't. `clear_loop` on the sample of the jump is too late, so the song plays on from the loop's start. And a loop that's set to end just where the song is never repeats.
@@ -16,11 +15,13 @@ SPEC.md is a short brief. These are the readings that were chosen, and the owner
 ## Rules that must always hold
 1. Only armed tracks ever capture.
 2. An armed track captures every sample of the punch, and nothing outside it.
-3. Punches, loops and count-ins fall on the same samples whatever the block size.
+3. Within the limits, punches, loops and count-ins fall on the same samples whatever the block size.
 4. Each loop pass makes its own take.
 5. Stopping early keeps everything captured so far, and a finished take never changes.
 6. The singer hears the live microphone throughout the punch.
-7. A bad report from the workstation is refused, and neither crashes it nor spoils the recording. That goes for any bytes in its events, even an unknown `kind`. The pointers and the count of events that it passes have to be true, since no library can check those.
+7. A bad report from the workstation is refused, and neither crashes it nor spoils the recording. That goes for any bytes in its events, even an unknown `kind`. The pointers and the count of events that it passes have to be true, since no library can check those, and so does a block size that's within the largest.
+8. No block above the largest is ever run. It's refused before any flaw in its events.
+9. A refusal loses nothing: open takes go on unbroken in the next good block.
 
 ## Other rules that a user would notice
 - Events on one sample apply in order, and only their combined effect is carried out. So no take or pass is empty, and a punch out and in on one sample doesn't break a take.

@@ -62,10 +62,12 @@ Positions count samples from the start of the song, and a span includes its star
 
 `punch_Controller_takes_of_pass` lists one pass's takes, and `punch_Controller_takes` lists them all. out/punch.h documents every function and type.
 
+- **The limits are fixed for the controller's life.** `new` takes the largest block and the shortest loop after the track count. Both are in samples, from 0 to 4,294,967,295.
+- **A block above the largest is refused** with `block_too_large`, before its events are looked at. The index is -1, so look up no event by it. Nothing has changed, so **keep the presses,** and give them again with a true size. If there really are that many samples, give them in smaller blocks, with each offset counted from its own block's start.
 - **A bad event fails the whole block,** and the failure has its index and flaw. Nothing has changed, so give the block again as follows. That goes for any bytes in an event, even an unknown `kind`.
   - For `outside_block` or `out_of_order`, **keep the press,** which may be a good `stop` or `record`. Put the events in order of offset, and hold any that don't fit for the next block. None fits in an empty block.
   - For any other flaw, leave the event out and tell the engineer, since the old setting stays. After a refused `set_punch`, `record` captures between the old punch points, or everywhere if there were none.
-- **The library can't check a pointer, a slice's size or the block's size,** and running out of memory aborts the process.
+- **The library can't check a pointer, a slice's size, or a wrong block size that's within the largest,** and running out of memory aborts the process.
 - **Use a controller on one thread at a time.** The slices that it returns last until the next `process` or `reserve`.
 - **`process` doesn't allocate within what was reserved.** Past that it allocates, and loses nothing. Its time grows with the number of tracks, and was measured at about 0.6 microseconds a block for 128.
 - **If the audio device dies,** process a block of one sample with a `stop` in it to close the open takes. A take's `end` counts every block that was processed, even one whose audio never came, so trim the take to what you wrote.
@@ -74,15 +76,16 @@ Positions count samples from the start of the song, and a span includes its star
 [rules/](rules) says what a session has to do, one sample at a time: what each button does, when the count-in clicks, when the loop jumps, who captures, what's heard, and which instructions are due. For any events, any block sizes and anywhere in the song:
 - **`process` follows those rules.** It runs each sample of a block exactly once, and each event takes effect on its own sample. The position, the pass count and the takes are the ones that the rules give.
 - **The instructions are exactly those that are due,** each once and at its own sample's offset, inside the block. They come by offset, then in the order of the table above, and then by track.
-- **The block size doesn't matter.** Two blocks give the same instructions on the same samples as one that covers both, and leave the same session.
+- **The block size doesn't matter.** Two blocks give the same instructions on the same samples as one that covers both and isn't too large, and leave the same session.
 - On each sample, a track captures exactly when it's armed, the song is rolling, record is on, and the position is inside any punch points. A track that's capturing is live.
 - Rolling to the loop's end starts a new pass at its start. A take grows only in its own pass, and a pass's list has all its takes and no others.
-- A block is refused exactly when it has a bad event. The failure gives the first one's index, and changes nothing but to empty the instructions.
+- A block is refused exactly when it's above the largest or has a bad event. The failure gives `block_too_large` and -1, or else the first bad event's index, and changes nothing but to empty the instructions.
 - `process` always returns and never crashes, unless memory runs out or there have been 2^63 - 1 passes.
 
 The rules could be wrong themselves, so these are claimed beside them:
 - No take begins unless its track was armed and record was pressed.
 - After a `punch_out` or a `stop`, nothing is captured until record is pressed again.
+- Whatever size is reported, no take gains more than the largest block in one call.
 - No take is ever dropped or shortened, and a closed one never changes.
 - A `close_take` has the very take that the list of takes has. A `capture` has that take's id, track, pass and start.
 - When a block changes a track's source or its open take, the last instruction about that says what it now is.
@@ -91,6 +94,6 @@ The proofs are about the Stet source, and stop at the generated C. The header fr
 
 ## What's only tested
 - That a workstation which does just what it's told plays, hears and writes the right thing on every sample, and is never given an empty take. [tests/](tests) runs one against a separate model, at the song's start, at its end and in between.
-- Which command an event's `kind` and fields stand for, that an unknown `kind` counts as bad, and which `flaw` a refusal gives. The proofs take that reading of an event as given.
+- Which command an event's `kind` and fields stand for, that an unknown `kind` counts as bad, and which `flaw` a bad event gives. The proofs take that reading of an event as given.
 - That one sample gives at most 2 instructions for each track, and 2 more.
 - The C interface, and that `process` doesn't allocate within the reserve. [hosts/c/tests.c](hosts/c/tests.c) records an hour on 128 tracks, 65,535 tracks at once, and a million passes in one block, and reports every unknown `kind` in the middle of a take.

@@ -72,10 +72,14 @@ export fn Controller.reserve(edit self, takes: u32, instructions: u32) {
 }
 
 // Call this once for each block, before working on its audio, with the block's events in order of
-// offset. Then carry out `instructions`. If an event is bad, the call fails, there are no
-// instructions and nothing else changes, so the block can be given again. If the flaw is
-// `outside_block` or `out_of_order`, mend the offset or the order, or hold the event for the next
-// block, since dropping it may lose a good `stop` or `record`. An empty block takes no events.
+// offset. Then carry out `instructions`. If the block is too large or an event is bad, the call
+// fails, there are no instructions and nothing else changes, so the block can be given again:
+// - For `block_too_large`, keep the presses, and give them again with a true size, or in smaller
+//   blocks if there really are that many samples. The index is -1, so look up no event by it.
+// - For `outside_block` or `out_of_order`, mend the offset or the order, or hold the event for the
+//   next block, since dropping it may lose a good `stop` or `record`. An empty block takes no
+//   events.
+// - For any other flaw, leave the event out and tell the engineer, since the old setting stays.
 export fn Controller.process(edit self, block_size: u32, events: [Event]) fails BadEvent {
   spec start = (old self).session()
 
@@ -136,6 +140,7 @@ export fn Controller.process(edit self, block_size: u32, events: [Event]) fails 
   }
 
   @instructions.clear()
+  if block_size > @largest_block { fail BadEvent { index: -1, flaw: :block_too_large } }
   check_events(events, block_size, @tracks.count())
 
   var offset: u32 = 0

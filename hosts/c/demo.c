@@ -81,7 +81,11 @@ static void run_block(Workstation *workstation, punch_Controller *controller, ui
                       punch_EventSlice events) {
   punch_NothingOrBadEvent result = punch_Controller_process(controller, block_size, events);
   if (result.kind == punch_NothingOrBadEvent_failed) {
-    fprintf(stderr, "event %" PRId64 " was refused\n", result.failed.index);
+    if (result.failed.flaw == punch_Flaw_block_too_large) {
+      fprintf(stderr, "a block of %" PRIu32 " is too large\n", block_size);
+    } else {
+      fprintf(stderr, "event %" PRId64 " was refused\n", result.failed.index);
+    }
     exit(1);
   }
 
