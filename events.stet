@@ -124,6 +124,8 @@ pub type Flaw =
   | unknown_kind
   // The block's size is above the controller's largest block.
   | block_too_large
+  // The loop's end minus its start is below the controller's shortest loop.
+  | loop_too_short
 
 // Says which event a block was refused for, and why. For `block_too_large` no event is to blame, so
 // the index is -1.

@@ -373,3 +373,66 @@ test "a largest block of 0 allows only empty blocks" {
   expect controller.block(0) == []
   expect controller.block(1) fails too_large
 }
+
+const too_short = BadEvent { index: 0, flaw: :loop_too_short }
+
+test "a loop of one sample is refused, and the block can be given again without it" {
+  var controller = studio(128)
+  expect controller.block(
+    480,
+    arm_all(128) + [(0, :set_loop(span(0, 1))), (0, :record)],
+  ) fails BadEvent { index: 128, flaw: :loop_too_short }
+  expect controller.position() == 0 and controller.pass_count() == 0 and controller.takes() == []
+
+  _ = controller.block(480, arm_all(128) + [(0, :record)])
+  for _ in 0..99 { _ = controller.block(480) }
+  expect controller.pass_count() == 1
+  expect controller.takes() == first_takes(128, 48_000, is_open: true)
+}
+
+test "the shortest loop is accepted, and goes on when a shorter one is refused" {
+  var controller = studio(8)
+  _ = controller.block(100, [
+    (0, :arm(0)),
+    (0, :set_loop(span(1000, 25_000))),
+    (0, :locate(24_999)),
+    (0, :record),
+  ])
+
+  first = Take { id: 0, track: 0, pass: 1, start: 24_999, end: 25_000, is_open: false }
+  second = Take { id: 1, track: 0, pass: 2, start: 1000, end: 1099, is_open: true }
+  expect controller.takes() == [first, second]
+
+  expect controller.block(100, [(0, :set_loop(span(1000, 24_999)))]) fails too_short
+  for _ in 0..6 { _ = controller.block(4000) }
+  expect controller.takes()
+    == [first, Take { ..second, end: 25_000, is_open: false }, Take { ..second, id: 2, pass: 3 }]
+}
+
+test "a bad span isn't called too short, and a punch can still be one sample" {
+  var controller = studio(8)
+  for bad in [span(5, 5), span(-1, 4), span(Int.min_value(), Int.max_value())] {
+    expect controller.block(200, [(0, :set_loop(bad))]) fails BadEvent { index: 0, flaw: :bad_span }
+  }
+
+  last_sample = span(end_of_timeline - 1, end_of_timeline)
+  expect controller.block(200, [(0, :set_loop(last_sample))]) fails too_short
+
+  _ = controller.block(200, [(0, :arm(0)), (0, :set_punch(span(100, 101))), (0, :record)])
+  expect controller.takes()
+    == [Take { id: 0, track: 0, pass: 1, start: 100, end: 101, is_open: false }]
+}
+
+test "a shortest loop of 0 or 1 allows a loop of one sample" {
+  var controller = Controller.new(8, 4096, u32(each(0, 1)))
+  _ = controller.block(3, [(0, :arm(0)), (0, :set_loop(span(0, 1))), (0, :record)])
+  expect controller.take_summary() == [(0, 1, 0, 1), (0, 2, 0, 1), (0, 3, 0, 1)]
+}
+
+test "the shortest loop can be the largest u32, and a loop can be longer than that" {
+  shortest = Int(u32.max_value())
+  var controller = Controller.new(0, 4096, u32.max_value())
+  expect controller.block(1, [(0, :set_loop(span(1, shortest)))]) fails too_short
+  expect controller.block(1, [(0, :set_loop(span(0, each(shortest, 1 << 32, end_of_timeline))))])
+    == []
+}

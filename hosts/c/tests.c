@@ -13,6 +13,12 @@
     } \
   } while (0)
 
+// A workstation may have logged or stored these numbers.
+_Static_assert(punch_Flaw_outside_block == 0 && punch_Flaw_out_of_order == 1 && punch_Flaw_bad_position == 2 &&
+                 punch_Flaw_unknown_track == 3 && punch_Flaw_bad_span == 4 && punch_Flaw_bad_count_in == 5 &&
+                 punch_Flaw_unknown_kind == 6 && punch_Flaw_block_too_large == 7 && punch_Flaw_loop_too_short == 8,
+               "the flaws keep their numbers");
+
 static punch_InstructionSlice process(punch_Controller *controller, uint32_t block_size,
                                       const punch_Event *events, size_t event_count) {
   punch_EventSlice slice = {events, event_count};
@@ -80,6 +86,24 @@ static void test_an_error_code_for_a_size_is_refused_and_the_take_goes_on(void) 
   EXPECT(process(&controller, 4096, NULL, 0).size == 0);
   punch_TakeSlice takes = punch_Controller_takes(&controller);
   EXPECT(takes.size == 1 && takes.data[0].end == 512 + 4096 && takes.data[0].is_open);
+  punch_drop_Controller(&controller);
+}
+
+static void test_a_loop_of_one_sample_is_refused_and_the_take_goes_on(void) {
+  punch_Controller controller;
+  punch_Controller_new(1, 4096, 24000, &controller);
+
+  punch_Event record[] = {{0, {.kind = punch_command_arm, .arm = 0}}, {0, {.kind = punch_command_record}}};
+  process(&controller, 480, record, COUNT(record));
+
+  punch_Event slip = {0, {.kind = punch_command_set_loop, .set_loop = {480, 481}}};
+  punch_NothingOrBadEvent result = punch_Controller_process(&controller, 480, (punch_EventSlice){&slip, 1});
+  EXPECT(result.kind == punch_NothingOrBadEvent_failed);
+  EXPECT(result.failed.index == 0 && result.failed.flaw == punch_Flaw_loop_too_short);
+
+  EXPECT(process(&controller, 480, NULL, 0).size == 0);
+  punch_TakeSlice takes = punch_Controller_takes(&controller);
+  EXPECT(takes.size == 1 && takes.data[0].end == 960 && takes.data[0].is_open);
   punch_drop_Controller(&controller);
 }
 
@@ -186,6 +210,7 @@ int main(void) {
   test_a_bad_event_is_refused_and_the_song_goes_on();
   test_an_unknown_kind_is_refused_and_the_take_goes_on();
   test_an_error_code_for_a_size_is_refused_and_the_take_goes_on();
+  test_a_loop_of_one_sample_is_refused_and_the_take_goes_on();
   test_an_hour_within_the_reserve_never_touches_the_heap();
   test_a_reserve_in_the_middle_of_a_take_is_enough_even_after_a_refusal();
   test_the_most_tracks_lose_nothing_past_the_reserve();
