@@ -131,35 +131,50 @@ pub type Flaw =
 // the index is -1.
 pub data BadEvent { index: Int, flaw: Flaw }
 
-pub spec fn are_valid(events: [Event], block_size: u32, track_count: Int) -> Bool {
+pub spec fn are_valid(
+  events: [Event],
+  block_size: u32,
+  track_count: Int,
+  shortest_loop: u32,
+) -> Bool {
   every index, event in events {
     event.offset < block_size
       and (index == 0 or events[index - 1].offset <= event.offset)
       and event.command.request() is some(request)
-      and is_valid_request(request, track_count)
+      and is_valid_request(request, track_count, shortest_loop)
   }
 }
 
-pub spec fn is_valid_request(request: Request, track_count: Int) -> Bool {
+pub spec fn is_valid_request(request: Request, track_count: Int, shortest_loop: u32) -> Bool {
   match request {
     :locate(position) => 0 <= position < end_of_timeline
     :arm(track) | :disarm(track) => 0 <= track < track_count
-    :set_punch(span) | :set_loop(span) => 0 <= span.start < span.end
+    :set_punch(span) => 0 <= span.start < span.end
+    :set_loop(span) => 0 <= span.start < span.end and span.start + shortest_loop <= span.end
     :set_count_in(count_in) => 1 <= count_in.beats <= count_in.samples
     :play | :record | :punch_out | :stop | :clear_punch | :clear_loop | :clear_count_in => true
   }
 }
 
-pub spec fn is_first_bad(index: Int, events: [Event], block_size: u32, track_count: Int) -> Bool {
+pub spec fn is_first_bad(
+  index: Int,
+  events: [Event],
+  block_size: u32,
+  track_count: Int,
+  shortest_loop: u32,
+) -> Bool {
   0 <= index < events.size
-    and are_valid(events[..index], block_size, track_count)
-    and not are_valid(events[..=index], block_size, track_count)
+    and are_valid(events[..index], block_size, track_count, shortest_loop)
+    and not are_valid(events[..=index], block_size, track_count, shortest_loop)
 }
 
 // Fails on the first event that can't be carried out.
-pub fn check_events(events: [Event], block_size: u32, track_count: Int) fails BadEvent {
-  claim succeeds == are_valid(events, block_size, track_count)
-  claim if fails bad { is_first_bad(bad.index, events, block_size, track_count) }
+pub fn check_events(events: [Event], block_size: u32, track_count: Int, shortest_loop: u32)
+    fails BadEvent {
+  claim succeeds == are_valid(events, block_size, track_count, shortest_loop)
+  claim if fails bad {
+    is_first_bad(bad.index, events, block_size, track_count, shortest_loop)
+  }
 
   for index, event in events {
     if event.offset >= block_size { fail BadEvent { index, flaw: :outside_block } }

@@ -4,7 +4,7 @@ import ./events { BadEvent, Event }
 import ./instructions { Instruction }
 import ./proofs/cuts { instructions_split, sessions_split }
 import ./proofs/endings { record_stays_off, takes_are_closed }
-import ./proofs/growth { takes_grow_with_time }
+import ./proofs/growth { passes_are_spaced, takes_grow_with_time }
 import ./punch { Controller }
 import ./transport { Transport }
 
@@ -139,4 +139,17 @@ pub fn no_take_outruns_the_device(
       now.end - end_before <= start.largest_block
     },
   )
+}
+
+// **Harm.** A song that's left to run can't flood the list with passes. However long it runs, only
+// the first two can come sooner than one for each shortest loop. `process` follows these rules, so
+// that goes for any blocks.
+pub proof fn passes_never_flood(start: Controller, samples: Int) {
+  require samples >= 0
+
+  spec begun = start.session().after(samples).pass_count - start.pass_count()
+
+  claim (begun - 2) * start.shortest_loop <= samples
+
+  passes_are_spaced(start.session(), start.shortest_loop, samples)
 }

@@ -32,6 +32,8 @@ pub type Controller {
   // The latest block's instructions. The list is kept so that its memory is used again.
   instructions: List<Instruction> = [],
 }
+  // The song never has a loop below the shortest, whichever method set it.
+  claim if @transport.loop_span is some(span) { span.end - span.start >= @shortest_loop }
   claim every each in @tracks.takes { each.pass <= @pass_count }
   // While a pass goes on, its open takes reach exactly as far as the song has got.
   claim if @transport.motion is :rolling {
@@ -115,13 +117,14 @@ export fn Controller.process(edit self, block_size: u32, events: [Event]) fails 
   // **Bad reports.** A block is refused just when it's too large or has a bad event, and that
   // spoils nothing.
   claim succeeds
-    == (block_size <= @largest_block and are_valid(events, block_size, old @tracks.tracks.size))
+    == (block_size <= @largest_block
+      and are_valid(events, block_size, old @tracks.tracks.size, @shortest_loop))
   claim if fails { self == Controller { ..old self, instructions: [] } }
   claim if fails bad {
     if block_size > @largest_block {
       bad.index == -1 and bad.flaw == :block_too_large
     } else {
-      is_first_bad(bad.index, events, block_size, old @tracks.tracks.size)
+      is_first_bad(bad.index, events, block_size, old @tracks.tracks.size, @shortest_loop)
     }
   }
 
@@ -141,7 +144,7 @@ export fn Controller.process(edit self, block_size: u32, events: [Event]) fails 
 
   @instructions.clear()
   if block_size > @largest_block { fail BadEvent { index: -1, flaw: :block_too_large } }
-  check_events(events, block_size, @tracks.count())
+  check_events(events, block_size, @tracks.count(), @shortest_loop)
 
   var offset: u32 = 0
   for done, event in events {
@@ -223,7 +226,7 @@ export fn Controller.takes_of_pass(self, pass: Int) -> [Take] {
 // A command gives no instructions itself. They're worked out when a sample follows, so commands on
 // one sample have only their combined effect.
 fn Controller.apply(edit self, request: Request) {
-  proved require is_valid_request(request, @tracks.tracks.size)
+  proved require is_valid_request(request, @tracks.tracks.size, @shortest_loop)
 
   claim @session() == (old self).session().given(request)
 

@@ -18,6 +18,10 @@ pub data Limits { largest_block: u32 = u32.max_value(), shortest_loop: u32 = 0 }
 
 pub fn Limits.allow_block(self, size: u32) -> Bool { size <= @largest_block }
 
+pub fn Limits.allow(self, command: Request) -> Bool {
+  not (command is :set_loop(span) and span.end - span.start < @shortest_loop)
+}
+
 pub type Model {
   track_count: Int,
   armed: Set<Int> = Set(),

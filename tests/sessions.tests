@@ -92,8 +92,14 @@ fn check_session(script: [List<Request>], block_sizes: [u32], limits: Limits = L
     var events = List<Event>(), expected = List<Sample>()
     for offset in 0..size {
       for command in rest[offset] {
-        events.push(event_at(offset, command))
-        model.apply(command)
+        event = event_at(offset, command)
+        if limits.allow(command) {
+          events.push(event)
+          model.apply(command)
+        } else {
+          refusal = BadEvent { index: events.size, flaw: :loop_too_short }
+          expect_refusal(edit controller, size, events + [event], refusal)
+        }
       }
 
       expected.push(model.next_sample())
@@ -171,6 +177,11 @@ test "so does one anywhere in the song" (seed: u32, origin: Origin) {
 
 test "so does one whose blocks are often too large" {
   check_random_session(each(0..10), 0, Limits { largest_block: u32(each(1, 2, 7, 20, 299)) })
+}
+
+test "so does one whose loops are often too short" {
+  limits = Limits { largest_block: 20, shortest_loop: u32(each(1, 2, 5, 8, 9)) }
+  check_random_session(each(0..10), each(0, Int.max_value() - reach), limits)
 }
 
 test "every way that a small loop and punch can overlap matches the model" {
