@@ -7,7 +7,6 @@ SPEC.md is a short brief. These are the readings that were chosen, and the owner
 - **Does record override the punch points?** No. While there are punch points, nothing outside them is captured. To go in earlier, move or clear them.
 - **What does the singer hear outside the punch?** An armed track plays back while the song rolls, so that the singer hears the lead-in, and is live while stopped or counting in.
 - **Should a press with a bad offset be accepted?** Today it's refused, even a `stop` at offset 0 of an empty block, and the workstation has to give it again. The library could instead hold a press at the block's very end for the next sample.
-- **Should a loop have a shortest length?** It has none, and takes are never freed. Recording a loop of one sample on 128 tracks at 48 kHz fills about 300 MB a second, until the process aborts with its takes open. A minimum would refuse such a slip of the mouse, but the spec gives no number.
 - **Should the workstation be able to report lost audio?** It can't. If the device dies during a block, that block still counts in the open takes, so they end later than their audio does.
 - **Should record turn off at the punch's end when there's no loop?** It stays on. So clearing the punch points later in that pass starts capturing at once, and locating back records the phrase again, with no new press of record.
 - **Should a change of loop exactly at its end count?** It doesn't. `clear_loop` on the sample of the jump is too late, so the song plays on from the loop's start. And a loop that's set to end just where the song is never repeats.
@@ -20,7 +19,7 @@ SPEC.md is a short brief. These are the readings that were chosen, and the owner
 5. Stopping early keeps everything captured so far, and a finished take never changes.
 6. The singer hears the live microphone throughout the punch.
 7. A bad report from the workstation is refused, and neither crashes it nor spoils the recording. That goes for any bytes in its events, even an unknown `kind`. The pointers and the count of events that it passes have to be true, since no library can check those, and so does a block size that's within the largest.
-8. No block above the largest is ever run. It's refused before any flaw in its events.
+8. No block above the largest is ever run, and the song never has a loop below the shortest.
 9. A refusal loses nothing: open takes go on unbroken in the next good block.
 
 ## Other rules that a user would notice
@@ -30,6 +29,7 @@ SPEC.md is a short brief. These are the readings that were chosen, and the owner
 - A track can have several takes in one pass, if it's punched in more than once.
 - The jump back happens as the loop's last sample is played. Changing the loop on the next sample is too late for that jump, and stopping there leaves the song at the loop's start.
 - A loop that ends at or before the song's position is ignored.
+- A loop that's empty, backward or starts before 0 is refused as `bad_span`, even if it's also too short.
 - Only record from a stop counts in. Play followed by record doesn't, even on one sample.
 - Only stop cuts a count-in short. A new count-in setting applies from the next one, and a punch out during it lets the song roll without recording.
 - A click that falls between two samples sounds on the earlier.

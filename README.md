@@ -62,12 +62,14 @@ Positions count samples from the start of the song, and a span includes its star
 
 `punch_Controller_takes_of_pass` lists one pass's takes, and `punch_Controller_takes` lists them all. out/punch.h documents every function and type.
 
-- **The limits are fixed for the controller's life.** `new` takes the largest block and the shortest loop after the track count. Both are in samples, from 0 to 4,294,967,295.
+- **The limits are fixed for the controller's life.** `new` takes the largest block and the shortest loop after the track count. Both are in samples, from 0 to 4,294,967,295. Give the largest block that your device can deliver. **Half a second is a good shortest loop,** which is 24,000 at 48 kHz. It limits only what `set_loop` accepts, so a punch, a take or a pass may still be one sample long.
 - **A block above the largest is refused** with `block_too_large`, before its events are looked at. The index is -1, so look up no event by it. Nothing has changed, so **keep the presses,** and give them again with a true size. If there really are that many samples, give them in smaller blocks, with each offset counted from its own block's start.
 - **A bad event fails the whole block,** and the failure has its index and flaw. Nothing has changed, so give the block again as follows. That goes for any bytes in an event, even an unknown `kind`.
   - For `outside_block` or `out_of_order`, **keep the press,** which may be a good `stop` or `record`. Put the events in order of offset, and hold any that don't fit for the next block. None fits in an empty block.
+  - For `loop_too_short`, a `set_loop` was below the shortest loop. Leave it out, keep the other presses, and tell the engineer. The old loop stays, or the song rolls on if there was none.
   - For any other flaw, leave the event out and tell the engineer, since the old setting stays. After a refused `set_punch`, `record` captures between the old punch points, or everywhere if there were none.
 - **The library can't check a pointer, a slice's size, or a wrong block size that's within the largest,** and running out of memory aborts the process.
+- **Takes are never freed** until the controller is dropped. Each costs 48 bytes, and a loop adds one for each armed track on each pass. So recording a half-second loop on 128 tracks takes about 44 MB an hour. A list that outgrows its reserve may set aside as much again.
 - **Use a controller on one thread at a time.** The slices that it returns last until the next `process` or `reserve`.
 - **`process` doesn't allocate within what was reserved.** Past that it allocates, and loses nothing. Its time grows with the number of tracks, and was measured at about 0.6 microseconds a block for 128.
 - **If the audio device dies,** process a block of one sample with a `stop` in it to close the open takes. A take's `end` counts every block that was processed, even one whose audio never came, so trim the take to what you wrote.
@@ -80,12 +82,14 @@ Positions count samples from the start of the song, and a span includes its star
 - On each sample, a track captures exactly when it's armed, the song is rolling, record is on, and the position is inside any punch points. A track that's capturing is live.
 - Rolling to the loop's end starts a new pass at its start. A take grows only in its own pass, and a pass's list has all its takes and no others.
 - A block is refused exactly when it's above the largest or has a bad event. The failure gives `block_too_large` and -1, or else the first bad event's index, and changes nothing but to empty the instructions.
+- The limits never change. No block above the largest is run, and the song never has a loop below the shortest. A valid span that's exactly the shortest is accepted.
 - `process` always returns and never crashes, unless memory runs out or there have been 2^63 - 1 passes.
 
 The rules could be wrong themselves, so these are claimed beside them:
 - No take begins unless its track was armed and record was pressed.
 - After a `punch_out` or a `stop`, nothing is captured until record is pressed again.
 - Whatever size is reported, no take gains more than the largest block in one call.
+- A song that's left to run, with no events, begins at most one pass for each shortest loop of time, and two more.
 - No take is ever dropped or shortened, and a closed one never changes.
 - A `close_take` has the very take that the list of takes has. A `capture` has that take's id, track, pass and start.
 - When a block changes a track's source or its open take, the last instruction about that says what it now is.
@@ -93,7 +97,7 @@ The rules could be wrong themselves, so these are claimed beside them:
 The proofs are about the Stet source, and stop at the generated C. The header from `stet release` lists their claims as proved. One from `stet build` lists the same claims as not proved, since that command doesn't prove them.
 
 ## What's only tested
-- That a workstation which does just what it's told plays, hears and writes the right thing on every sample, and is never given an empty take. [tests/](tests) runs one against a separate model, at the song's start, at its end and in between.
+- That a workstation which does just what it's told plays, hears and writes the right thing on every sample, and is never given an empty take. [tests/](tests) runs one against a separate model, at the song's start, at its end and in between, and with blocks and loops refused along the way.
 - Which command an event's `kind` and fields stand for, that an unknown `kind` counts as bad, and which `flaw` a bad event gives. The proofs take that reading of an event as given.
 - That one sample gives at most 2 instructions for each track, and 2 more.
 - The C interface, and that `process` doesn't allocate within the reserve. [hosts/c/tests.c](hosts/c/tests.c) records an hour on 128 tracks, 65,535 tracks at once, and a million passes in one block, and reports every unknown `kind` in the middle of a take.

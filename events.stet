@@ -43,7 +43,8 @@ export const command_set_punch: u8 = 7
 // Lets capture happen anywhere.
 export const command_clear_punch: u8 = 8
 
-// Makes the song jump back to the span's start each time that it rolls to its end.
+// Makes the song jump back to the span's start each time that it rolls to its end. The span has to
+// be at least as long as the controller's shortest loop.
 export const command_set_loop: u8 = 9
 
 // Lets the song roll on.
@@ -184,15 +185,17 @@ pub fn check_events(events: [Event], block_size: u32, track_count: Int, shortest
     }
 
     request = event.command.request() else fail BadEvent { index, flaw: :unknown_kind }
-    if request.flaw(track_count) is some(flaw) { fail BadEvent { index, flaw } }
+    if request.flaw(track_count, shortest_loop) is some(flaw) { fail BadEvent { index, flaw } }
   }
 }
 
-fn Request.flaw(self, track_count: Int) -> Flaw? {
+fn Request.flaw(self, track_count: Int, shortest_loop: u32) -> Flaw? {
   match self {
     :locate(position) => if 0 <= position < end_of_timeline { none } else { :bad_position }
     :arm(track) | :disarm(track) => if 0 <= track < track_count { none } else { :unknown_track }
-    :set_punch(span) | :set_loop(span) => if span.is_valid() { none } else { :bad_span }
+    :set_punch(span) | :set_loop(span) if not span.is_valid() => :bad_span
+    :set_punch(_) => none
+    :set_loop(span) => if span.end - span.start >= shortest_loop { none } else { :loop_too_short }
     :set_count_in(count_in) => if count_in.is_valid() { none } else { :bad_count_in }
     :play | :record | :punch_out | :stop | :clear_punch | :clear_loop | :clear_count_in => none
   }

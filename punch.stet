@@ -81,6 +81,8 @@ export fn Controller.reserve(edit self, takes: u32, instructions: u32) {
 // - For `outside_block` or `out_of_order`, mend the offset or the order, or hold the event for the
 //   next block, since dropping it may lose a good `stop` or `record`. An empty block takes no
 //   events.
+// - For `loop_too_short`, give the block again without that `set_loop`, and tell the engineer. The
+//   old loop stays, if there was one.
 // - For any other flaw, leave the event out and tell the engineer, since the old setting stays.
 export fn Controller.process(edit self, block_size: u32, events: [Event]) fails BadEvent {
   spec start = (old self).session()

@@ -19,6 +19,9 @@ _Static_assert(punch_Flaw_outside_block == 0 && punch_Flaw_out_of_order == 1 && 
                  punch_Flaw_unknown_kind == 6 && punch_Flaw_block_too_large == 7 && punch_Flaw_loop_too_short == 8,
                "the flaws keep their numbers");
 
+// README.md gives this as the memory that a take costs.
+_Static_assert(sizeof(punch_Take) == 48, "a take is 48 bytes");
+
 static punch_InstructionSlice process(punch_Controller *controller, uint32_t block_size,
                                       const punch_Event *events, size_t event_count) {
   punch_EventSlice slice = {events, event_count};
