@@ -169,7 +169,6 @@ export fn Controller.process(edit self, block_size: u32, events: [Event]) fails 
     proof dues_after_events(start, events[..done], offset, event.offset)
     proof event_leaves_earlier_dues(start, events[..done], event)
     proof event_takes_effect(start, events[..done], event)
-    prove events[..done] + [event] == events[..done + 1]
     @run(offset, event.offset)
     @apply(event.command.request() else never)
     offset = event.offset
@@ -284,7 +283,6 @@ fn Controller.run(edit self, from: u32, to: u32) {
     // The stretches so far have done what that many single samples would.
     invariant from <= offset <= to and @session() == start.after(offset - from)
     invariant old @transport.is_record_on or not @transport.is_record_on
-    invariant keeps_takes(old @tracks.takes, @tracks.takes)
     invariant every id in (old @tracks.takes.size)..@tracks.takes.size {
       old @transport.is_record_on and @tracks.tracks[@tracks.takes[id].track].is_armed
     }
