@@ -82,7 +82,7 @@ Positions count samples from the start of the song, and a span includes its star
 - On each sample, a track captures exactly when it's armed, the song is rolling, record is on, and the position is inside any punch points. A track that's capturing is live.
 - Rolling to the loop's end starts a new pass at its start. A take grows only in its own pass, and a pass's list has all its takes and no others.
 - A block is refused exactly when it's above the largest or has a bad event. The failure gives `block_too_large` and -1, or else the first bad event's index, and changes nothing but to empty the instructions.
-- The limits never change. No block above the largest is run, and the song never has a loop below the shortest. A valid span that's exactly the shortest is accepted.
+- The limits never change. No block above the largest is run, and the song never has a loop below the shortest. A `set_loop` with a good span is bad only if it's below the shortest.
 - `process` always returns and never crashes, unless memory runs out or there have been 2^63 - 1 passes.
 
 The rules could be wrong themselves, so these are claimed beside them:

@@ -133,11 +133,10 @@ pub fn no_take_outruns_the_device(
   proof takes_grow_with_time(start.session(), events, block_size)
 
   proof_only(
-    every id,
-    now in controller.takes() {
-      end_before = start.takes().get(id)?.end else now.start
-      now.end - end_before <= start.largest_block
-    },
+    every each in controller.takes() {
+      end_before = start.takes().get(each.id)?.end else each.start
+      each.end - end_before <= start.largest_block
+    }
   )
 }
 
