@@ -2,20 +2,28 @@
 
 ## Rules that must always hold
 1. Only armed tracks ever capture.
-2. An armed track captures every sample of the punch, and nothing outside it.
-3. Within the limits, punches, loops and count-ins fall on the same samples whatever the block size.
+2. An armed track captures every sample of the punch and of its handles, and nothing else.
+3. Within the limits, punches, handles, loops and count-ins fall on the same samples whatever the block size.
 4. Each loop pass makes its own take.
 5. Stopping early keeps everything captured so far, and a finished take never changes.
 6. The singer hears the live microphone throughout the punch.
 7. A bad report from the workstation is refused, and neither crashes it nor spoils the recording. That goes for any bytes in its events, even an unknown `kind`. The pointers and the count of events that it passes have to be true, since no library can check those, and so does a block size that's within the largest.
 8. No block above the largest is ever run, and the song never has a loop below the shortest.
 9. A refusal loses nothing: open takes go on unbroken in the next good block.
+10. Handles never change the punch. With any handles, the song, the clicks, what's heard, and the tracks, passes and spans that are punched are just as with none.
 
 ## Other rules that a user would notice
 - Events on one sample apply in order, and only their combined effect is carried out. So no take or pass is empty, and a punch out and in on one sample doesn't break a take.
 - A last-second punch, which is record pressed or the punch points moved while the song rolls, takes effect on its own sample. It never reaches back to samples that have gone by.
 - Record doesn't override the punch points. To go in earlier, move or clear them.
-- An armed track plays back while the song rolls outside the punch, and is live while stopped or counting in.
+- The lead is the samples just before the punch points' start, while the song rolls with record on. It never reaches back, and there's none without punch points or during a count-in.
+- A take that hasn't reached a punch closes on the first sample that's neither lead nor punch. It's kept, and has no tail. So a loop that ends inside the lead leaves such a take on every pass.
+- The tail runs on from a take's punch, even after `punch_out`. No new take begins until record is pressed again.
+- A take has at most one punch. Another punch cuts its tail short and begins a new take, but a lead waits for the tail to end.
+- Punch points that are moved with no sample left outside them make one punch, and so one take.
+- A stop, a disarm or a new pass closes a take at once, so handles never cross a jump.
+- `set_handles` applies from its own sample, to open takes too, and never reopens a closed one.
+- An armed track plays back while the song rolls outside the punch, even as it captures a handle, and is live while stopped or counting in.
 - Record stays on after the punch's end, with or without a loop. So the next pass captures too, and clearing the punch points starts capturing at once. Play doesn't turn it off.
 - Every start or jump begins a pass, even one that captures nothing. Locating while recording goes on in a new take.
 - A track can have several takes in one pass, if it's punched in more than once.
