@@ -69,7 +69,7 @@ Positions count samples from the start of the song, and a span includes its star
   - For `loop_too_short`, a `set_loop` was below the shortest loop. Leave it out, keep the other presses, and tell the engineer. The old loop stays, or the song rolls on if there was none.
   - For any other flaw, leave the event out and tell the engineer, since the old setting stays. After a refused `set_punch`, `record` captures between the old punch points, or everywhere if there were none.
 - **The library can't check a pointer, a slice's size, or a wrong block size that's within the largest,** and running out of memory aborts the process.
-- **Takes are never freed** until the controller is dropped. Each costs 48 bytes, and a loop adds one for each armed track on each pass. So recording a half-second loop on 128 tracks takes about 44 MB an hour. A list that outgrows its reserve may set aside as much again.
+- **Takes are never freed** until the controller is dropped. Each costs 64 bytes, and a loop adds one for each armed track on each pass. So recording a half-second loop on 128 tracks takes about 59 MB an hour. A list that outgrows its reserve may set aside as much again.
 - **Use a controller on one thread at a time.** The slices that it returns last until the next `process` or `reserve`.
 - **`process` doesn't allocate within what was reserved.** Past that it allocates, and loses nothing. Its time grows with the number of tracks, and was measured at about 0.6 microseconds a block for 128.
 - **If the audio device dies,** process a block of one sample with a `stop` in it to close the open takes. A take's `end` counts every block that was processed, even one whose audio never came, so trim the take to what you wrote.

@@ -5,7 +5,17 @@ pub data Pass { number: Int, start: Int }
 
 // What one track captured without a break, from the position `start` up to but not including `end`.
 // Ids count from 0. While a take is open, `end` is as far as it has got.
-pub data Take { id: Int, track: Int, pass: Int, start: Int, end: Int, is_open: Bool }
+pub data Take {
+  id: Int,
+  track: Int,
+  pass: Int,
+  start: Int,
+  end: Int,
+  is_open: Bool,
+  // The part that replaces the phrase.
+  punch_start: Int,
+  punch_end: Int,
+}
 
 pub type Source =
   // What's already recorded on the track. Every track begins with this.

@@ -26,9 +26,14 @@ fn arm_all(track_count: Int) -> List<(u32, Request)> {
   List.filled_by(track_count, track => (u32(0), Request.arm(track)))
 }
 
+// Returns a take without handles, so that all of it is punched.
+fn plain_take(id: Int, track: Int, pass: Int, start: Int, end: Int, is_open: Bool) -> Take {
+  Take { id, track, pass, start, end, is_open, punch_start: start, punch_end: end }
+}
+
 // Returns the first pass's takes, when every track has captured from 0 to `end`.
 fn first_takes(track_count: Int, end: Int, is_open: Bool) -> List<Take> {
-  List.filled_by(track_count, track => Take { id: track, track, pass: 1, start: 0, end, is_open })
+  List.filled_by(track_count, track => plain_take(track, track, 1, 0, end, is_open))
 }
 
 // Returns each take's track, pass, start and end.
@@ -98,7 +103,7 @@ test "a stop that doesn't fit in its block ends the take on the same sample in t
   expect controller.block(size, [(size, :stop)]) fails BadEvent { index: 0, flaw: :outside_block }
   expect controller.block(size) == []
 
-  closed = Take { id: 0, track: 0, pass: 1, start: 0, end: 64 + size, is_open: false }
+  closed = plain_take(id: 0, track: 0, pass: 1, start: 0, end: 64 + size, is_open: false)
   expect controller.block(64, [(0, :stop)]) == [(0, :close_take(closed)), (0, :stop)]
 }
 
@@ -117,11 +122,11 @@ test "a punch on the fly captures the armed track, with its microphone live" {
   expect controller.block(64, [(0, :arm(1))]) == [(0, hear(1, :live))]
   expect controller.block(64, [(0, :play)]) == [(0, play(1, 0)), (0, hear(1, :playback))]
 
-  opened = Take { id: 0, track: 1, pass: 1, start: 127, end: 127, is_open: true }
+  opened = plain_take(id: 0, track: 1, pass: 1, start: 127, end: 127, is_open: true)
   expect controller.block(64, [(63, :record)]) == [(63, hear(1, :live)), (63, :capture(opened))]
-  expect controller.takes() == [Take { ..opened, end: 128 }]
+  expect controller.takes() == [Take { ..opened, end: 128, punch_end: 128 }]
 
-  closed = Take { ..opened, end: 138, is_open: false }
+  closed = Take { ..opened, end: 138, punch_end: 138, is_open: false }
   expect controller.block(64, [(10, :punch_out)])
     == [(10, :close_take(closed)), (10, hear(1, :playback))]
   expect controller.takes() == [closed]
@@ -131,7 +136,7 @@ test "stopping closes the take with all that it captured, and turns record off" 
   var controller = unlimited(1)
   _ = controller.block(64, [(0, :arm(0)), (4, :record)])
 
-  closed = Take { id: 0, track: 0, pass: 1, start: 0, end: 61, is_open: false }
+  closed = plain_take(id: 0, track: 0, pass: 1, start: 0, end: 61, is_open: false)
   expect controller.block(64, [(1, :stop)]) == [(1, :close_take(closed)), (1, :stop)]
 
   _ = controller.block(64, [(0, :play)])
@@ -145,7 +150,7 @@ test "a take that's longer than the largest block ends when it's told to, with i
   expect controller.block(u32.max_value()) == []
 
   end = 3 * Int(u32.max_value()) - 1
-  closed = Take { id: 0, track: 0, pass: 1, start: 0, end, is_open: false }
+  closed = plain_take(id: 0, track: 0, pass: 1, start: 0, end: end, is_open: false)
   last = u32.max_value() - 1
   expect controller.block(u32.max_value(), [(last, ending)])[0] == (last, :close_take(closed))
   expect controller.takes() == [closed]
@@ -183,18 +188,18 @@ test "punch points are kept to the sample, whatever the block size" {
   _ = controller.block(size, [(0, :arm(0)), (0, :set_punch(span(100, 150))), (0, :record)])
   while controller.position() < 200 { _ = controller.block(size) }
   expect controller.takes()
-    == [Take { id: 0, track: 0, pass: 1, start: 100, end: 150, is_open: false }]
+    == [plain_take(id: 0, track: 0, pass: 1, start: 100, end: 150, is_open: false)]
 }
 
 test "a punch of one sample switches to the microphone and back" {
   var controller = unlimited(1)
-  opened = Take { id: 0, track: 0, pass: 1, start: 5, end: 5, is_open: true }
+  opened = plain_take(id: 0, track: 0, pass: 1, start: 5, end: 5, is_open: true)
 
   expect controller.block(64, [(0, :arm(0)), (0, :set_punch(span(5, 6))), (0, :record)]) == [
     (0, play(1, 0)),
     (5, hear(0, :live)),
     (5, :capture(opened)),
-    (6, :close_take(Take { ..opened, end: 6, is_open: false })),
+    (6, :close_take(Take { ..opened, end: 6, punch_end: 6, is_open: false })),
     (6, hear(0, :playback)),
   ]
 }
@@ -253,9 +258,9 @@ test "the microphone stays live across the loop's seam, even at the edge of a bl
   _ = controller.block(8, [(0, :arm(0)), (0, :set_loop(span(0, 8))), (0, :record)])
 
   expect controller.block(8) == [
-    (0, :close_take(Take { id: 0, track: 0, pass: 1, start: 0, end: 8, is_open: false })),
+    (0, :close_take(plain_take(id: 0, track: 0, pass: 1, start: 0, end: 8, is_open: false))),
     (0, play(2, 0)),
-    (0, :capture(Take { id: 1, track: 0, pass: 2, start: 0, end: 0, is_open: true })),
+    (0, :capture(plain_take(id: 1, track: 0, pass: 2, start: 0, end: 0, is_open: true))),
   ]
 }
 
@@ -399,14 +404,17 @@ test "the shortest loop is accepted, and goes on when a shorter one is refused" 
     (0, :record),
   ])
 
-  first = Take { id: 0, track: 0, pass: 1, start: 24_999, end: 25_000, is_open: false }
-  second = Take { id: 1, track: 0, pass: 2, start: 1000, end: 1099, is_open: true }
+  first = plain_take(id: 0, track: 0, pass: 1, start: 24_999, end: 25_000, is_open: false)
+  second = plain_take(id: 1, track: 0, pass: 2, start: 1000, end: 1099, is_open: true)
   expect controller.takes() == [first, second]
 
   expect controller.block(100, [(0, :set_loop(span(1000, 24_999)))]) fails too_short
   for _ in 0..6 { _ = controller.block(4000) }
-  expect controller.takes()
-    == [first, Take { ..second, end: 25_000, is_open: false }, Take { ..second, id: 2, pass: 3 }]
+  expect controller.takes() == [
+    first,
+    Take { ..second, end: 25_000, punch_end: 25_000, is_open: false },
+    Take { ..second, id: 2, pass: 3 },
+  ]
 }
 
 test "a bad span isn't called too short, and a punch can still be one sample" {
@@ -420,7 +428,7 @@ test "a bad span isn't called too short, and a punch can still be one sample" {
 
   _ = controller.block(200, [(0, :arm(0)), (0, :set_punch(span(100, 101))), (0, :record)])
   expect controller.takes()
-    == [Take { id: 0, track: 0, pass: 1, start: 100, end: 101, is_open: false }]
+    == [plain_take(id: 0, track: 0, pass: 1, start: 100, end: 101, is_open: false)]
 }
 
 test "a shortest loop of 0 or 1 allows a loop of one sample" {

@@ -269,7 +269,17 @@ pub fn Tracks.open_takes(
 
     id = @takes.size
     start = transport.position
-    opened = Take { id, track: index, pass, start, end: start, is_open: true }
+    opened = Take {
+      id,
+      track: index,
+      pass,
+      start,
+      end: start,
+      is_open: true,
+      punch_start: start,
+      punch_end: start,
+    }
+
     track.open_take = id
     @takes.push(opened)
     out.push(Instruction { offset, action: :capture(opened) })
@@ -292,6 +302,8 @@ pub fn Tracks.extend_takes(edit self, samples: u32) {
         and @takes[id].end == was.end + if was.is_open and was.track < index { samples } else { 0 }
     }
 
-    if track.open_take is some(id) { @takes[id].end += samples }
+    id = track.open_take else continue
+    @takes[id].end += samples
+    @takes[id].punch_end += samples
   }
 }

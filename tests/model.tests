@@ -102,9 +102,20 @@ fn Model.capture(edit self, track: Int) -> Int {
   id = @takes.find_where(each => each.is_open and each.track == track and each.pass == @pass)
     else @takes.size
   if id == @takes.size {
-    @takes.push(Take { id, track, pass: @pass, start: @position, end: @position, is_open: true })
+    here = @position
+    @takes.push(Take {
+      id,
+      track,
+      pass: @pass,
+      start: here,
+      end: here,
+      is_open: true,
+      punch_start: here,
+      punch_end: here,
+    })
   }
 
   @takes[id].end += 1
+  @takes[id].punch_end += 1
   id
 }

@@ -34,7 +34,10 @@ fn Workstation.run_block(edit self, size: u32, instructions: [Instruction]) -> L
 
     samples.push(Sample { playing: @playing, click, sources: @sources, capturing: @capturing })
     if @playing is some((pass, position)) { @playing = (pass, position + 1) }
-    for id in @capturing.filter_map(id => id) { @takes[id].end += 1 }
+    for id in @capturing.filter_map(id => id) {
+      @takes[id].end += 1
+      @takes[id].punch_end += 1
+    }
   }
 
   samples

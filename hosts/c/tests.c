@@ -20,7 +20,9 @@ _Static_assert(punch_Flaw_outside_block == 0 && punch_Flaw_out_of_order == 1 && 
                "the flaws keep their numbers");
 
 // README.md gives this as the memory that a take costs.
-_Static_assert(sizeof(punch_Take) == 48, "a take is 48 bytes");
+_Static_assert(sizeof(punch_Take) == 64, "a take is 64 bytes");
+_Static_assert(offsetof(punch_Take, is_open) == 40 && offsetof(punch_Take, punch_start) == 48,
+               "a take's punch comes after its older fields");
 
 static punch_InstructionSlice process(punch_Controller *controller, uint32_t block_size,
                                       const punch_Event *events, size_t event_count) {
@@ -149,6 +151,7 @@ static void record_loop(punch_Controller *controller, int track_count, int64_t l
     for (int track = 0; track < track_count; track++) {
       const punch_Take *take = &takes.data[track];
       EXPECT(take->track == track && take->start == 0 && take->end == loop_length && !take->is_open);
+      EXPECT(take->punch_start == 0 && take->punch_end == loop_length);
     }
   }
 }
