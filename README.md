@@ -99,5 +99,5 @@ The proofs are about the Stet source, and stop at the generated C. The header fr
 ## What's only tested
 - That a workstation which does just what it's told plays, hears and writes the right thing on every sample, and is never given an empty take. [tests/](tests) runs one against a separate model, at the song's start, at its end and in between, and with blocks and loops refused along the way.
 - Which command an event's `kind` and fields stand for, that an unknown `kind` counts as bad, and which `flaw` a bad event gives. The proofs take that reading of an event as given.
-- That one sample gives at most 2 instructions for each track, and 2 more.
+- That one sample gives at most 3 instructions for each track, and 2 more.
 - The C interface, and that `process` doesn't allocate within the reserve. [hosts/c/tests.c](hosts/c/tests.c) records an hour on 128 tracks, 65,535 tracks at once, and a million passes in one block, and reports every unknown `kind` in the middle of a take.

@@ -14,6 +14,10 @@ pub data CountIn { beats: u16, samples: u32 }
 
 pub fn CountIn.is_valid(self) -> Bool { 1 <= @beats <= @samples }
 
+// How many samples to capture before the punch points and after a punch, unheard, for editing
+// later.
+pub data Handles { lead: u32, tail: u32 }
+
 // The kinds of command.
 
 // Rolls from the current position.
@@ -37,10 +41,10 @@ export const command_arm: u8 = 5
 // Stops a track from capturing.
 export const command_disarm: u8 = 6
 
-// Limits capture to these punch points.
+// Limits the punch to these punch points.
 export const command_set_punch: u8 = 7
 
-// Lets capture happen anywhere.
+// Lets the punch happen anywhere.
 export const command_clear_punch: u8 = 8
 
 // Makes the song jump back to the span's start each time that it rolls to its end. The span has to
@@ -56,6 +60,9 @@ export const command_set_count_in: u8 = 11
 // Lets record roll at once.
 export const command_clear_count_in: u8 = 12
 
+// Sets the handles for all tracks, and for open takes too. Both begin at 0.
+export const command_set_handles: u8 = 13
+
 // `kind` is one of the `command_` constants. Only the field of the same name is read, if there is
 // one.
 pub data Command {
@@ -66,6 +73,7 @@ pub data Command {
   set_punch: Span = Span { start: 0, end: 0 },
   set_loop: Span = Span { start: 0, end: 0 },
   set_count_in: CountIn = CountIn { beats: 0, samples: 0 },
+  set_handles: Handles = Handles { lead: 0, tail: 0 },
 }
 
 // What a command asks for. C can't pass this itself, since a case that didn't exist would abort the
@@ -84,6 +92,7 @@ pub type Request =
   | clear_loop
   | set_count_in(CountIn)
   | clear_count_in
+  | set_handles(Handles)
 
 // Returns none if the kind is unknown.
 pub fn Command.request(self) -> Request? {
@@ -101,6 +110,7 @@ pub fn Command.request(self) -> Request? {
     events.command_clear_loop => :clear_loop
     events.command_set_count_in => :set_count_in(@set_count_in)
     events.command_clear_count_in => :clear_count_in
+    events.command_set_handles => :set_handles(@set_handles)
     else => none
   }
 }
@@ -154,6 +164,7 @@ pub spec fn is_valid_request(request: Request, track_count: Int, shortest_loop: 
     :set_loop(span) => 0 <= span.start < span.end and span.start + shortest_loop <= span.end
     :set_count_in(count_in) => 1 <= count_in.beats <= count_in.samples
     :play | :record | :punch_out | :stop | :clear_punch | :clear_loop | :clear_count_in => true
+    :set_handles(_) => true
   }
 }
 
@@ -198,5 +209,6 @@ fn Request.flaw(self, track_count: Int, shortest_loop: u32) -> Flaw? {
     :set_loop(span) => if span.end - span.start >= shortest_loop { none } else { :loop_too_short }
     :set_count_in(count_in) => if count_in.is_valid() { none } else { :bad_count_in }
     :play | :record | :punch_out | :stop | :clear_punch | :clear_loop | :clear_count_in => none
+    :set_handles(_) => none
   }
 }

@@ -12,10 +12,13 @@ pub data Take {
   start: Int,
   end: Int,
   is_open: Bool,
-  // The part that replaces the phrase.
+  // The part that replaces the phrase, without its handles. Until the take has a sample of a punch,
+  // both equal `end`. During its punch, `punch_end` equals `end`.
   punch_start: Int,
   punch_end: Int,
 }
+
+pub fn Take.has_punch(self) -> Bool { @punch_start < @punch_end }
 
 pub type Source =
   // What's already recorded on the track. Every track begins with this.

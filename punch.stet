@@ -65,7 +65,7 @@ export fn Controller.new(track_count: u16, largest_block: u32, shortest_loop: u3
 
 // Sets memory aside for that many more takes, and for that many instructions in a block, so that
 // `process` needn't allocate on the audio thread. These aren't limits: past them, it allocates.
-// One sample gives at most 2 instructions for each track, and 2 more.
+// One sample gives at most 3 instructions for each track, and 2 more.
 export fn Controller.reserve(edit self, takes: u32, instructions: u32) {
   claim self == old self
 
@@ -251,6 +251,7 @@ fn Controller.apply(edit self, request: Request) {
     :clear_loop => @transport.set_loop(none)
     :set_count_in(count_in) => @transport.set_count_in(count_in)
     :clear_count_in => @transport.set_count_in(none)
+    :set_handles(handles) => @transport.set_handles(handles)
   }
 }
 
@@ -343,13 +344,14 @@ fn Controller.run_stretch(edit self, offset: u32, samples: u32) {
   proof runs_in_one_step(start, samples)
   proof only_the_first_sample_instructs(start, offset, samples)
   @instruct(offset)
-  @tracks.extend_takes(samples)
+  @tracks.extend_takes(@transport, samples)
   @transport.advance(samples)
   prove @session().takes == stretched(start, samples).takes
 }
 
 // Tells the workstation whatever has to change before the next sample. In this order, a track is
-// never capturing unless the song is playing and the track is live, even between two instructions.
+// never capturing unless the song is playing, even between two instructions, and a take begins with
+// its track on the right source.
 fn Controller.instruct(edit self, offset: u32) {
   proved require are_in_order(@instructions, (offset, 0, 0))
   proved require agree_with_takes(@instructions, @tracks.takes)

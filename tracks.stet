@@ -20,7 +20,13 @@ pub spec fn Track.lane(self) -> Lane {
 }
 
 fn Track.should_capture(self, transport: Transport) -> Bool {
-  @is_armed and transport.is_punched_in()
+  @is_armed and transport.is_in_lead_or_punch()
+}
+
+// Returns whether the next sample belongs to an open take, if its track is still armed.
+fn goes_on(open: Take, transport: Transport) -> Bool {
+  if transport.motion is not :rolling { return false }
+  if open.has_punch() { transport.is_punched_in() } else { transport.is_in_lead_or_punch() }
 }
 
 // Outside the punch, the musician needs to hear the lead-in while the song rolls, and the
@@ -136,8 +142,8 @@ pub fn Tracks.close_takes(
   claim is_told(old @tracks, @tracks, old out, out)
   claim @takes.size == old @takes.size
   claim every index, was in old @tracks {
-    goes_on = was.is_armed and transport.is_punched_in() and transport.motion is :rolling
-    @tracks[index] == Track { ..was, open_take: if goes_on { was.open_take } else { none } }
+    stays = was.is_armed and transport.is_punched_in() and transport.motion is :rolling
+    @tracks[index] == Track { ..was, open_take: if stays { was.open_take } else { none } }
   }
 
   claim every id, was in old @takes {
@@ -154,7 +160,7 @@ pub fn Tracks.close_takes(
     invariant are_in_order(out, (offset, 0, index))
 
     id = track.open_take else continue
-    if track.should_capture(transport) and transport.motion is :rolling { continue }
+    if track.is_armed and goes_on(@takes[id], transport) { continue }
 
     track.open_take = none
     @takes[id].is_open = false
@@ -287,7 +293,7 @@ pub fn Tracks.open_takes(
 }
 
 // Adds samples that have gone by to each open take.
-pub fn Tracks.extend_takes(edit self, samples: u32) {
+pub fn Tracks.extend_takes(edit self, transport: Transport, samples: u32) {
   proved require every each in @takes { not each.is_open or each.end + samples <= Int.max_value() }
 
   claim @takes.size == old @takes.size
@@ -303,7 +309,12 @@ pub fn Tracks.extend_takes(edit self, samples: u32) {
     }
 
     id = track.open_take else continue
-    @takes[id].end += samples
-    @takes[id].punch_end += samples
+    edit open = @takes[id]
+    open.end += samples
+    if transport.is_punched_in() {
+      open.punch_end = open.end
+    } else if not open.has_punch() {
+      (open.punch_start, open.punch_end) = (open.end, open.end)
+    }
   }
 }

@@ -3,7 +3,7 @@
 part proofs/transport
 
 import ./countdown { Countdown, ValidCountIn, beats_are_apart }
-import ./events { Span, end_of_timeline }
+import ./events { Handles, Span, end_of_timeline }
 import ./rules/song { Phase, Song }
 
 pub type Position = Int where 0 <= it <= end_of_timeline
@@ -25,6 +25,7 @@ pub type Transport {
   pub readonly punch: ValidSpan? = none,
   pub readonly loop_span: ValidSpan? = none,
   pub readonly count_in: ValidCountIn? = none,
+  pub readonly handles: Handles = Handles { lead: 0, tail: 0 },
 }
   claim @motion is :stopped or @position < end_of_timeline
 
@@ -44,6 +45,7 @@ pub spec fn Transport.song(self) -> Song {
     punch: @punch,
     loop_span: @loop_span,
     count_in: @count_in,
+    handles: @handles,
   }
 }
 
@@ -51,7 +53,7 @@ pub fn Transport.new() -> Transport { Transport {} }
 
 pub fn Transport.is_rolling(self) -> Bool { @motion is :starting_pass | :rolling }
 
-// Returns whether armed tracks capture the next sample.
+// Returns whether the next sample is in the punch.
 pub fn Transport.is_punched_in(self) -> Bool {
   claim result
     == (@motion is :starting_pass | :rolling
@@ -62,6 +64,16 @@ pub fn Transport.is_punched_in(self) -> Bool {
   punch = @punch else return true
   punch.start <= @position < punch.end
 }
+
+// Returns whether the next sample is in the lead or the punch, which every armed track captures.
+pub fn Transport.is_in_lead_or_punch(self) -> Bool {
+  if not (@is_rolling() and @is_record_on) { return false }
+  punch = @punch else return true
+  @lead_start(punch) <= @position < punch.end
+}
+
+// This is negative if the lead is longer than the song before the punch.
+fn Transport.lead_start(self, punch: ValidSpan) -> Int { punch.start - @handles.lead }
 
 // Returns the beat of the count-in to click on the next sample, if there is one.
 pub fn Transport.click(self) -> Int? {
@@ -107,6 +119,8 @@ pub fn Transport.set_loop(edit self, loop_span: ValidSpan?) { @loop_span = loop_
 
 pub fn Transport.set_count_in(edit self, count_in: ValidCountIn?) { @count_in = count_in }
 
+pub fn Transport.set_handles(edit self, handles: Handles) { @handles = handles }
+
 // Returns how many samples can go by before the workstation may need another instruction.
 pub fn Transport.steady_samples(self) -> Int {
   claim result > 0
@@ -138,6 +152,7 @@ fn Transport.next_boundary(self) -> Position {
   if @punch is some(punch) {
     if @position < punch.end { boundary = punch.end }
     if @position < punch.start { boundary = punch.start }
+    if @position < @lead_start(punch) { boundary = @lead_start(punch) }
   }
 
   if @loop_span is some(span) and @position < span.end { boundary = min(boundary, span.end) }

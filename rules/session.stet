@@ -1,7 +1,7 @@
 // What a session has to do on each sample. It knows nothing of stretches. Only claims use
 // this, and it calls none of the controller's code.
 
-import /events { Event, Request }
+import /events { Event, Handles, Request }
 import /instructions { Action, Instruction, Source, Take }
 import ./song { Song }
 
@@ -33,6 +33,7 @@ pub spec fn Session.new(track_count: u16) -> Session {
     punch: none,
     loop_span: none,
     count_in: none,
+    handles: Handles { lead: 0, tail: 0 },
   }
 
   idle = Lane { is_armed: false, source: :playback, is_capturing: false }

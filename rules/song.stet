@@ -1,6 +1,6 @@
 // How the song has to move. Only claims use this, and it calls none of the transport's code.
 
-import /events { CountIn, Request, Span, end_of_timeline }
+import /events { CountIn, Handles, Request, Span, end_of_timeline }
 
 pub spec type Phase =
   | stopped
@@ -18,6 +18,7 @@ pub spec data Song {
   punch: Span?,
   loop_span: Span?,
   count_in: CountIn?,
+  handles: Handles,
 }
 
 pub spec fn Song.is_playing(self) -> Bool { @phase is :starting_pass | :rolling }
@@ -62,6 +63,7 @@ pub spec fn Song.given(self, request: Request) -> Song {
     :clear_loop => Song { ..self, loop_span: none }
     :set_count_in(count_in) => Song { ..self, count_in }
     :clear_count_in => Song { ..self, count_in: none }
+    :set_handles(handles) => Song { ..self, handles }
   }
 }
 

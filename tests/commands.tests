@@ -21,6 +21,7 @@ fn command_for(request: Request) -> Command {
     :clear_loop => Command { kind: events.command_clear_loop }
     :set_count_in(set_count_in) => Command { kind: events.command_set_count_in, set_count_in }
     :clear_count_in => Command { kind: events.command_clear_count_in }
+    :set_handles(set_handles) => Command { kind: events.command_set_handles, set_handles }
   }
 }
 
@@ -37,6 +38,7 @@ test "what's in a command's other fields makes no difference" (request: Request,
     :set_punch(set_punch) => Command { ..stale, set_punch }
     :set_loop(set_loop) => Command { ..stale, set_loop }
     :set_count_in(set_count_in) => Command { ..stale, set_count_in }
+    :set_handles(set_handles) => Command { ..stale, set_handles }
     :play | :record | :punch_out | :stop | :clear_punch | :clear_loop | :clear_count_in => stale
   }
 

@@ -1,7 +1,7 @@
 // A slow, plain version of the controller. It decides every sample afresh, has no blocks and no
 // instructions, and calls none of the library's code.
 
-import /events { Request, CountIn, Span }
+import /events { Request, CountIn, Handles, Span }
 import /instructions { Source, Take }
 
 // All that the workstation does on one sample.
@@ -22,12 +22,16 @@ pub fn Limits.allow(self, command: Request) -> Bool {
   not (command is :set_loop(span) and span.end - span.start < @shortest_loop)
 }
 
+// Why a sample is captured.
+type Part = lead | punch
+
 pub type Model {
   track_count: Int,
   armed: Set<Int> = Set(),
   punch: Span? = none,
   loop_span: Span? = none,
   count_in: CountIn? = none,
+  pub readonly handles: Handles = Handles { lead: 0, tail: 0 },
   // For each sample that's left of the count-in, its click.
   clicks: List<Int?> = [],
   is_running: Bool = false,
@@ -36,6 +40,8 @@ pub type Model {
   pub readonly position: Int = 0,
   pass: Int = 0,
   pub readonly takes: List<Take> = [],
+  // For each take, the part that each of its samples is in.
+  parts: List<List<Part>> = [],
 }
 
 pub fn Model.new(track_count: Int) -> Model { Model { track_count } }
@@ -58,6 +64,7 @@ pub fn Model.apply(edit self, command: Request) {
     :clear_loop => @loop_span = none
     :set_count_in(count_in) => @count_in = count_in
     :clear_count_in => @count_in = none
+    :set_handles(handles) => @handles = handles
   }
 }
 
@@ -76,13 +83,14 @@ pub fn Model.next_sample(edit self) -> Sample {
   click = if @is_running and not is_playing { @clicks.remove(0) } else { none }
   if is_playing and @has_jumped { (@pass, @has_jumped) = (@pass + 1, false) }
 
-  is_outside = @punch is some(punch) and (@position < punch.start or @position >= punch.end)
+  part = if is_playing and @is_record_on { @lead_or_punch() } else { none }
   var sample = Sample { playing: none, click, sources: [], capturing: [] }
   for track in 0..@track_count {
-    is_capturing = @armed.has(track) and is_playing and @is_record_on and not is_outside
-    is_live = is_capturing or (@armed.has(track) and not is_playing)
+    is_live = @armed.has(track) and (part == :punch or not is_playing)
     sample.sources.push(if is_live { :live } else { :playback })
-    sample.capturing.push(if is_capturing { @capture(track) } else { none })
+    sample.capturing.push(
+      if @armed.has(track) and is_playing { @capture(track, part) } else { none }
+    )
   }
 
   for edit each in @takes { each.is_open = sample.capturing.has(each.id) }
@@ -97,25 +105,46 @@ pub fn Model.next_sample(edit self) -> Sample {
   sample
 }
 
-// Adds the sample to the track's take in this pass, or to a new one if there's been a break.
-fn Model.capture(edit self, track: Int) -> Int {
-  id = @takes.find_where(each => each.is_open and each.track == track and each.pass == @pass)
-    else @takes.size
-  if id == @takes.size {
-    here = @position
-    @takes.push(Take {
-      id,
-      track,
-      pass: @pass,
-      start: here,
-      end: here,
-      is_open: true,
-      punch_start: here,
-      punch_end: here,
-    })
+fn Model.lead_or_punch(self) -> Part? {
+  punch = @punch else return :punch
+  if punch.start <= @position < punch.end { return :punch }
+  if 1 <= punch.start - @position <= @handles.lead { :lead } else { none }
+}
+
+// Returns the take that an armed track's sample goes to, while the song plays.
+fn Model.capture(edit self, track: Int, part: Part?) -> Int? {
+  open = @takes.find_where(each => each.is_open and each.track == track and each.pass == @pass)
+  if open is some(id) {
+    match (@parts[id].last() else panic("no take is empty"), part) {
+      (:lead, some(next)) => return @add(id, next)
+      (:punch, some(:punch)) => return @add(id, :punch)
+      else => {}
+    }
   }
 
-  @takes[id].end += 1
-  @takes[id].punch_end += 1
+  first = try part
+  id = @takes.size
+  @takes.push(Take {
+    id,
+    track,
+    pass: @pass,
+    start: @position,
+    end: 0,
+    is_open: true,
+    punch_start: 0,
+    punch_end: 0,
+  })
+
+  @parts.push([])
+  @add(id, first)
+}
+
+// Adds a sample to a take, and works its spans out again from all of its samples.
+fn Model.add(edit self, id: Int, part: Part) -> Int {
+  @parts[id].push(part)
+  edit grown = @takes[id]
+  grown.end = grown.start + @parts[id].size
+  grown.punch_start = grown.start + @parts[id].count(each => each == :lead)
+  grown.punch_end = grown.punch_start + @parts[id].count(each => each == :punch)
   id
 }

@@ -2,7 +2,7 @@
 // the model's.
 
 import random
-import /events { BadEvent, Request, CountIn, Event, Span }
+import /events { BadEvent, Request, CountIn, Event, Handles, Span }
 import /instructions { Action, Instruction, Source, Take }
 import /punch { Controller }
 import ./commands { event_at }
@@ -16,6 +16,8 @@ type Workstation {
   sources: List<Source> = List.filled(track_count, Source.playback),
   capturing: List<Int?> = List.filled(track_count, none),
   takes: List<Take> = [],
+  // Whether the session has set a handle above 0. Until then, it's held to stricter rules.
+  has_handles: Bool = false,
 }
 
 fn Workstation.run_block(edit self, size: u32, instructions: [Instruction]) -> List<Sample> {
@@ -26,7 +28,9 @@ fn Workstation.run_block(edit self, size: u32, instructions: [Instruction]) -> L
   for offset in 0..size {
     var click: Int? = none
     due = instructions.filter(each => each.offset == offset)
-    expect due.size <= 2 * track_count + 2  // Callers size `reserve` by this.
+
+    // Callers size `reserve` by this.
+    expect due.size <= (if @has_handles { 3 } else { 2 }) * track_count + 2
     for instruction in due {
       if instruction.action is :click(beat) { click = beat }
       @carry_out(instruction.action)
@@ -34,13 +38,24 @@ fn Workstation.run_block(edit self, size: u32, instructions: [Instruction]) -> L
 
     samples.push(Sample { playing: @playing, click, sources: @sources, capturing: @capturing })
     if @playing is some((pass, position)) { @playing = (pass, position + 1) }
-    for id in @capturing.filter_map(id => id) {
-      @takes[id].end += 1
-      @takes[id].punch_end += 1
-    }
+    for id in @capturing.filter_map(id => id) { @write_sample(id) }
   }
 
   samples
+}
+
+// The workstation isn't told where a punch is until its take closes, but it's what was heard live.
+fn Workstation.write_sample(edit self, id: Int) {
+  edit open = @takes[id]
+  if @sources[open.track] == :live {
+    expect open.punch_end == open.end
+    open.punch_end += 1
+  } else if open.punch_start == open.end {
+    open.punch_start += 1
+    open.punch_end += 1
+  }
+
+  open.end += 1
 }
 
 fn Workstation.carry_out(edit self, action: Action) {
@@ -55,11 +70,13 @@ fn Workstation.carry_out(edit self, action: Action) {
     }
     :click(_) => expect @playing is none
     :monitor(monitor) => {
-      expect @sources[monitor.track] != monitor.source and @capturing[monitor.track] is none
+      expect @sources[monitor.track] != monitor.source
+      expect @has_handles or @capturing[monitor.track] is none
       @sources[monitor.track] = monitor.source
     }
     :capture(opened) => {
-      expect @capturing[opened.track] is none and @sources[opened.track] == :live
+      expect @capturing[opened.track] is none
+      expect @has_handles or @sources[opened.track] == :live
       expect opened.id == @takes.size and @playing == (opened.pass, opened.start)
       @capturing[opened.track] = opened.id
       @takes.push(opened)
@@ -105,6 +122,7 @@ fn check_session(script: [List<Request>], block_sizes: [u32], limits: Limits = L
         }
       }
 
+      if model.handles != Handles { lead: 0, tail: 0 } { workstation.has_handles = true }
       expected.push(model.next_sample())
     }
 
@@ -148,6 +166,28 @@ fn random_command(edit rng: random.Rng, origin: Origin) -> Request {
   }
 }
 
+fn random_handle(edit rng: random.Rng) -> u32 {
+  match rng.below(8) {
+    0 => 0
+    1 => u32.max_value()
+    else => u32(1 + rng.below(8))
+  }
+}
+
+// Returns the script with the handles set at its start, and at other times too.
+fn with_random_handles(
+  edit rng: random.Rng,
+  take script: List<List<Request>>,
+) -> List<List<Request>> {
+  for count in 0..=rng.below(60) {
+    at = if count == 0 { 0 } else { rng.below(script.size) }
+    handles = Handles { lead: random_handle(edit rng), tail: random_handle(edit rng) }
+    script[at].push(:set_handles(handles))
+  }
+
+  script
+}
+
 fn check_random_session(seed: Int, origin: Origin, limits: Limits = Limits {}) {
   var rng = random.new(seed)
 
@@ -159,6 +199,12 @@ fn check_random_session(seed: Int, origin: Origin, limits: Limits = Limits {}) {
     script[at].push(random_command(edit rng, origin))
   }
 
+  check_block_sizes(edit rng, script, limits)
+  script = with_random_handles(edit rng, script)
+  check_block_sizes(edit rng, script, limits)
+}
+
+fn check_block_sizes(edit rng: random.Rng, script: [List<Request>], limits: Limits) {
   check_session(script, [1], limits)
   check_session(script, [300], limits)
   check_session(script, [u32(2 + rng.below(20))], limits)

@@ -62,7 +62,7 @@ static void test_an_unknown_kind_is_refused_and_the_take_goes_on(void) {
   punch_Event record[] = {{0, {.kind = punch_command_arm, .arm = 0}}, {0, {.kind = punch_command_record}}};
   process(&controller, 64, record, COUNT(record));
 
-  for (int kind = 13; kind <= UINT8_MAX; kind++) {
+  for (int kind = 14; kind <= UINT8_MAX; kind++) {
     punch_Event bad[] = {{0, {.kind = punch_command_stop}}, {1, {.kind = (uint8_t)kind}}};
     punch_NothingOrBadEvent result =
       punch_Controller_process(&controller, 64, (punch_EventSlice){bad, COUNT(bad)});
