@@ -26,7 +26,7 @@ export const command_play: u8 = 0
 // Turns record on, and rolls after any count-in. Pressed while rolling, it punches in.
 export const command_record: u8 = 1
 
-// Turns record off, and keeps rolling.
+// Turns record off, and keeps rolling. A take that was in its punch still captures its tail.
 export const command_punch_out: u8 = 2
 
 // Turns record off, and stops where the song is.

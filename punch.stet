@@ -293,16 +293,21 @@ fn Controller.run(edit self, from: u32, to: u32) {
         == ((old @instructions).has(each) or is_due_between(start, from, offset, each))
     }
 
-    samples = u32(min(Int(to - offset), @transport.steady_samples()))
+    samples = u32(min(Int(to - offset), @steady_samples()))
     proof waits_add_up(start, offset - from, samples)
     @run_stretch(offset, samples)
     offset += samples
   }
 }
 
+// Returns how many samples can go by before the workstation may need another instruction.
+fn Controller.steady_samples(self) -> Int {
+  min(@transport.steady_samples(), @tracks.steady_samples(@transport))
+}
+
 // Every sample of every block goes through here.
 fn Controller.run_stretch(edit self, offset: u32, samples: u32) {
-  require 0 < samples <= @transport.steady_samples()
+  proved require 0 < samples <= @steady_samples()
   proved require offset + samples <= @largest_block
   proved require are_in_order(@instructions, (offset, 0, 0))
   proved require agree_with_takes(@instructions, @tracks.takes)

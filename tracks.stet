@@ -26,7 +26,19 @@ fn Track.should_capture(self, transport: Transport) -> Bool {
 // Returns whether the next sample belongs to an open take, if its track is still armed.
 fn goes_on(open: Take, transport: Transport) -> Bool {
   if transport.motion is not :rolling { return false }
-  if open.has_punch() { transport.is_punched_in() } else { transport.is_in_lead_or_punch() }
+  if not open.has_punch() { return transport.is_in_lead_or_punch() }
+
+  // A take has one punch, so another ends its tail.
+  if transport.is_punched_in() {
+    open.punch_end == open.end
+  } else {
+    tail_left(open, transport) > 0
+  }
+}
+
+// This counts back from the take's end, since `punch_end` plus the tail may not fit in an Int.
+fn tail_left(open: Take, transport: Transport) -> Int {
+  transport.handles.tail - (open.end - open.punch_end)
 }
 
 // Outside the punch, the musician needs to hear the lead-in while the song rolls, and the
@@ -118,6 +130,22 @@ pub fn Tracks.set_armed(edit self, track: Int, is_armed: Bool) {
   proved require 0 <= track < @tracks.size
 
   @tracks[track].is_armed = is_armed
+}
+
+// Returns how many samples can go by before a tail runs out, other than one that already has.
+pub fn Tracks.steady_samples(self, transport: Transport) -> Int {
+  claim result > 0
+
+  var samples = Int.max_value()
+  if transport.handles.tail == 0 or transport.is_punched_in() { return samples }
+
+  for track in @tracks {
+    id = track.open_take else continue
+    left = tail_left(@takes[id], transport)
+    if @takes[id].has_punch() and left > 0 { samples = min(samples, left) }
+  }
+
+  samples
 }
 
 // Returns whether the action reports a take that was closed between the two lists.

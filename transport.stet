@@ -121,7 +121,7 @@ pub fn Transport.set_count_in(edit self, count_in: ValidCountIn?) { @count_in = 
 
 pub fn Transport.set_handles(edit self, handles: Handles) { @handles = handles }
 
-// Returns how many samples can go by before the workstation may need another instruction.
+// Returns how many samples can go by before a lead, a punch, a pass or a beat may begin or end.
 pub fn Transport.steady_samples(self) -> Int {
   claim result > 0
 

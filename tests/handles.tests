@@ -80,8 +80,22 @@ fn close(id: Int, pass: Int, spans: Spans) -> Action {
   :close_take(Take { id, track: 0, pass, start, end, is_open: false, punch_start, punch_end })
 }
 
+test "a take runs from its lead to its tail, and only its punch is heard live" {
+  expect usual(400).instructions == [
+    (0, play(1, 0)),
+    (80, capture(0, 1, 80)),
+    (100, hear(:live)),
+    (200, hear(:playback)),
+    (230, close(0, 1, (80, 100, 200, 230))),
+  ]
+}
+
 test "an open take is listed as far as it has got" {
-  cases: List<(Int, Spans)> = [(90, (80, 90, 90, 90)), (150, (80, 100, 150, 150))]
+  cases: List<(Int, Spans)> = [
+    (90, (80, 90, 90, 90)),
+    (150, (80, 100, 150, 150)),
+    (210, (80, 100, 200, 210)),
+  ]
   for (length, spans) in cases {
     outcome = usual(length)
     expect outcome.spans() == [spans] and outcome.takes[0].is_open
@@ -123,4 +137,127 @@ test "a shorter lead closes a take that it leaves behind" {
 test "a loop that ends inside the lead leaves a take on each pass" {
   expect usual(350, [(0, points(110, 200)), (0, :set_loop(Span { start: 0, end: 100 }))]).spans()
     == List.filled(3, (90, 100, 100, 100))
+}
+
+test "handles don't cross a loop's jump" {
+  outcome = usual(400, [(0, :set_loop(Span { start: 90, end: 210 })), (335, :stop)])
+  expect outcome.spans() == [(80, 100, 200, 210), (90, 100, 200, 210), (90, 95, 95, 95)]
+  expect outcome.takes.map(each => each.pass) == [1, 2, 3]
+  expect outcome.actions_at(210)
+    == [close(0, 1, (80, 100, 200, 210)), play(2, 90), capture(1, 2, 90)]
+  expect outcome.actions_at(330)
+    == [close(1, 2, (90, 100, 200, 210)), play(3, 90), capture(2, 3, 90)]
+}
+
+test "nor do they cross a locate, even to where the song is" {
+  expect usual(400, [(90, :locate(90)), (210, :locate(210))]).spans()
+    == [(80, 90, 90, 90), (90, 100, 200, 210)]
+}
+
+test "a punch on the fly has a tail, which the next punch cuts short" {
+  outcome = session(400, [
+    (0, :arm(0)),
+    (0, handles(20, 30)),
+    (0, :play),
+    (50, :record),
+    (120, :punch_out),
+    (130, :record),
+    (160, :punch_out),
+  ])
+
+  expect outcome.spans() == [(50, 50, 120, 130), (130, 130, 160, 190)]
+  expect outcome.takes.all(each => each.pass == 1)
+  expect outcome.actions_at(120) == [hear(:playback)]
+  expect outcome.actions_at(130)
+    == [close(0, 1, (50, 50, 120, 130)), hear(:live), capture(1, 1, 130)]
+}
+
+test "when the punch points move, a tail outlasts a lead but not a punch" {
+  expect usual(400, [(205, points(240, 300))]).spans()
+    == [(80, 100, 200, 230), (230, 240, 300, 330)]
+  expect usual(400, [(205, points(215, 300))]).spans()
+    == [(80, 100, 200, 215), (215, 215, 300, 330)]
+  expect usual(400, [(90, points(240, 300))]).spans() == [(80, 90, 90, 90), (220, 240, 300, 330)]
+}
+
+test "with no tail, a lead that follows a punch at once is still a new take" {
+  expect usual(400, [(0, handles(20, 0)), (200, points(210, 300))]).spans()
+    == [(80, 100, 200, 200), (200, 210, 300, 300)]
+}
+
+test "a punch out leaves the tail to run, and a stop doesn't" {
+  expect usual(400, [(150, :punch_out)]).spans() == [(80, 100, 150, 180)]
+  expect usual(400, [(210, :punch_out)]).spans() == [(80, 100, 200, 230)]
+  expect usual(400, [(210, :stop)]).spans() == [(80, 100, 200, 210)]
+  expect usual(400, [(210, :stop), (210, :play)]).spans() == [(80, 100, 200, 210)]
+}
+
+test "a track that's armed late has a shorter lead, and one that's disarmed loses its tail" {
+  outcome = usual(400, [(95, :arm(1)), (210, :disarm(0)), (215, :arm(0))])
+  expect outcome.spans() == [(80, 100, 200, 210), (95, 100, 200, 230)]
+  expect outcome.takes.map(each => each.track) == [0, 1]
+}
+
+test "one track can be in a tail while another is in the next lead" {
+  outcome = usual(400, [(205, points(240, 300)), (222, :arm(1))])
+  expect outcome.spans() == [(80, 100, 200, 230), (222, 240, 300, 330), (230, 240, 300, 330)]
+  expect outcome.takes.map(each => each.track) == [0, 1, 0]
+}
+
+test "a new tail applies to an open take, and never reopens a closed one" {
+  expect usual(400, [(210, handles(20, 5))]).actions_at(210) == [close(0, 1, (80, 100, 200, 210))]
+  expect usual(400, [(230, handles(20, 50))]).spans() == [(80, 100, 200, 250)]
+  expect usual(400, [(231, handles(20, 50))]).spans() == [(80, 100, 200, 230)]
+}
+
+test "presses that cancel out on one sample don't break a handle" {
+  time = each(90, 150, 210)
+  presses: List<(Int, Request)> = [
+    (time, :punch_out),
+    (time, :disarm(0)),
+    (time, handles(0, 0)),
+    (time, handles(20, 30)),
+    (time, :arm(0)),
+    (time, :record),
+  ]
+
+  expect usual(400, presses) == usual(400)
+}
+
+test "the longest handles fit at the end of the timeline" {
+  last = end_of_timeline
+  outcome = session(100, [
+    (0, :arm(0)),
+    (0, handles(u32.max_value(), u32.max_value())),
+    (0, points(last - 10, last - 5)),
+    (0, :locate(last - 20)),
+    (0, :set_count_in(CountIn { beats: 2, samples: 40 })),
+    (0, :record),
+  ])
+
+  expect outcome.instructions == [
+    (0, :click(1)),
+    (0, hear(:live)),
+    (20, :click(2)),
+    (40, play(1, last - 20)),
+    (40, hear(:playback)),
+    (40, capture(0, 1, last - 20)),
+    (50, hear(:live)),
+    (55, hear(:playback)),
+    (60, close(0, 1, (last - 20, last - 10, last - 5, last))),
+    (60, :stop),
+    (60, hear(:live)),
+  ]
+}
+
+test "the longest handles are captured in full" {
+  longest = u32.max_value()
+  start = 2 * Int(longest)
+  var controller = Controller.new(1, longest, 0)
+  presses: List<Request> = [:arm(0), handles(longest, longest), points(start, start + 1), :record]
+  controller.process(longest, presses.map(request => event_at(0, request)))
+  for _ in 0..3 { controller.process(longest, []) }
+
+  expect controller.instructions().map(each => (each.offset, each.action))
+    == [(1, close(0, 1, (start - longest, start, start + 1, start + 1 + longest)))]
 }

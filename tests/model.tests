@@ -23,7 +23,7 @@ pub fn Limits.allow(self, command: Request) -> Bool {
 }
 
 // Why a sample is captured.
-type Part = lead | punch
+type Part = lead | punch | tail
 
 pub type Model {
   track_count: Int,
@@ -118,6 +118,9 @@ fn Model.capture(edit self, track: Int, part: Part?) -> Int? {
     match (@parts[id].last() else panic("no take is empty"), part) {
       (:lead, some(next)) => return @add(id, next)
       (:punch, some(:punch)) => return @add(id, :punch)
+      (:tail, some(:punch)) => {}
+      (:punch | :tail, _) if i128(@position) < i128(@takes[id].punch_end) + @handles.tail =>
+        return @add(id, :tail)
       else => {}
     }
   }

@@ -246,4 +246,10 @@ test "every way that a small loop and punch can overlap matches the model" {
 
   script = [commands] + List.filled(12, List<Request>())
   for size in 1..=13 { check_session(script, [u32(size)]) }
+
+  var with_handles = copy script
+  for handles in [Handles { lead: 1, tail: 2 }, Handles { lead: 2, tail: 1 }] {
+    with_handles[0].push(:set_handles(handles))
+    for size in [u32(1), 3, 13] { check_session(with_handles, [size]) }
+  }
 }
