@@ -200,8 +200,34 @@ fn check_random_session(seed: Int, origin: Origin, limits: Limits = Limits {}) {
   }
 
   check_block_sizes(edit rng, script, limits)
-  script = with_random_handles(edit rng, script)
-  check_block_sizes(edit rng, script, limits)
+  with_handles = with_random_handles(edit rng, script)
+  check_block_sizes(edit rng, with_handles, limits)
+  expect performance(with_handles) == performance(script)
+}
+
+// All that handles mustn't change.
+data Performance {
+  // Every instruction that isn't about a take.
+  heard: List<Instruction>,
+  // Each punch's track, pass, start and end.
+  punches: List<(Int, Int, Int, Int)>,
+}
+
+fn performance(script: [List<Request>]) -> Performance {
+  var events = List<Event>()
+  for offset, commands in script {
+    for command in commands { events.push(event_at(u32(offset), command)) }
+  }
+
+  var controller = Controller.new(track_count, u32.max_value(), 0)
+  controller.process(u32(script.size), events)
+  heard = controller.instructions().filter(each => each.action is not :capture(_) | :close_take(_))
+  punches = controller.takes()
+    .filter(each => each.punch_start < each.punch_end)
+    .map(each => (each.track, each.pass, each.punch_start, each.punch_end))
+
+  // A lead can change the order in which takes begin.
+  Performance { heard, punches: punches.sorted() }
 }
 
 fn check_block_sizes(edit rng: random.Rng, script: [List<Request>], limits: Limits) {
