@@ -1,5 +1,5 @@
 // A small workstation, in which a singer replaces one phrase. The engineer loops the phrase with a
-// lead-in, presses record, and stops partway through the third try.
+// lead-in, sets handles to crossfade with, presses record, and stops partway through the third try.
 //
 // Usage: demo [BLOCK_SIZE]. It prints the same session whatever the block size.
 #include <inttypes.h>
@@ -21,6 +21,7 @@ static const struct {
   {0, {.kind = punch_command_set_count_in, .set_count_in = {.beats = 4, .samples = 2 * SECOND}}},
   {0, {.kind = punch_command_set_loop, .set_loop = {.start = 10 * SECOND, .end = 14 * SECOND}}},
   {0, {.kind = punch_command_set_punch, .set_punch = {.start = 11 * SECOND, .end = 13 * SECOND}}},
+  {0, {.kind = punch_command_set_handles, .set_handles = {.lead = SECOND / 4, .tail = SECOND / 2}}},
   {0, {.kind = punch_command_locate, .locate = 10 * SECOND}},
   {1000, {.kind = punch_command_record}},
   {560123, {.kind = punch_command_stop}},
@@ -117,8 +118,9 @@ static void print_takes(const punch_Controller *controller) {
     punch_TakeSlice takes = punch_Controller_takes_of_pass(controller, pass);
     for (size_t i = 0; i < takes.size; i++) {
       const punch_Take *take = &takes.data[i];
-      printf("pass %" PRId64 ": take %" PRId64 " on %s, from %" PRId64 " to %" PRId64 "\n", pass, take->id,
+      printf("pass %" PRId64 ": take %" PRId64 " on %s, from %" PRId64 " to %" PRId64, pass, take->id,
              track_names[take->track], take->start, take->end);
+      printf(", punched from %" PRId64 " to %" PRId64 "\n", take->punch_start, take->punch_end);
     }
   }
 }
