@@ -18,6 +18,7 @@ _Static_assert(punch_Flaw_outside_block == 0 && punch_Flaw_out_of_order == 1 && 
                  punch_Flaw_unknown_track == 3 && punch_Flaw_bad_span == 4 && punch_Flaw_bad_count_in == 5 &&
                  punch_Flaw_unknown_kind == 6 && punch_Flaw_block_too_large == 7 && punch_Flaw_loop_too_short == 8,
                "the flaws keep their numbers");
+_Static_assert(punch_command_set_handles == 13, "set_handles is kind 13");
 
 // README.md gives this as the memory that a take costs.
 _Static_assert(sizeof(punch_Take) == 64, "a take is 64 bytes");
@@ -168,6 +169,42 @@ static void test_an_hour_within_the_reserve_never_touches_the_heap(void) {
   punch_drop_Controller(&controller);
 }
 
+// The loop begins with the punch and ends in the tail. So each jump closes a take, switches the monitor and
+// begins a take on every track, which is the most that one sample can ask of a track.
+static void test_the_longest_handles_on_the_most_tracks_stay_within_the_reserve(void) {
+  enum { TRACKS = UINT16_MAX, PASSES = 10, LOOP = 24000, BLOCK = 480 };
+  punch_Controller controller;
+  punch_Controller_new(TRACKS, BLOCK, LOOP, &controller);
+  punch_Controller_reserve(&controller, TRACKS * PASSES, 3 * TRACKS + 2);
+
+  punch_Event *events = calloc(TRACKS + 4, sizeof *events);
+  EXPECT(events);
+  events[0].command = (punch_Command){.kind = punch_command_set_handles, .set_handles = {UINT32_MAX, UINT32_MAX}};
+  events[1].command = (punch_Command){.kind = punch_command_set_loop, .set_loop = {0, LOOP}};
+  events[2].command = (punch_Command){.kind = punch_command_set_punch, .set_punch = {0, LOOP / 2}};
+  events[3].command = (punch_Command){.kind = punch_command_record};
+  for (int track = 0; track < TRACKS; track++) {
+    events[4 + track].command = (punch_Command){.kind = punch_command_arm, .arm = track};
+  }
+
+  long before = heap_calls;
+  process(&controller, BLOCK, events, TRACKS + 4);
+  free(events);
+  for (int time = BLOCK; time < PASSES * LOOP; time += BLOCK) {
+    size_t instruction_count = process(&controller, BLOCK, NULL, 0).size;
+    if (time % LOOP == 0) EXPECT(instruction_count == 3 * TRACKS + 1);
+  }
+  EXPECT(heap_calls == before);
+
+  punch_TakeSlice takes = punch_Controller_takes(&controller);
+  EXPECT(takes.size == TRACKS * PASSES);
+  for (size_t id = 0; id < takes.size; id++) {
+    const punch_Take *take = &takes.data[id];
+    EXPECT(take->start == 0 && take->punch_start == 0 && take->punch_end == LOOP / 2 && take->end == LOOP);
+  }
+  punch_drop_Controller(&controller);
+}
+
 static void test_a_reserve_in_the_middle_of_a_take_is_enough_even_after_a_refusal(void) {
   punch_Controller controller;
   punch_Controller_new(1, UINT32_MAX, 0, &controller);
@@ -218,6 +255,7 @@ int main(void) {
   test_an_error_code_for_a_size_is_refused_and_the_take_goes_on();
   test_a_loop_of_one_sample_is_refused_and_the_take_goes_on();
   test_an_hour_within_the_reserve_never_touches_the_heap();
+  test_the_longest_handles_on_the_most_tracks_stay_within_the_reserve();
   test_a_reserve_in_the_middle_of_a_take_is_enough_even_after_a_refusal();
   test_the_most_tracks_lose_nothing_past_the_reserve();
   test_the_largest_block_holds_a_million_passes();
