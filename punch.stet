@@ -349,7 +349,7 @@ fn Controller.run_stretch(edit self, offset: u32, samples: u32) {
   proof runs_in_one_step(start, samples)
   proof only_the_first_sample_instructs(start, offset, samples)
   @instruct(offset)
-  @tracks.extend_takes(@transport, samples)
+  @tracks.extend_takes(samples, @transport.is_punched_in())
   @transport.advance(samples)
   prove @session().takes == stretched(start, samples).takes
 }

@@ -26,14 +26,10 @@ fn Track.should_capture(self, transport: Transport) -> Bool {
 // Returns whether the next sample belongs to an open take, if its track is still armed.
 fn goes_on(open: Take, transport: Transport) -> Bool {
   if transport.motion is not :rolling { return false }
-  if not open.has_punch() { return transport.is_in_lead_or_punch() }
 
   // A take has one punch, so another ends its tail.
-  if transport.is_punched_in() {
-    open.punch_end == open.end
-  } else {
-    tail_left(open, transport) > 0
-  }
+  if transport.is_punched_in() { return open.punch_end == open.end }
+  if open.has_punch() { tail_left(open, transport) > 0 } else { transport.is_in_lead_or_punch() }
 }
 
 // This counts back from the take's end, since `punch_end` plus the tail may not fit in an Int.
@@ -321,7 +317,7 @@ pub fn Tracks.open_takes(
 }
 
 // Adds samples that have gone by to each open take.
-pub fn Tracks.extend_takes(edit self, transport: Transport, samples: u32) {
+pub fn Tracks.extend_takes(edit self, samples: u32, is_punch: Bool) {
   proved require every each in @takes { not each.is_open or each.end + samples <= Int.max_value() }
 
   claim @takes.size == old @takes.size
@@ -339,7 +335,7 @@ pub fn Tracks.extend_takes(edit self, transport: Transport, samples: u32) {
     id = track.open_take else continue
     edit open = @takes[id]
     open.end += samples
-    if transport.is_punched_in() {
+    if is_punch {
       open.punch_end = open.end
     } else if not open.has_punch() {
       (open.punch_start, open.punch_end) = (open.end, open.end)
