@@ -94,7 +94,13 @@ pub spec fn agree_with_takes(instructions: [Instruction], takes: [Take]) -> Bool
     match each.action {
       :close_take(closed) => takes.get(closed.id) == closed and not closed.is_open
       :capture(opened) => takes.get(opened.id) is some(listed)
-        and opened == Take { ..listed, end: listed.start, is_open: true }
+        and opened == Take {
+          ..listed,
+          end: listed.start,
+          is_open: true,
+          punch_start: listed.start,
+          punch_end: listed.start,
+        }
       :play(_) | :stop | :click(_) | :monitor(_) => true
     }
   }

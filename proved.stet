@@ -3,7 +3,7 @@
 import ./events { BadEvent, Event }
 import ./instructions { Instruction }
 import ./proofs/cuts { instructions_split, sessions_split }
-import ./proofs/endings { record_stays_off, takes_are_closed }
+import ./proofs/endings { only_tails_go_on, record_stays_off, tail_is_within }
 import ./proofs/growth { passes_are_spaced, takes_grow_with_time }
 import ./punch { Controller }
 import ./transport { Transport }
@@ -74,6 +74,7 @@ pub fn cutting_a_stretch_changes_nothing(start: Transport, first: Int, second: I
 
   is_nothing_due = parts.is_rolling() == start.is_rolling()
     and parts.is_punched_in() == start.is_punched_in()
+    and parts.is_in_lead_or_punch() == start.is_in_lead_or_punch()
     and parts.motion is not :starting_pass
     and parts.click() is none
 
@@ -82,21 +83,25 @@ pub fn cutting_a_stretch_changes_nothing(start: Transport, first: Int, second: I
 }
 
 // **Harm.** Recording can always be ended. Wherever the song is, and whatever else is pressed, no
-// sample is captured from a `punch_out` or a `stop` on, until record is pressed again.
+// sample is captured from a `stop` on, until record is pressed again. From a `punch_out` on, no
+// take begins or is punched, and those that are open close within the longest tail that's set.
 pub fn recording_ends_when_asked(
   start: Controller,
   block_size: u32,
   events: [Event],
   index: Int,
+  longest_tail: u32,
 ) -> ProofOnly<Bool> fails BadEvent {
   require 0 <= index < events.size, events[index].command.request() is some(:punch_out | :stop)
   require every later in index..events.size { events[later].command.request() != :record }
+  proved require tail_is_within(start.session(), events, longest_tail)
 
   claim if succeeds { result }
 
   var controller = copy start
   controller.process(block_size, events)
   spec asked = events[index].offset
+  spec tail = if events[index].command.request() == :stop { 0 } else { Int(longest_tail) }
   prove every offset in asked..=Int(block_size) {
     not start.session().at(events, offset).song.is_record_on
   } by {
@@ -104,17 +109,21 @@ pub fn recording_ends_when_asked(
   }
 
   prove every offset in asked + 1..=Int(block_size) {
-    every each in start.session().at(events, offset).takes { not each.is_open }
+    every each in start.session().at(events, offset).takes {
+      not each.is_open or offset - asked <= each.end - each.punch_end <= tail
+    }
   } by {
-    takes_are_closed(start.session(), events, offset)
+    only_tails_go_on(start.session(), events, index, offset, longest_tail)
   }
 
   proof_only(
     not controller.session().song.is_record_on
-      and (every each in controller.takes() { not each.is_open })
+      and (every each in controller.takes() {
+        not each.is_open or block_size - asked <= each.end - each.punch_end <= tail
+      })
       and every each in controller.instructions() {
         (each.action is not :capture(_) or each.offset < asked)
-          and (each.action is not :close_take(_) or each.offset <= asked)
+          and (each.action is not :close_take(_) or each.offset <= asked + tail)
       }
   )
 }

@@ -1,5 +1,6 @@
 // A law that no call could meet would be proved too, so each is given a real session here.
 
+import ./events { Handles, Span }
 import ./tests/commands { event_at }
 
 test "the laws apply to an ordinary punch" {
@@ -7,6 +8,20 @@ test "the laws apply to an ordinary punch" {
   punch_in = [event_at(0, :arm(0)), event_at(3, :record)]
   punch_out = [event_at(5, :punch_out)]
   expect cutting_a_block_changes_nothing(start, 8, punch_in, 8, punch_out) succeeds
-  expect recording_ends_when_asked(start, 8, punch_in[..] + punch_out, 2) succeeds
+  expect recording_ends_when_asked(start, 8, punch_in[..] + punch_out, 2, 0) succeeds
   _ = no_take_outruns_the_device(start, 16, punch_in)
+}
+
+test "the laws apply to a punch with handles" {
+  start = Controller.new(1, 16, 4)
+  presses = [
+    event_at(0, :arm(0)),
+    event_at(0, :set_handles(Handles { lead: 2, tail: 3 })),
+    event_at(0, :set_punch(Span { start: 4, end: 12 })),
+    event_at(0, :record),
+    event_at(6, :punch_out),
+  ]
+
+  expect cutting_a_block_changes_nothing(start, 8, presses, 8, []) succeeds
+  expect recording_ends_when_asked(start, 16, presses, 4, 3) succeeds
 }

@@ -10,11 +10,12 @@ import ./events {
 }
 import ./instructions { Instruction, Pass, Take, agree_with_takes, are_in_order }
 import ./proofs/blocks {
-  coasts_after_events, dues_after_events, event_leaves_earlier_dues, event_takes_effect,
-  waits_add_up,
+  coasts_after_events, dues_add_up, dues_after_events, event_leaves_earlier_dues,
+  event_takes_effect, waits_add_up,
 }
 import ./proofs/stretches {
-  is_due_between, lengthened, only_the_first_sample_instructs, runs_in_one_step, stretched,
+  is_due_between, is_steady_for, lengthened, only_the_first_sample_instructs, runs_in_one_step,
+  stretched,
 }
 import ./rules/session { Session, recording }
 import ./tracks { Track, Tracks, is_told, keeps_takes, waiting_tracks }
@@ -137,12 +138,9 @@ export fn Controller.process(edit self, block_size: u32, events: [Event]) fails 
       and was_record_pressed(old @transport, events)
   }
 
-  // **Harm.** No block leaves a singer being recorded on a disarmed track, or unable to hear it.
-  claim if succeeds and block_size > 0 {
-    every track in @tracks.tracks {
-      track.open_take is none or (track.is_armed and track.source == :live)
-    }
-  }
+  // **Harm.** No block leaves a singer being recorded on a disarmed track, or unable to hear the
+  // microphone in the punch, or the playback in a handle.
+  claim if succeeds and block_size > 0 { @tracks.are_heard_rightly() }
 
   @instructions.clear()
   if block_size > @largest_block { fail BadEvent { index: -1, flaw: :block_too_large } }
@@ -271,6 +269,7 @@ fn Controller.run(edit self, from: u32, to: u32) {
   }
 
   claim every index, was in old @tracks.tracks { @tracks.tracks[index].is_armed == was.is_armed }
+  claim from == to or @tracks.are_heard_rightly()
   claim old @transport.is_record_on or not @transport.is_record_on
   claim every id in (old @tracks.takes.size)..@tracks.takes.size {
     old @transport.is_record_on and @tracks.tracks[@tracks.takes[id].track].is_armed
@@ -283,6 +282,7 @@ fn Controller.run(edit self, from: u32, to: u32) {
   while offset < to {
     // The stretches so far have done what that many single samples would.
     invariant from <= offset <= to and @session() == start.after(offset - from)
+    invariant from == offset or @tracks.are_heard_rightly()
     invariant old @transport.is_record_on or not @transport.is_record_on
     invariant every id in (old @tracks.takes.size)..@tracks.takes.size {
       old @transport.is_record_on and @tracks.tracks[@tracks.takes[id].track].is_armed
@@ -295,6 +295,7 @@ fn Controller.run(edit self, from: u32, to: u32) {
 
     samples = u32(min(Int(to - offset), @steady_samples()))
     proof waits_add_up(start, offset - from, samples)
+    proof dues_add_up(start, from, offset, offset + samples)
     @run_stretch(offset, samples)
     offset += samples
   }
@@ -326,12 +327,22 @@ fn Controller.run_stretch(edit self, offset: u32, samples: u32) {
   claim is_told(old @tracks.tracks, @tracks.tracks, old @instructions, @instructions)
   claim keeps_takes(old @tracks.takes, @tracks.takes)
 
-  // **Capture.** A track captures just when it's armed and the transport is punched in.
-  // **Monitoring.** It's then live.
-  claim every track in @tracks.tracks {
-    (track.open_take is not none) == (track.is_armed and transport.is_punched_in())
-      and (track.open_take is none or track.source == :live)
+  // **Capture.** A track captures just when it's armed, and in the lead, the punch or its own tail.
+  claim every index, was in old @tracks.tracks {
+    is_in_tail = transport.motion is :rolling
+      and was.open_take is some(id)
+      and (old @tracks.takes)[id].has_punch()
+      and transport.position + samples <= (old @tracks.takes)[id].punch_end + transport.handles.tail
+    (@tracks.tracks[index].open_take is not none)
+      == (was.is_armed and (start.song.is_in_lead() or start.song.is_in_punch() or is_in_tail))
   }
+
+  // **Monitoring.** It's then live in the punch, and on playback in a handle.
+  claim every track in @tracks.tracks {
+    track.open_take is none or (track.source == :live) == transport.is_punched_in()
+  }
+
+  claim @tracks.are_heard_rightly()
 
   // **Takes.** The samples go to the end of a take of this pass, and a new pass has new takes.
   claim @pass_count == old @pass_count + if transport.motion is :starting_pass { 1 } else { 0 }
@@ -345,7 +356,12 @@ fn Controller.run_stretch(edit self, offset: u32, samples: u32) {
     @tracks.takes[id].start == transport.position and @tracks.takes[id].is_open
   }
 
+  claim every id in (old @tracks.takes.size)..@tracks.takes.size {
+    transport.is_record_on and @tracks.tracks[@tracks.takes[id].track].is_armed
+  }
+
   proof stretch_is_steady(@transport, samples)
+  prove is_steady_for(start, samples)
   proof runs_in_one_step(start, samples)
   proof only_the_first_sample_instructs(start, offset, samples)
   @instruct(offset)
@@ -371,7 +387,10 @@ fn Controller.instruct(edit self, offset: u32) {
   claim @pass_count == next.pass_count and @is_playing == next.was_playing
   claim @session().lanes == next.lanes
   claim @tracks.takes.size == next.takes.size
-  claim every id, each in @tracks.takes { lengthened(recording(each), 1) == next.takes[id] }
+  claim every id, each in @tracks.takes {
+    lengthened(recording(each), 1, start.song.is_in_punch()) == next.takes[id]
+  }
+
   claim every each: Instruction {
     @instructions.has(each)
       == ((old @instructions).has(each) or (each.offset == offset and start.is_due(each.action)))

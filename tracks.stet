@@ -3,7 +3,8 @@
 import ./instructions {
   Action, Instruction, Monitor, Source, Take, are_in_order, told_source, told_take,
 }
-import ./rules/session { Lane }
+import ./proofs/stretches { lengthened }
+import ./rules/session { Lane, recording }
 import ./transport { Transport }
 
 pub data Track {
@@ -15,9 +16,7 @@ pub data Track {
 }
 
 // Returns the track in the terms of the rules.
-pub spec fn Track.lane(self) -> Lane {
-  Lane { is_armed: @is_armed, source: @source, is_capturing: @open_take is not none }
-}
+pub spec fn Track.lane(self) -> Lane { Lane { is_armed: @is_armed, source: @source } }
 
 fn Track.should_capture(self, transport: Transport) -> Bool {
   @is_armed and transport.is_in_lead_or_punch()
@@ -25,6 +24,8 @@ fn Track.should_capture(self, transport: Transport) -> Bool {
 
 // Returns whether the next sample belongs to an open take, if its track is still armed.
 fn goes_on(open: Take, transport: Transport) -> Bool {
+  proved require 0 <= open.punch_end <= open.end
+
   if transport.motion is not :rolling { return false }
 
   // A take has one punch, so another ends its tail.
@@ -34,6 +35,8 @@ fn goes_on(open: Take, transport: Transport) -> Bool {
 
 // This counts back from the take's end, since `punch_end` plus the tail may not fit in an Int.
 fn tail_left(open: Take, transport: Transport) -> Int {
+  proved require 0 <= open.punch_end <= open.end
+
   transport.handles.tail - (open.end - open.punch_end)
 }
 
@@ -63,6 +66,11 @@ pub type Tracks {
       and 0 <= each.track < @tracks.size
       and (not each.is_open or @tracks[each.track].open_take == id)
   }
+  // A take's punch lies within it, and is at its end until it has a sample.
+  claim every each in @takes {
+    0 <= each.start <= each.punch_start <= each.punch_end <= each.end
+      and (each.punch_start < each.punch_end or each.punch_start == each.end)
+  }
   claim every later in 0..@takes.size {
     every earlier in 0..later { @takes[earlier].pass <= @takes[later].pass }
   }
@@ -71,7 +79,7 @@ pub type Tracks {
   claim every method { keeps_takes(old @takes, @takes) }
 
 // **Nothing is lost.** Every take is still there. A closed one is unchanged, and an open one can
-// only have grown or been closed.
+// only have grown or been closed, with all of its punch still in it.
 pub spec fn keeps_takes(before: [Take], after: [Take]) -> Bool {
   before.size <= after.size and every id, was in before {
     now = after[id]
@@ -79,6 +87,8 @@ pub spec fn keeps_takes(before: [Take], after: [Take]) -> Bool {
       and now.pass == was.pass
       and now.start == was.start
       and now.end >= was.end
+      and now.punch_end >= was.punch_end
+      and (was.punch_start == was.punch_end or now.punch_start == was.punch_start)
       and (was.is_open or now == was)
   }
 }
@@ -106,6 +116,17 @@ pub spec fn is_told(
 
 pub fn Tracks.new(count: u16) -> Tracks { Tracks { tracks: List.filled(count, Track {}) } }
 
+// Returns whether each track with an open take is armed, and is live just if its latest sample was
+// in the punch.
+pub spec fn Tracks.are_heard_rightly(self) -> Bool {
+  every each in @takes {
+    track = @tracks[each.track]
+    if each.is_open {
+      track.is_armed and (track.source == :live) == recording(each).ends_in_punch()
+    }
+  }
+}
+
 pub fn Tracks.count(self) -> Size { @tracks.size }
 
 pub fn Tracks.takes_of_pass(self, pass: Int) -> [Take] {
@@ -131,11 +152,22 @@ pub fn Tracks.set_armed(edit self, track: Int, is_armed: Bool) {
 // Returns how many samples can go by before a tail runs out, other than one that already has.
 pub fn Tracks.steady_samples(self, transport: Transport) -> Int {
   claim result > 0
+  claim every each in @takes {
+    left = each.punch_end + transport.handles.tail - each.end
+    if each.is_open and each.has_punch() and not transport.is_punched_in() and left > 0 {
+      result <= left
+    }
+  }
 
   var samples = Int.max_value()
   if transport.handles.tail == 0 or transport.is_punched_in() { return samples }
 
-  for track in @tracks {
+  for index, track in @tracks {
+    invariant every each in @takes {
+      left = each.punch_end + transport.handles.tail - each.end
+      if each.is_open and each.track < index and each.has_punch() and left > 0 { samples <= left }
+    }
+
     id = track.open_take else continue
     left = tail_left(@takes[id], transport)
     if @takes[id].has_punch() and left > 0 { samples = min(samples, left) }
@@ -166,7 +198,7 @@ pub fn Tracks.close_takes(
   claim is_told(old @tracks, @tracks, old out, out)
   claim @takes.size == old @takes.size
   claim every index, was in old @tracks {
-    stays = was.is_armed and transport.is_punched_in() and transport.motion is :rolling
+    stays = was.is_armed and was.open_take is some(id) and goes_on((old @takes)[id], transport)
     @tracks[index] == Track { ..was, open_take: if stays { was.open_take } else { none } }
   }
 
@@ -322,14 +354,18 @@ pub fn Tracks.extend_takes(edit self, samples: u32, is_punch: Bool) {
 
   claim @takes.size == old @takes.size
   claim every id, was in old @takes {
-    @takes[id] == Take { ..was, end: @takes[id].end }
-      and @takes[id].end == was.end + if was.is_open { samples } else { 0 }
+    recording(@takes[id]) == lengthened(recording(was), samples, is_punch)
   }
 
   for index, track in @tracks {
     invariant @takes.size == old @takes.size and every id, was in old @takes {
-      @takes[id] == Take { ..was, end: @takes[id].end }
-        and @takes[id].end == was.end + if was.is_open and was.track < index { samples } else { 0 }
+      @takes[id].id == id
+        and recording(@takes[id])
+          == if was.track < index {
+            lengthened(recording(was), samples, is_punch)
+          } else {
+            recording(was)
+          }
     }
 
     id = track.open_take else continue

@@ -67,6 +67,8 @@ pub fn Transport.is_punched_in(self) -> Bool {
 
 // Returns whether the next sample is in the lead or the punch, which every armed track captures.
 pub fn Transport.is_in_lead_or_punch(self) -> Bool {
+  claim result == (@song().is_in_lead() or @song().is_in_punch())
+
   if not (@is_rolling() and @is_record_on) { return false }
   punch = @punch else return true
   @lead_start(punch) <= @position < punch.end
@@ -140,7 +142,7 @@ pub proof fn stretch_is_steady(transport: Transport, samples: Int) {
 
   if transport.motion is :counting_in(countdown) { beats_are_apart(countdown) }
   prove every elapsed in 1..samples {
-    transport.song().after(elapsed).carries_on_from(transport.song())
+    transport.song().after(elapsed).carries_on_from(transport.song(), elapsed)
   } by {
     coasts(transport, elapsed)
   }

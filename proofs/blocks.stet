@@ -13,6 +13,18 @@ pub proof fn waits_add_up(start: Session, first: Int, second: Int) {
   if second > 0 { waits_add_up(start, first, second - 1) }
 }
 
+pub proof fn dues_add_up(start: Session, from: Int, middle: Int, to: Int) {
+  require from <= middle <= to
+
+  claim every each: Instruction {
+    is_due_between(start, from, to, each)
+      == (is_due_between(start, from, middle, each)
+        or is_due_between(start.after(middle - from), middle, to, each))
+  } by {
+    if middle <= each.offset { waits_add_up(start, middle - from, each.offset - middle) }
+  }
+}
+
 pub proof fn other_offsets_are_ignored(session: Session, events: [Event], offset: Int) {
   require every event in events { event.offset != offset }
 

@@ -5,12 +5,12 @@ part of punch
 proof fn same_tracks(start: Session, tracks: [Track], transport: Transport, count: Int) {
   require 0 <= count <= tracks.size == start.lanes.size
   require every index, track in tracks {
-    start.lanes[index].begins_take(start.song)
-      == (track.open_take is none and track.is_armed and transport.is_punched_in())
+    start.begins_take(index)
+      == (track.open_take is none and track.is_armed and transport.is_in_lead_or_punch())
   }
 
   claim waiting_tracks(tracks, transport, count)
-    == range_list(0, count).filter(track => start.lanes[track].begins_take(start.song))
+    == range_list(0, count).filter(track => start.begins_take(track))
 
   if count > 0 { same_tracks(start, tracks, transport, count - 1) }
 }

@@ -3,24 +3,38 @@
 import /instructions { Action, Instruction }
 import /rules/session { Recording, Session }
 
+// Returns whether the song is steady for that many samples, and every tail lasts through them.
+pub spec fn is_steady_for(start: Session, samples: Int) -> Bool {
+  start.song.is_steady_for(samples) and every each in start.takes {
+    if start.extends(each) and each.has_punch() and not start.song.is_in_punch() {
+      start.song.position + samples <= each.punch_end + start.song.handles.tail
+    }
+  }
+}
+
 // Returns the session after a steady stretch. Only its first sample does more than add to the
 // takes.
 pub spec fn stretched(start: Session, samples: Int) -> Session {
   first = start.next()
-  takes = first.takes.map(each => lengthened(each, samples - 1))
+  takes = first.takes.map(each => lengthened(each, samples - 1, start.song.is_in_punch()))
   Session { ..first, song: start.song.after(samples), takes }
 }
 
-pub spec fn lengthened(recording: Recording, samples: Int) -> Recording {
-  if recording.is_open {
-    Recording { ..recording, end: recording.end + samples }
-  } else {
+pub spec fn lengthened(recording: Recording, samples: Int, is_punch: Bool) -> Recording {
+  end = recording.end + samples
+  if not recording.is_open {
     recording
+  } else if is_punch {
+    Recording { ..recording, end, punch_end: end }
+  } else if recording.has_punch() {
+    Recording { ..recording, end }
+  } else {
+    Recording { ..recording, end, punch_start: end, punch_end: end }
   }
 }
 
 pub proof fn runs_in_one_step(start: Session, samples: Int) {
-  require samples > 0, start.song.is_steady_for(samples)
+  require samples > 0, is_steady_for(start, samples)
 
   claim start.after(samples) == stretched(start, samples)
 
@@ -31,7 +45,7 @@ pub proof fn runs_in_one_step(start: Session, samples: Int) {
 }
 
 proof fn one_more_sample(start: Session, elapsed: Int) {
-  require elapsed > 0, start.song.after(elapsed).carries_on_from(start.song)
+  require elapsed > 0, is_steady_for(start, elapsed + 1)
 
   spec now = stretched(start, elapsed)
 
@@ -42,14 +56,11 @@ proof fn one_more_sample(start: Session, elapsed: Int) {
 }
 
 proof fn nothing_changes(start: Session, elapsed: Int) {
-  require elapsed > 0, start.song.after(elapsed).carries_on_from(start.song)
+  require elapsed > 0, is_steady_for(start, elapsed + 1)
 
   spec now = stretched(start, elapsed)
 
-  claim every lane in now.lanes {
-    lane.during(now.song) == lane and not lane.begins_take(now.song)
-  }
-
+  claim every lane in now.lanes { lane.during(now.song) == lane }
   claim now.new_take_tracks().size == 0
   claim every each in now.takes { now.extends(each) == each.is_open }
 }
@@ -62,7 +73,7 @@ pub spec fn is_due_between(start: Session, from: Int, to: Int, instruction: Inst
 }
 
 pub proof fn only_the_first_sample_instructs(start: Session, offset: Int, samples: Int) {
-  require samples > 0, start.song.is_steady_for(samples)
+  require samples > 0, is_steady_for(start, samples)
 
   claim every each: Instruction {
     is_due_between(start, offset, offset + samples, each)
@@ -75,7 +86,7 @@ pub proof fn only_the_first_sample_instructs(start: Session, offset: Int, sample
 }
 
 proof fn nothing_is_due(start: Session, elapsed: Int, action: Action) {
-  require elapsed > 0, start.song.is_steady_for(elapsed + 1)
+  require elapsed > 0, is_steady_for(start, elapsed + 1)
 
   claim not start.after(elapsed).is_due(action)
 

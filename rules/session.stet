@@ -5,15 +5,59 @@ import /events { Event, Handles, Request }
 import /instructions { Action, Instruction, Source, Take }
 import ./song { Song }
 
-// A track. Its `source` and `is_capturing` are those of the sample before.
-pub spec data Lane { is_armed: Bool, source: Source, is_capturing: Bool }
+// A track. Its `source` is that of the sample before.
+pub spec data Lane { is_armed: Bool, source: Source }
 
 // A take. Its id is its index.
-pub spec data Recording { track: Int, pass: Int, start: Int, end: Int, is_open: Bool }
+pub spec data Recording {
+  track: Int,
+  pass: Int,
+  start: Int,
+  end: Int,
+  is_open: Bool,
+  punch_start: Int,
+  punch_end: Int,
+}
 
 // Returns a take in the terms of the rules.
 pub spec fn recording(of: Take) -> Recording {
-  Recording { track: of.track, pass: of.pass, start: of.start, end: of.end, is_open: of.is_open }
+  Recording {
+    track: of.track,
+    pass: of.pass,
+    start: of.start,
+    end: of.end,
+    is_open: of.is_open,
+    punch_start: of.punch_start,
+    punch_end: of.punch_end,
+  }
+}
+
+pub spec fn Recording.has_punch(self) -> Bool { @punch_start < @punch_end }
+
+// Returns whether the take's latest sample was in its punch.
+pub spec fn Recording.ends_in_punch(self) -> Bool { @has_punch() and @punch_end == @end }
+
+// **Handles.** Returns whether the song's sample can follow what the take has so far.
+pub spec fn Recording.accepts(self, song: Song) -> Bool {
+  if not @has_punch() {
+    song.is_in_lead() or song.is_in_punch()
+  } else if song.is_in_punch() {
+    @ends_in_punch()
+  } else {
+    song.position < @punch_end + song.handles.tail
+  }
+}
+
+// **Spans.** Returns the take with the song's sample added to it.
+pub spec fn Recording.with_sample(self, song: Song) -> Recording {
+  end = @end + 1
+  if song.is_in_punch() {
+    Recording { ..self, end, punch_end: end }
+  } else if @has_punch() {
+    Recording { ..self, end }
+  } else {
+    Recording { ..self, end, punch_start: end, punch_end: end }
+  }
 }
 
 // A session just before one of its samples.
@@ -36,7 +80,7 @@ pub spec fn Session.new(track_count: u16) -> Session {
     handles: Handles { lead: 0, tail: 0 },
   }
 
-  idle = Lane { is_armed: false, source: :playback, is_capturing: false }
+  idle = Lane { is_armed: false, source: :playback }
   lanes = range_list(0, track_count).map(_ => idle)
   Session { song, lanes, takes: [], pass_count: 0, was_playing: false }
 }
@@ -52,32 +96,47 @@ pub spec fn Session.given(self, request: Request) -> Session {
   Session { ..self, song: @song.given(request), lanes }
 }
 
-// **Capture and monitoring.** Returns what a track does on the song's sample.
+// **Monitoring.** Returns the track with what's heard on the song's sample.
 pub spec fn Lane.during(self, song: Song) -> Lane {
-  is_capturing = @is_armed and song.is_in_punch()
-  is_live = is_capturing or (@is_armed and not song.is_playing())
-  Lane { ..self, is_capturing, source: if is_live { :live } else { :playback } }
+  is_live = @is_armed and (song.is_in_punch() or not song.is_playing())
+  Lane { ..self, source: if is_live { :live } else { :playback } }
 }
 
-// **Takes.** A take goes on only while its track captures without a break, in one pass.
-pub spec fn Lane.continues_take(self, song: Song) -> Bool {
-  @is_capturing and @during(song).is_capturing and song.phase is not :starting_pass
-}
-
-pub spec fn Lane.begins_take(self, song: Song) -> Bool {
-  @during(song).is_capturing and not @continues_take(song)
-}
-
-// Returns whether the sample is added to that take.
+// **Takes.** Returns whether the sample is added to that take. A stop, a disarm or a new pass
+// closes it at once.
 pub spec fn Session.extends(self, recording: Recording) -> Bool {
   recording.is_open
     and 0 <= recording.track < @lanes.size
-    and @lanes[recording.track].continues_take(@song)
+    and @lanes[recording.track].is_armed
+    and @song.phase is :rolling
+    and recording.accepts(@song)
+}
+
+// **Capture.** An armed track captures the lead and the punch, in a new take if none goes on.
+pub spec fn Session.begins_take(self, track: Int) -> Bool {
+  0 <= track < @lanes.size
+    and @lanes[track].is_armed
+    and (@song.is_in_lead() or @song.is_in_punch())
+    and every each in @takes { each.track != track or not @extends(each) }
 }
 
 // Returns the tracks that begin a take on this sample, lowest first.
 pub spec fn Session.new_take_tracks(self) -> [Int] {
-  range_list(0, @lanes.size).filter(track => @lanes[track].begins_take(@song))
+  range_list(0, @lanes.size).filter(track => @begins_take(track))
+}
+
+// Returns a take that begins on this sample, as it is before the sample is added.
+pub spec fn Session.new_take(self, track: Int) -> Recording {
+  start = @song.position
+  Recording {
+    track,
+    pass: @pass(),
+    start,
+    end: start,
+    is_open: true,
+    punch_start: start,
+    punch_end: start,
+  }
 }
 
 // Returns the number of the pass that the sample is in, or else of the latest.
@@ -100,27 +159,19 @@ pub spec fn Session.is_due(self, action: Action) -> Bool {
       and monitor.source == lane.during(@song).source
       and monitor.source != lane.source
     :capture(opened) => @new_take_tracks().get(opened.id - @takes.size) is some(track)
-      and recording(opened) == Recording {
-        track,
-        pass: @pass(),
-        start: @song.position,
-        end: @song.position,
-        is_open: true,
-      }
+      and recording(opened) == @new_take(track)
   }
 }
 
 // Returns the session once the sample has gone by.
 pub spec fn Session.next(self) -> Session {
   kept = @takes.map(each => if @extends(each) {
-    Recording { ..each, end: each.end + 1 }
+    each.with_sample(@song)
   } else {
     Recording { ..each, is_open: false }
   })
 
-  start = @song.position
-  begun = @new_take_tracks()
-    .map(track => Recording { track, pass: @pass(), start, end: start + 1, is_open: true })
+  begun = @new_take_tracks().map(track => @new_take(track).with_sample(@song))
 
   Session {
     song: @song.next(),

@@ -23,11 +23,19 @@ pub spec data Song {
 
 pub spec fn Song.is_playing(self) -> Bool { @phase is :starting_pass | :rolling }
 
-// Returns whether armed tracks capture this sample.
+// **The punch.** Returns whether this sample replaces the phrase on armed tracks.
 pub spec fn Song.is_in_punch(self) -> Bool {
   @is_playing()
     and @is_record_on
     and if @punch is some(punch) { punch.start <= @position < punch.end } else { true }
+}
+
+// **The lead.** Returns whether this sample is in the handle before the punch points.
+pub spec fn Song.is_in_lead(self) -> Bool {
+  @is_playing()
+    and @is_record_on
+    and @punch is some(punch)
+    and 1 <= punch.start - @position <= @handles.lead
 }
 
 // **Count-in.** Returns whether that beat, counting from 1, sounds on this sample.
@@ -93,14 +101,18 @@ pub spec fn Song.after(self, samples: Int) -> Song {
   if samples <= 0 { self } else { @after(samples - 1).next() }
 }
 
-// Returns whether no punch, pass, stop or click falls on any of that many samples but the first.
+// Returns whether no lead, punch, pass, stop or click falls on any of that many samples but the
+// first.
 pub spec fn Song.is_steady_for(self, samples: Int) -> Bool {
-  every elapsed in 1..samples { @after(elapsed).carries_on_from(self) }
+  every elapsed in 1..samples { @after(elapsed).carries_on_from(self, elapsed) }
 }
 
-pub spec fn Song.carries_on_from(self, first: Song) -> Bool {
+pub spec fn Song.carries_on_from(self, first: Song, elapsed: Int) -> Bool {
   @is_playing() == first.is_playing()
     and @is_in_punch() == first.is_in_punch()
+    and @is_in_lead() == first.is_in_lead()
+    and @handles == first.handles
+    and (not @is_playing() or @position == first.position + elapsed)
     and @phase is not :starting_pass
     and every beat: Int { not @has_click(beat) }
 }
