@@ -5,6 +5,7 @@ import ./instructions { Instruction }
 import ./proofs/cuts { instructions_split, sessions_split }
 import ./proofs/endings { only_tails_go_on, record_stays_off, tail_is_within }
 import ./proofs/growth { passes_are_spaced, takes_grow_with_time }
+import ./proofs/handles { differ_only_in_handles, have_same_punches, punches_stay_the_same }
 import ./punch { Controller }
 import ./transport { Transport }
 
@@ -80,6 +81,44 @@ pub fn cutting_a_stretch_changes_nothing(start: Transport, first: Int, second: I
 
   parts.advance(second)
   is_nothing_due and parts == whole
+}
+
+// **Handles never change the punch.** Give two controllers the same block, but with other handles,
+// such as none. They go on having the same song and the same punches, and give the same
+// instructions other than `capture` and `close_take`. Two new controllers have the same punches, so
+// that goes for whole sessions.
+pub fn handles_never_change_the_punch(
+  one_start: Controller,
+  other_start: Controller,
+  block_size: u32,
+  events: [Event],
+  other_events: [Event],
+) -> ProofOnly<Bool> fails BadEvent {
+  proved require have_same_punches(one_start.session(), other_start.session())
+  proved require differ_only_in_handles(events, other_events)
+  require one_start.largest_block == other_start.largest_block
+  require one_start.shortest_loop == other_start.shortest_loop
+
+  claim if succeeds { result }
+
+  var one = copy one_start, other = copy other_start
+  one.process(block_size, events)
+  other.process(block_size, other_events) catch _ { return proof_only(false) }
+  prove every offset in 0..=Int(block_size) {
+    have_same_punches(
+      one_start.session().at(events, offset),
+      other_start.session().at(other_events, offset),
+    )
+  } by {
+    punches_stay_the_same(one_start.session(), other_start.session(), events, other_events, offset)
+  }
+
+  proof_only(
+    have_same_punches(one.session(), other.session()) and every each: Instruction {
+      each.action is :capture(_) | :close_take(_)
+        or one.instructions().has(each) == other.instructions().has(each)
+    }
+  )
 }
 
 // **Harm.** Recording can always be ended. Wherever the song is, and whatever else is pressed, no

@@ -24,4 +24,8 @@ test "the laws apply to a punch with handles" {
 
   expect cutting_a_block_changes_nothing(start, 8, presses, 8, []) succeeds
   expect recording_ends_when_asked(start, 16, presses, 4, 3) succeeds
+
+  var without_handles = copy presses
+  without_handles[1] = event_at(0, :set_handles(Handles { lead: 0, tail: 0 }))
+  expect handles_never_change_the_punch(start, start, 16, presses, without_handles) succeeds
 }

@@ -1,0 +1,138 @@
+// Why two sessions that differ only in their handles go on having the same punches.
+
+import /events { Command, Event, Handles }
+import /rules/session { Recording, Session }
+import /rules/song { Song }
+import ./soundness { is_sound, stays_sound }
+
+// Returns whether all is the same in two sessions, other than the handles and what they captured.
+pub spec fn have_same_punches(one: Session, other: Session) -> Bool {
+  Song { ..one.song, handles: other.song.handles } == other.song
+    and one.lanes == other.lanes
+    and one.pass_count == other.pass_count
+    and one.was_playing == other.was_playing
+    and has_punches_of(one.takes, other.takes)
+    and has_punches_of(other.takes, one.takes)
+}
+
+// A lead can change the order in which takes begin, so their ids may differ.
+spec fn has_punches_of(takes: [Recording], others: [Recording]) -> Bool {
+  every other in others {
+    not other.has_punch() or any each in takes { is_same_punch(each, other) }
+  }
+}
+
+spec fn is_same_punch(one: Recording, other: Recording) -> Bool {
+  one.track == other.track
+    and one.pass == other.pass
+    and one.punch_start == other.punch_start
+    and one.punch_end == other.punch_end
+    and is_being_punched(one) == is_being_punched(other)
+}
+
+spec fn is_being_punched(recording: Recording) -> Bool {
+  recording.is_open and recording.ends_in_punch()
+}
+
+// Returns whether two lists of events are the same, other than in the handles that they set.
+pub spec fn differ_only_in_handles(events: [Event], others: [Event]) -> Bool {
+  events.size == others.size and every index, event in events {
+    other = others[index]
+    event.offset == other.offset
+      and Command { ..event.command, set_handles: other.command.set_handles } == other.command
+  }
+}
+
+pub proof fn punches_stay_the_same(
+  one: Session,
+  other: Session,
+  events: [Event],
+  others: [Event],
+  offset: Int,
+) {
+  require is_sound(one), is_sound(other), have_same_punches(one, other)
+  require differ_only_in_handles(events, others), offset >= 0
+  decreases offset
+
+  claim have_same_punches(one.at(events, offset), other.at(others, offset))
+
+  if offset > 0 {
+    punches_stay_the_same(one, other, events, others, offset - 1)
+    stays_sound(one, events, offset - 1)
+    stays_sound(other, others, offset - 1)
+    one_before = one.at(events, offset - 1)
+    other_before = other.at(others, offset - 1)
+    sample_keeps_punches(one_before, other_before)
+    sample_keeps_punches(other_before, one_before)
+    events_keep_punches(one_before.next(), other_before.next(), events, others, offset)
+  } else {
+    events_keep_punches(one, other, events, others, offset)
+  }
+}
+
+proof fn events_keep_punches(
+  one: Session,
+  other: Session,
+  events: [Event],
+  others: [Event],
+  offset: Int,
+) {
+  require have_same_punches(one, other), differ_only_in_handles(events, others)
+  decreases events.size
+
+  claim have_same_punches(one.given_events(events, offset), other.given_events(others, offset))
+
+  if events.size > 0 {
+    events_keep_punches(one, other, events[..events.size - 1], others[..others.size - 1], offset)
+  }
+}
+
+proof fn sample_keeps_punches(one: Session, other: Session) {
+  require is_sound(one), is_sound(other), have_same_punches(one, other)
+
+  claim has_punches_of(one.next().takes, other.next().takes)
+
+  prove every id, now in other.next().takes {
+    not now.has_punch() or any each in one.next().takes { is_same_punch(each, now) }
+  } by {
+    if id < other.takes.size and other.takes[id].has_punch() {
+      prove every twin, was in one.takes {
+        if is_same_punch(was, other.takes[id]) { is_same_punch(one.next().takes[twin], now) }
+      }
+    } else if now.has_punch() {
+      prove now.punch_start == one.song.position
+        and now.punch_end == now.punch_start + 1
+        and now.pass == one.pass()
+        and is_being_punched(now)
+      prove every each in other.takes {
+        each.track != now.track or not (other.extends(each) and each.has_punch())
+      }
+
+      punch_begins(one, now.track)
+    }
+  }
+}
+
+// A punch begins either in the take that has its lead, or in a new one.
+proof fn punch_begins(session: Session, track: Int) {
+  require is_sound(session), session.song.is_in_punch()
+  require 0 <= track < session.lanes.size, session.lanes[track].is_armed
+  require every each in session.takes {
+    each.track != track or not (session.extends(each) and each.has_punch())
+  }
+
+  spec begun = session.new_take(track).with_sample(session.song)
+
+  claim any each in session.next().takes { is_same_punch(each, begun) }
+
+  if session.begins_take(track) {
+    prove session.new_take_tracks().has(track)
+    prove session.next().takes.has(begun)
+  } else {
+    prove every id, was in session.takes {
+      if was.track == track and session.extends(was) {
+        is_same_punch(session.next().takes[id], begun)
+      }
+    }
+  }
+}
