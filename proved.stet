@@ -162,7 +162,9 @@ pub fn recording_ends_when_asked(
       })
       and every each in controller.instructions() {
         (each.action is not :capture(_) or each.offset < asked)
-          and (each.action is not :close_take(_) or each.offset <= asked + tail)
+          and if each.action is :close_take(closed) {
+            each.offset - asked <= min(tail, closed.end - closed.punch_end)
+          }
       }
   )
 }
