@@ -153,10 +153,7 @@ export fn Controller.process(edit self, block_size: u32, events: [Event]) fails 
       @instructions.has(each) == start.is_due_in(events[..done], offset, each)
     }
 
-    invariant are_in_order(@instructions, (offset, 0, 0))
-    invariant agree_with_takes(@instructions, @tracks.takes)
     invariant offset == if done == 0 { 0 } else { events[done - 1].offset }
-    invariant every earlier in events[..done] { earlier.offset <= offset }
     invariant not @transport.is_record_on or was_record_pressed(old @transport, events)
     invariant @tracks.tracks.size == old @tracks.tracks.size
       and every index, track in @tracks.tracks {
@@ -282,12 +279,9 @@ fn Controller.run(edit self, from: u32, to: u32) {
   while offset < to {
     // The stretches so far have done what that many single samples would.
     invariant from <= offset <= to and @session() == start.after(offset - from)
-    invariant from == offset or @tracks.are_heard_rightly()
     invariant old @transport.is_record_on or not @transport.is_record_on
-    invariant every id in (old @tracks.takes.size)..@tracks.takes.size {
-      old @transport.is_record_on and @tracks.tracks[@tracks.takes[id].track].is_armed
-    }
 
+    // They've given just the instructions that were due on those samples.
     invariant every each: Instruction {
       @instructions.has(each)
         == ((old @instructions).has(each) or is_due_between(start, from, offset, each))
@@ -361,7 +355,6 @@ fn Controller.run_stretch(edit self, offset: u32, samples: u32) {
   }
 
   proof stretch_is_steady(@transport, samples)
-  prove is_steady_for(start, samples)
   proof runs_in_one_step(start, samples)
   proof only_the_first_sample_instructs(start, offset, samples)
   @instruct(offset)

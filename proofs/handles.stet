@@ -58,10 +58,14 @@ pub proof fn punches_stay_the_same(
 
   if offset > 0 {
     punches_stay_the_same(one, other, events, others, offset - 1)
-    stays_sound(one, events, offset - 1)
-    stays_sound(other, others, offset - 1)
     one_before = one.at(events, offset - 1)
     other_before = other.at(others, offset - 1)
+    stays_sound(one, events, offset - 1)
+
+    // The argument is the same in both directions.
+    stays_sound(other, others, offset - 1)
+
+    // Neither session gains a punch that the other doesn't.
     sample_keeps_punches(one_before, other_before)
     sample_keeps_punches(other_before, one_before)
     events_keep_punches(one_before.next(), other_before.next(), events, others, offset)
@@ -96,17 +100,16 @@ proof fn sample_keeps_punches(one: Session, other: Session) {
     not now.has_punch() or any each in one.next().takes { is_same_punch(each, now) }
   } by {
     if id < other.takes.size and other.takes[id].has_punch() {
+      // A punch that had begun goes on or ends in both sessions alike.
       prove every twin, was in one.takes {
         if is_same_punch(was, other.takes[id]) { is_same_punch(one.next().takes[twin], now) }
       }
     } else if now.has_punch() {
+      // Any other punch began on this sample.
       prove now.punch_start == one.song.position
         and now.punch_end == now.punch_start + 1
         and now.pass == one.pass()
         and is_being_punched(now)
-      prove every each in other.takes {
-        each.track != now.track or not (other.extends(each) and each.has_punch())
-      }
 
       punch_begins(one, now.track)
     }
@@ -124,15 +127,4 @@ proof fn punch_begins(session: Session, track: Int) {
   spec begun = session.new_take(track).with_sample(session.song)
 
   claim any each in session.next().takes { is_same_punch(each, begun) }
-
-  if session.begins_take(track) {
-    prove session.new_take_tracks().has(track)
-    prove session.next().takes.has(begun)
-  } else {
-    prove every id, was in session.takes {
-      if was.track == track and session.extends(was) {
-        is_same_punch(session.next().takes[id], begun)
-      }
-    }
-  }
 }

@@ -52,7 +52,6 @@ proof fn one_more_sample(start: Session, elapsed: Int) {
   claim now.next() == stretched(start, elapsed + 1)
 
   nothing_changes(start, elapsed)
-  prove now.next().lanes == now.lanes
 }
 
 proof fn nothing_changes(start: Session, elapsed: Int) {
