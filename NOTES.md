@@ -24,7 +24,7 @@
 - A stop, a disarm or a new pass closes a take at once, so handles never cross a jump.
 - `set_handles` applies from its own sample, to open takes too, and never reopens a closed one.
 - An armed track plays back while the song rolls outside the punch, even as it captures a handle, and is live while stopped or counting in.
-- Record stays on after the punch's end, with or without a loop. So the next pass captures too, and clearing the punch points starts capturing at once. Play doesn't turn it off.
+- Record stays on after the punch's end, with or without a loop. So the next pass captures too, and clearing the punch points punches in at once. Play doesn't turn it off.
 - Every start or jump begins a pass, even one that captures nothing. Locating while recording goes on in a new take.
 - A track can have several takes in one pass, if it's punched in more than once.
 - The jump back happens as the loop's last sample is played. Setting or clearing a loop exactly at its end is too late for that jump, and stopping there leaves the song at the loop's start.

@@ -7,7 +7,7 @@ stet release punch.stet --lib c -o out
 cc -O2 -iquote out hosts/c/demo.c out/punch_rt.c out/libpunch.a -pthread -o out/demo
 out/demo 256
 ```
-[The demo](hosts/c/demo.c) is a small workstation to start from. It counts a singer in, loops one phrase, and stops partway through the third take. It prints [the same session](hosts/c/demo.expected) whatever block size it's given.
+[The demo](hosts/c/demo.c) is a small workstation to start from. It counts a singer in, loops one phrase, records it with handles, and stops partway through the third take. It prints [the same session](hosts/c/demo.expected) whatever block size it's given.
 
 ## Calling it
 For each block, report its events and carry out the instructions. Both take effect just before the block's sample at their `offset`. Give offset 0 to a press that came between blocks.
@@ -45,12 +45,13 @@ Positions count samples from the start of the song, and a span includes its star
 |-|-|
 | `play` | Rolls from the current position |
 | `record` | Turns record on. From a stop it counts in and rolls, and while rolling it punches in at once |
-| `punch_out`, `stop` | Turn record off. `stop` also stops the song |
+| `punch_out`, `stop` | Turn record off. `punch_out` lets a tail run, and `stop` also stops the song |
 | `locate` | Moves to a position |
 | `arm`, `disarm` | Choose the tracks that capture, even in the middle of a punch |
-| `set_punch`, `clear_punch` | Limit capture to a span |
+| `set_punch`, `clear_punch` | Limit the punch to a span |
 | `set_loop`, `clear_loop` | Repeat a span |
 | `set_count_in`, `clear_count_in` | Give the count-in's beats, and its whole length in samples |
+| `set_handles` | Gives the `lead` and the `tail` to capture on each side of the punch |
 
 | Instruction, in the order that they come on one sample | What the workstation does |
 |-|-|
@@ -62,24 +63,45 @@ Positions count samples from the start of the song, and a span includes its star
 
 `punch_Controller_takes_of_pass` lists one pass's takes, and `punch_Controller_takes` lists them all. out/punch.h documents every function and type.
 
+### Handles
+The **punch** is where the song rolls, record is on, and the position is inside any punch points. **Handles** are audio that's captured on each side of it, for crossfades and for an early breath or a held note. The singer hears playback during both, and the live microphone throughout the punch.
+
+`set_handles` gives a `lead` and a `tail` for all tracks. Each is in samples, from 0 to 4,294,967,295, and begins at 0. It applies from its own sample, to open takes too. With a lead of 20, a tail of 30 and the punch points 100 to 200:
+
+| Position | Instruction | The take's field |
+|-|-|-|
+| 80 | `capture` | `start` |
+| 100 | `monitor`, to `live` | `punch_start` |
+| 200 | `monitor`, to `playback` | `punch_end` |
+| 230 | `close_take` | `end` |
+
+**Write all of a take, whatever is being heard, and replace the phrase with just `punch_start` to `punch_end`.** Until a take has a sample of a punch, both of those equal its `end`, and during its punch `punch_end` does. With no handles, they equal `start` and `end`.
+- **The lead** needs punch points, and the song rolling with record on. It never reaches back, so a late start, record or arm gives a shorter one, and there's none during a count-in.
+- **A lead may come to nothing,** as after an early `punch_out`. Its take is kept, has no tail and replaces nothing.
+- **The tail** follows a punch that ends at the punch points or by `punch_out`. Record needn't be on.
+- **A take has at most one punch.** Another punch cuts a tail short, and begins a new take on the same sample. A lead waits for the tail to end.
+- **A stop, a disarm or a new pass closes a take at once.** So leave room for the handles inside a loop.
+
+### Limits, refusals and memory
 - **The limits are fixed for the controller's life.** `new` takes the largest block and the shortest loop after the track count. Both are in samples, from 0 to 4,294,967,295. Give the largest block that your device can deliver. **Half a second is a good shortest loop,** which is 24,000 at 48 kHz. It limits only what `set_loop` accepts, so a punch, a take or a pass may still be one sample long.
 - **A block above the largest is refused** with `block_too_large`, before its events are looked at. The index is -1, so look up no event by it. Nothing has changed, so **keep the presses,** and give them again with a true size. If there really are that many samples, give them in smaller blocks, with each offset counted from its own block's start.
 - **A bad event fails the whole block,** and the failure has its index and flaw. Nothing has changed, so give the block again as follows. That goes for any bytes in an event, even an unknown `kind`.
   - For `outside_block` or `out_of_order`, **keep the press,** which may be a good `stop` or `record`. Put the events in order of offset, and hold any that don't fit for the next block. None fits in an empty block.
   - For `loop_too_short`, a `set_loop` was below the shortest loop. Leave it out, keep the other presses, and tell the engineer. The old loop stays, or the song rolls on if there was none.
-  - For any other flaw, leave the event out and tell the engineer, since the old setting stays. After a refused `set_punch`, `record` captures between the old punch points, or everywhere if there were none.
+  - For any other flaw, leave the event out and tell the engineer, since the old setting stays. After a refused `set_punch`, `record` punches between the old punch points, or everywhere if there were none.
 - **The library can't check a pointer, a slice's size, or a wrong block size that's within the largest,** and running out of memory aborts the process.
-- **Takes are never freed** until the controller is dropped. Each costs 64 bytes, and a loop adds one for each armed track on each pass. So recording a half-second loop on 128 tracks takes about 59 MB an hour. A list that outgrows its reserve may set aside as much again.
+- **Takes are never freed** until the controller is dropped. Each costs 64 bytes, and a loop adds one for each armed track on each pass, even if it only reaches the lead. So recording a half-second loop on 128 tracks takes about 59 MB an hour. A list that outgrows its reserve may set aside as much again.
 - **Use a controller on one thread at a time.** The slices that it returns last until the next `process` or `reserve`.
-- **`process` doesn't allocate within what was reserved.** Past that it allocates, and loses nothing. Its time grows with the number of tracks, and was measured at about 0.6 microseconds a block for 128.
-- **If the audio device dies,** process a block of one sample with a `stop` in it to close the open takes. A take's `end` counts every block that was processed, even one whose audio never came, so trim the take to what you wrote.
+- **`process` doesn't allocate within what was reserved.** Past that it allocates, and loses nothing. One sample gives at most 3 instructions for each track, and 2 more, so allow that for each sample of a block on which something changes. Its time grows with the number of tracks. For 128, it was measured at about 0.5 microseconds a block, and 1.2 during a handle.
+- **If the audio device dies,** process a block of one sample with a `stop` in it to close the open takes. A take's `end` counts every block that was processed, even one whose audio never came, so trim the take and its punch to what you wrote.
 
 ## What's proved
-[rules/](rules) says what a session has to do, one sample at a time: what each button does, when the count-in clicks, when the loop jumps, who captures, what's heard, and which instructions are due. For any events, any block sizes and anywhere in the song:
+[rules/](rules) says what a session has to do, one sample at a time: what each button does, when the count-in clicks, when the loop jumps, who captures, where the handles fall, what's heard, and which instructions are due. For any events, any block sizes and anywhere in the song:
 - **`process` follows those rules.** It runs each sample of a block exactly once, and each event takes effect on its own sample. The position, the pass count and the takes are the ones that the rules give.
 - **The instructions are exactly those that are due,** each once and at its own sample's offset, inside the block. They come by offset, then in the order of the table above, and then by track.
 - **The block size doesn't matter.** Two blocks give the same instructions on the same samples as one that covers both and isn't too large, and leave the same session.
-- On each sample, a track captures exactly when it's armed, the song is rolling, record is on, and the position is inside any punch points. A track that's capturing is live.
+- **Handles never change the punch.** With any handles, the song, the clicks, what's heard, and the tracks, passes and spans that are punched are just as with none. Takes may get other ids, since a lead can change the order in which they begin.
+- On each sample, a track captures exactly when it's armed, and the sample is in the lead, the punch or the tail of its open take. A track that's capturing is live in the punch, and on playback in a handle.
 - Rolling to the loop's end starts a new pass at its start. A take grows only in its own pass, and a pass's list has all its takes and no others.
 - A block is refused exactly when it's above the largest or has a bad event. The failure gives `block_too_large` and -1, or else the first bad event's index, and changes nothing but to empty the instructions.
 - The limits never change. No block above the largest is run, and the song never has a loop below the shortest. A `set_loop` with a good span is bad only if it's below the shortest.
@@ -87,17 +109,18 @@ Positions count samples from the start of the song, and a span includes its star
 
 The rules could be wrong themselves, so these are claimed beside them:
 - No take begins unless its track was armed and record was pressed.
-- After a `punch_out` or a `stop`, nothing is captured until record is pressed again.
+- After a `stop`, nothing is captured until record is pressed again. After a `punch_out`, no take begins until then, and an open one gains only a tail, no longer than the longest that's set.
 - Whatever size is reported, no take gains more than the largest block in one call.
 - A song that's left to run, with no events, begins at most one pass for each shortest loop of time, and two more.
-- No take is ever dropped or shortened, and a closed one never changes.
+- No take is ever dropped or shortened, nor is its punch, and a closed one never changes. A take's punch lies within it.
 - A `close_take` has the very take that the list of takes has. A `capture` has that take's id, track, pass and start.
 - When a block changes a track's source or its open take, the last instruction about that says what it now is.
 
 The proofs are about the Stet source, and stop at the generated C. The header from `stet release` lists their claims as proved. One from `stet build` lists the same claims as not proved, since that command doesn't prove them.
 
 ## What's only tested
-- That a workstation which does just what it's told plays, hears and writes the right thing on every sample, and is never given an empty take. [tests/](tests) runs one against a separate model, at the song's start, at its end and in between, and with blocks and loops refused along the way.
+- That a workstation which does just what it's told plays, hears and writes the right thing on every sample, and is never given an empty take. [tests/](tests) runs one against a separate model, at the song's start, at its end and in between, with and without handles, and with blocks and loops refused along the way.
 - Which command an event's `kind` and fields stand for, that an unknown `kind` counts as bad, and which `flaw` a bad event gives. The proofs take that reading of an event as given.
-- That one sample gives at most 3 instructions for each track, and 2 more.
-- The C interface, and that `process` doesn't allocate within the reserve. [hosts/c/tests.c](hosts/c/tests.c) records an hour on 128 tracks, 65,535 tracks at once, and a million passes in one block, and reports every unknown `kind` in the middle of a take.
+- That one sample gives at most 3 instructions for each track, and 2 more. If handles are never set, it's 2 for each track.
+- That if handles are never set, `punch_start` and `punch_end` equal `start` and `end`.
+- The C interface, and that `process` doesn't allocate within the reserve. [hosts/c/tests.c](hosts/c/tests.c) records an hour on 128 tracks, 65,535 tracks at once with and without handles, and a million passes in one block, and reports every unknown `kind` in the middle of a take.
