@@ -14,8 +14,7 @@ import ./proofs/blocks {
   event_takes_effect, waits_add_up,
 }
 import ./proofs/stretches {
-  is_due_between, is_steady_for, lengthened, only_the_first_sample_instructs, runs_in_one_step,
-  stretched,
+  is_due_between, lengthened, only_the_first_sample_instructs, runs_in_one_step, stretched,
 }
 import ./rules/session { Session, recording }
 import ./tracks { Track, Tracks, is_told, keeps_takes, waiting_tracks }
