@@ -1,16 +1,20 @@
 # Notes
 
+## Open question
+**Should a hold on playback silence the singer in the punch too?** The ticket for holds puts a held track on its source whenever the song rolls, but rule 6 and SPEC.md say that she hears the live microphone throughout the punch. The ticket doesn't name that rule, and none of its cases has a punch on a track that's held on playback. So the rule is kept: that track is live for just the punch, and on playback the rest of the time. On speakers it can still howl during the punch. To let the hold win there, the owner has to change rule 6 and SPEC.md.
+
 ## Rules that must always hold
 1. Only armed tracks ever capture.
 2. An armed track captures every sample of the punch and of its handles, and nothing else.
 3. Within the limits, punches, handles, loops and count-ins fall on the same samples whatever the block size.
 4. Each loop pass makes its own take.
 5. Stopping early keeps everything captured so far, and a finished take never changes.
-6. The singer hears the live microphone throughout the punch.
+6. The singer hears the live microphone throughout the punch, whatever her track's hold.
 7. A bad report from the workstation is refused, and neither crashes it nor spoils the recording. That goes for any bytes in its events, even an unknown `kind`. The pointers and the count of events that it passes have to be true, since no library can check those, and so does a block size that's within the largest.
 8. No block above the largest is ever run, and the song never has a loop below the shortest.
 9. A refusal loses nothing: open takes go on unbroken in the next good block.
 10. Handles never change the punch. With any handles, the song, the clicks, what's heard, and the tracks, passes and spans that are punched are just as with none.
+11. A hold never changes the song, the clicks, the takes, or what any other track hears.
 
 ## Other rules that a user would notice
 - Events on one sample apply in order, and only their combined effect is carried out. So no take or pass is empty, and a punch out and in on one sample doesn't break a take.
@@ -23,7 +27,10 @@
 - Punch points that are moved with no sample left outside them make one punch, and so one take.
 - A stop, a disarm or a new pass closes a take at once, so handles never cross a jump.
 - `set_handles` applies from its own sample, to open takes too, and never reopens a closed one.
-- An armed track plays back while the song rolls outside the punch, even as it captures a handle, and is live while stopped or counting in.
+- An armed track with no hold plays back while the song rolls outside the punch, even as it captures a handle, and is live while stopped or counting in.
+- Outside the punch, an armed track that's held is on that source, whether the song is stopped, counting in or rolling, and in its handles too.
+- Every track begins with no hold. A new hold replaces the old one, and `clear_hold` gives the choice back to the song. Each applies from its own sample.
+- A hold lasts through stops, locates, loops, punches and disarming.
 - Record stays on after the punch's end, with or without a loop. So the next pass captures too, and clearing the punch points punches in at once. Play doesn't turn it off.
 - Every start or jump begins a pass, even one that captures nothing. Locating while recording goes on in a new take.
 - A track can have several takes in one pass, if it's punched in more than once.
@@ -33,6 +40,6 @@
 - Only record from a stop counts in. Play followed by record doesn't, even on one sample.
 - Only stop cuts a count-in short. A new count-in setting applies from the next one, and a punch out during it lets the song roll without recording.
 - A click that falls between two samples sounds on the earlier.
-- An unarmed track is always on playback.
+- An unarmed track is always on playback. It can be given a hold, which applies whenever it's armed.
 - A block may be empty, but then it can't have events.
 - The song begins at position 0, and stops by itself at 2^63 - 1.
