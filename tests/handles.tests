@@ -1,34 +1,9 @@
 // Examples of handles. Times count samples since the session began.
 
-import /events { CountIn, Handles, Request, Span, end_of_timeline }
-import /instructions { Action, Monitor, Pass, Source, Take }
+import /events { CountIn, Request, Span, end_of_timeline }
 import /punch { Controller }
 import ./commands { event_at }
-
-data Outcome { instructions: List<(Int, Action)>, takes: List<Take> }
-
-// Runs a session of that many samples, which has to come out the same in blocks of any size.
-fn session(length: Int, presses: [(Int, Request)]) -> Outcome {
-  outcome = run_in_blocks(1, length, presses)
-  for size in [7, 4096] { expect run_in_blocks(size, length, presses) == outcome }
-  outcome
-}
-
-fn run_in_blocks(block_size: Int, length: Int, presses: [(Int, Request)]) -> Outcome {
-  var controller = Controller.new(2, 4096, 100), instructions = List<(Int, Action)>()
-  var start = 0
-  while start < length {
-    end = min(start + block_size, length)
-    events = presses
-      .filter(((time, _)) => start <= time < end)
-      .map(((time, request)) => event_at(u32(time - start), request))
-    controller.process(u32(end - start), events)
-    for each in controller.instructions() { instructions.push((start + each.offset, each.action)) }
-    start = end
-  }
-
-  Outcome { instructions, takes: controller.takes() }
-}
+import ./examples { Outcome, Spans, capture, close, handles, hear, play, points, session }
 
 // Records track 0 from 100 to 200, with a lead of 20 and a tail of 30, and then the other presses.
 fn usual(length: Int, presses: [(Int, Request)] = []) -> Outcome {
@@ -39,45 +14,6 @@ fn usual(length: Int, presses: [(Int, Request)] = []) -> Outcome {
     (0, :record),
   ]
   session(length, setup + presses)
-}
-
-fn handles(lead: u32, tail: u32) -> Request { :set_handles(Handles { lead, tail }) }
-
-fn points(start: Int, end: Int) -> Request { :set_punch(Span { start, end }) }
-
-fn play(number: Int, start: Int) -> Action { :play(Pass { number, start }) }
-
-fn hear(source: Source) -> Action { :monitor(Monitor { track: 0, source }) }
-
-// A take's `start`, `punch_start`, `punch_end` and `end`.
-type Spans = (Int, Int, Int, Int)
-
-fn Outcome.spans(self) -> List<Spans> {
-  @takes.map(each => (each.start, each.punch_start, each.punch_end, each.end))
-}
-
-fn Outcome.actions_at(self, time: Int) -> List<Action> {
-  @instructions.filter(((at, _)) => at == time).map(((_, action)) => action)
-}
-
-// Returns the action that begins track 0's take.
-fn capture(id: Int, pass: Int, start: Int) -> Action {
-  :capture(Take {
-    id,
-    track: 0,
-    pass,
-    start,
-    end: start,
-    is_open: true,
-    punch_start: start,
-    punch_end: start,
-  })
-}
-
-// Returns the action that closes track 0's take.
-fn close(id: Int, pass: Int, spans: Spans) -> Action {
-  (start, punch_start, punch_end, end) = spans
-  :close_take(Take { id, track: 0, pass, start, end, is_open: false, punch_start, punch_end })
 }
 
 test "a take runs from its lead to its tail, and only its punch is heard live" {
