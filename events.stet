@@ -63,6 +63,15 @@ export const command_clear_count_in: u8 = 12
 // Sets the handles for all tracks, and for open takes too. Both begin at 0.
 export const command_set_handles: u8 = 13
 
+// Keeps a track live whenever it's armed, in place of any other hold.
+export const command_hold_live: u8 = 14
+
+// Keeps a track on playback, in place of any other hold. An armed one is still live in the punch.
+export const command_hold_playback: u8 = 15
+
+// Lets the song choose what's heard on a track. Every track begins like this.
+export const command_clear_hold: u8 = 16
+
 // `kind` is one of the `command_` constants. Only the field of the same name is read, if there is
 // one.
 pub data Command {
@@ -74,6 +83,9 @@ pub data Command {
   set_loop: Span = Span { start: 0, end: 0 },
   set_count_in: CountIn = CountIn { beats: 0, samples: 0 },
   set_handles: Handles = Handles { lead: 0, tail: 0 },
+  hold_live: Int = 0,
+  hold_playback: Int = 0,
+  clear_hold: Int = 0,
 }
 
 // What a command asks for. C can't pass this itself, since a case that didn't exist would abort the
@@ -93,6 +105,9 @@ pub type Request =
   | set_count_in(CountIn)
   | clear_count_in
   | set_handles(Handles)
+  | hold_live(Int)
+  | hold_playback(Int)
+  | clear_hold(Int)
 
 // Returns none if the kind is unknown.
 pub fn Command.request(self) -> Request? {
@@ -111,6 +126,9 @@ pub fn Command.request(self) -> Request? {
     events.command_set_count_in => :set_count_in(@set_count_in)
     events.command_clear_count_in => :clear_count_in
     events.command_set_handles => :set_handles(@set_handles)
+    events.command_hold_live => :hold_live(@hold_live)
+    events.command_hold_playback => :hold_playback(@hold_playback)
+    events.command_clear_hold => :clear_hold(@clear_hold)
     else => none
   }
 }
@@ -159,7 +177,8 @@ pub spec fn are_valid(
 pub spec fn is_valid_request(request: Request, track_count: Int, shortest_loop: u32) -> Bool {
   match request {
     :locate(position) => 0 <= position < end_of_timeline
-    :arm(track) | :disarm(track) => 0 <= track < track_count
+    :arm(track) | :disarm(track) | :hold_live(track) | :hold_playback(track) | :clear_hold(track) =>
+      0 <= track < track_count
     :set_punch(span) => 0 <= span.start < span.end
     :set_loop(span) => 0 <= span.start < span.end and span.start + shortest_loop <= span.end
     :set_count_in(count_in) => 1 <= count_in.beats <= count_in.samples
@@ -203,7 +222,11 @@ pub fn check_events(events: [Event], block_size: u32, track_count: Int, shortest
 fn Request.flaw(self, track_count: Int, shortest_loop: u32) -> Flaw? {
   match self {
     :locate(position) => if 0 <= position < end_of_timeline { none } else { :bad_position }
-    :arm(track) | :disarm(track) => if 0 <= track < track_count { none } else { :unknown_track }
+    :arm(track)
+      | :disarm(track)
+      | :hold_live(track)
+      | :hold_playback(track)
+      | :clear_hold(track) => if 0 <= track < track_count { none } else { :unknown_track }
     :set_punch(span) | :set_loop(span) if not span.is_valid() => :bad_span
     :set_punch(_) => none
     :set_loop(span) => if span.end - span.start >= shortest_loop { none } else { :loop_too_short }

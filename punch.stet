@@ -246,6 +246,9 @@ fn Controller.apply(edit self, request: Request) {
     :set_count_in(count_in) => @transport.set_count_in(count_in)
     :clear_count_in => @transport.set_count_in(none)
     :set_handles(handles) => @transport.set_handles(handles)
+    :hold_live(track) => @tracks.set_hold(track, :live)
+    :hold_playback(track) => @tracks.set_hold(track, :playback)
+    :clear_hold(track) => @tracks.set_hold(track, none)
   }
 }
 

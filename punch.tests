@@ -108,7 +108,7 @@ test "a stop that doesn't fit in its block ends the take on the same sample in t
 }
 
 test "a command of an unknown kind is refused" {
-  kind = u8(each(14..=255))
+  kind = u8(each(17..=255))
   var controller = unlimited(2)
   expect controller.process(64, [
     event_at(5, :play),

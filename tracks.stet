@@ -9,6 +9,8 @@ import ./transport { Transport }
 
 pub data Track {
   is_armed: Bool = false,
+  // The source that the engineer has chosen in place of the song's.
+  hold: Source? = none,
   // What the workstation was last told to let the musician hear.
   source: Source = :playback,
   // The id of the take that's being captured.
@@ -40,14 +42,13 @@ fn tail_left(open: Take, transport: Transport) -> Int {
   transport.handles.tail - (open.end - open.punch_end)
 }
 
-// Outside the punch, the musician needs to hear the lead-in while the song rolls, and the
-// microphone while it doesn't.
+// No hold can keep the microphone from the musician in the punch. Outside it, and with no hold,
+// they need to hear the lead-in while the song rolls, and the microphone while it doesn't.
 fn Track.wanted_source(self, transport: Transport) -> Source {
-  if @is_armed and (transport.is_punched_in() or not transport.is_rolling()) {
-    :live
-  } else {
-    :playback
-  }
+  if not @is_armed { return :playback }
+  if transport.is_punched_in() { return :live }
+  if @hold is some(held) { return held }
+  if transport.is_rolling() { :playback } else { :live }
 }
 
 pub type Tracks {
@@ -147,6 +148,12 @@ pub fn Tracks.set_armed(edit self, track: Int, is_armed: Bool) {
   proved require 0 <= track < @tracks.size
 
   @tracks[track].is_armed = is_armed
+}
+
+pub fn Tracks.set_hold(edit self, track: Int, hold: Source?) {
+  proved require 0 <= track < @tracks.size
+
+  @tracks[track].hold = hold
 }
 
 // Returns how many samples can go by before a tail runs out, other than one that already has.

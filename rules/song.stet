@@ -64,7 +64,7 @@ pub spec fn Song.given(self, request: Request) -> Song {
     :stop => Song { ..self, phase: :stopped, is_record_on: false }
     :locate(position) if @is_playing() => Song { ..self, position, phase: :starting_pass }
     :locate(position) => Song { ..self, position }
-    :arm(_) | :disarm(_) => self
+    :arm(_) | :disarm(_) | :hold_live(_) | :hold_playback(_) | :clear_hold(_) => self
     :set_punch(span) => Song { ..self, punch: span }
     :clear_punch => Song { ..self, punch: none }
     :set_loop(span) => Song { ..self, loop_span: span }

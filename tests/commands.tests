@@ -22,6 +22,9 @@ fn command_for(request: Request) -> Command {
     :set_count_in(set_count_in) => Command { kind: events.command_set_count_in, set_count_in }
     :clear_count_in => Command { kind: events.command_clear_count_in }
     :set_handles(set_handles) => Command { kind: events.command_set_handles, set_handles }
+    :hold_live(hold_live) => Command { kind: events.command_hold_live, hold_live }
+    :hold_playback(hold_playback) => Command { kind: events.command_hold_playback, hold_playback }
+    :clear_hold(clear_hold) => Command { kind: events.command_clear_hold, clear_hold }
   }
 }
 
@@ -39,6 +42,9 @@ test "what's in a command's other fields makes no difference" (request: Request,
     :set_loop(set_loop) => Command { ..stale, set_loop }
     :set_count_in(set_count_in) => Command { ..stale, set_count_in }
     :set_handles(set_handles) => Command { ..stale, set_handles }
+    :hold_live(hold_live) => Command { ..stale, hold_live }
+    :hold_playback(hold_playback) => Command { ..stale, hold_playback }
+    :clear_hold(clear_hold) => Command { ..stale, clear_hold }
     :play | :record | :punch_out | :stop | :clear_punch | :clear_loop | :clear_count_in => stale
   }
 

@@ -28,6 +28,7 @@ type Part = lead | punch | tail
 pub type Model {
   track_count: Int,
   armed: Set<Int> = Set(),
+  holds: Map<Int, Source> = Map(),
   punch: Span? = none,
   loop_span: Span? = none,
   count_in: CountIn? = none,
@@ -65,6 +66,9 @@ pub fn Model.apply(edit self, command: Request) {
     :set_count_in(count_in) => @count_in = count_in
     :clear_count_in => @count_in = none
     :set_handles(handles) => @handles = handles
+    :hold_live(track) => @holds[track] = :live
+    :hold_playback(track) => @holds[track] = :playback
+    :clear_hold(track) => @holds.retain((other, _) => other != track)
   }
 }
 
@@ -86,7 +90,8 @@ pub fn Model.next_sample(edit self) -> Sample {
   part = if is_playing and @is_record_on { @lead_or_punch() } else { none }
   var sample = Sample { playing: none, click, sources: [], capturing: [] }
   for track in 0..@track_count {
-    is_live = @armed.has(track) and (part == :punch or not is_playing)
+    is_chosen_live = if @holds.get(track) is some(held) { held == :live } else { not is_playing }
+    is_live = @armed.has(track) and (part == :punch or is_chosen_live)
     sample.sources.push(if is_live { :live } else { :playback })
     sample.capturing.push(
       if @armed.has(track) and is_playing { @capture(track, part) } else { none }

@@ -19,6 +19,8 @@ _Static_assert(punch_Flaw_outside_block == 0 && punch_Flaw_out_of_order == 1 && 
                  punch_Flaw_unknown_kind == 6 && punch_Flaw_block_too_large == 7 && punch_Flaw_loop_too_short == 8,
                "the flaws keep their numbers");
 _Static_assert(punch_command_set_handles == 13, "set_handles is kind 13");
+_Static_assert(punch_command_hold_live == 14 && punch_command_hold_playback == 15 && punch_command_clear_hold == 16,
+               "the holds are kinds 14, 15 and 16");
 
 // README.md gives this as the memory that a take costs.
 _Static_assert(sizeof(punch_Take) == 64, "a take is 64 bytes");
@@ -63,7 +65,7 @@ static void test_an_unknown_kind_is_refused_and_the_take_goes_on(void) {
   punch_Event record[] = {{0, {.kind = punch_command_arm, .arm = 0}}, {0, {.kind = punch_command_record}}};
   process(&controller, 64, record, COUNT(record));
 
-  for (int kind = 14; kind <= UINT8_MAX; kind++) {
+  for (int kind = 17; kind <= UINT8_MAX; kind++) {
     punch_Event bad[] = {{0, {.kind = punch_command_stop}}, {1, {.kind = (uint8_t)kind}}};
     punch_NothingOrBadEvent result =
       punch_Controller_process(&controller, 64, (punch_EventSlice){bad, COUNT(bad)});

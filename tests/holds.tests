@@ -1,0 +1,144 @@
+// Examples of holds. Times count samples since the session began.
+
+import /events { BadEvent, CountIn, Request, Span }
+import /instructions { Action, Monitor, Source }
+import /punch { Controller }
+import ./commands { event_at }
+import ./examples { Outcome, capture, close, handles, hear, play, points, session }
+
+// Arms track 0, with the punch points 100 to 200, a lead of 20 and a tail of 30, and then gives the
+// other presses.
+fn usual(presses: [(Int, Request)]) -> Outcome {
+  setup: List<(Int, Request)> = [(0, :arm(0)), (0, handles(20, 30)), (0, points(100, 200))]
+  session(400, setup + presses)
+}
+
+// Returns each time that a track was switched, and to what.
+fn switches(outcome: Outcome, track: Int = 0) -> List<(Int, Source)> {
+  outcome.instructions.filter_map(((time, action)) => match action {
+    :monitor(monitor) if monitor.track == track => (time, monitor.source)
+    else => none
+  })
+}
+
+test "a track that's held live is live before its punch, in its handles and after a stop" {
+  outcome = usual([(0, :hold_live(0)), (0, :record), (300, :stop)])
+  expect outcome.instructions == [
+    (0, play(1, 0)),
+    (0, hear(:live)),
+    (80, capture(0, 1, 80)),
+    (230, close(0, 1, (80, 100, 200, 230))),
+    (300, :stop),
+  ]
+
+  expect outcome.spans() == [(80, 100, 200, 230)]
+}
+
+test "clearing a hold gives the choice back to the song, on its own sample" {
+  cases: List<(Int, List<(Int, Source)>)> = [
+    (50, [(0, :live), (50, :playback), (100, :live), (200, :playback)]),
+    (150, [(0, :live), (200, :playback)]),
+    (210, [(0, :live), (210, :playback)]),
+  ]
+
+  for (cleared, expected) in cases {
+    outcome = usual([(0, :hold_live(0)), (0, :record), (cleared, :clear_hold(0))])
+    expect switches(outcome) == expected
+    expect outcome.spans() == [(80, 100, 200, 230)]
+  }
+}
+
+test "a hold lasts through a loop" {
+  outcome = usual([
+    (0, :set_loop(Span { start: 90, end: 210 })),
+    (0, :hold_live(0)),
+    (0, :record),
+    (335, :stop),
+  ])
+
+  expect switches(outcome) == [(0, :live)] and switches(outcome, track: 1) == []
+  expect outcome.spans() == [(80, 100, 200, 210), (90, 100, 200, 210), (90, 95, 95, 95)]
+  expect outcome.takes.map(each => each.pass) == [1, 2, 3]
+}
+
+test "a hold on playback lasts through a stop and a locate, until another replaces it" {
+  outcome =
+    usual([(5, :hold_playback(0)), (10, :play), (60, :stop), (70, :locate(0)), (80, :hold_live(0))])
+
+  expect outcome.instructions
+    == [(0, hear(:live)), (5, hear(:playback)), (10, play(1, 0)), (60, :stop), (80, hear(:live))]
+  expect outcome.takes == []
+}
+
+test "a hold applies during a count-in" {
+  outcome = usual([
+    (0, :hold_playback(0)),
+    (0, :set_count_in(CountIn { beats: 2, samples: 40 })),
+    (10, :record),
+    (30, :clear_hold(0)),
+  ])
+
+  expect outcome.instructions == [
+    (10, :click(1)),
+    (30, :click(2)),
+    (30, hear(:live)),
+    (50, play(1, 0)),
+    (50, hear(:playback)),
+    (130, capture(0, 1, 80)),
+    (150, hear(:live)),
+    (250, hear(:playback)),
+    (280, close(0, 1, (80, 100, 200, 230))),
+  ]
+}
+
+test "an unarmed track keeps its hold for whenever it's armed" {
+  outcome = usual([(0, :hold_live(1)), (0, :play), (10, :arm(1)), (20, :disarm(1)), (30, :arm(1))])
+  expect switches(outcome, track: 1) == [(10, :live), (20, :playback), (30, :live)]
+  expect switches(outcome) == []
+}
+
+test "holds on one sample have only their combined effect, and only a change is told" {
+  outcome = usual([
+    (0, :play),
+    (10, :hold_live(0)),
+    (10, :clear_hold(0)),
+    (20, :hold_playback(0)),
+    (20, :hold_live(0)),
+    (30, :hold_live(0)),
+    (40, :clear_hold(1)),
+  ])
+
+  expect outcome.instructions == [(0, play(1, 0)), (20, hear(:live))]
+}
+
+test "a hold for an unknown track fails its block, and changes nothing" {
+  track = each(2, -1)
+  bad: Request = each(:hold_live(track), :hold_playback(track), :clear_hold(track))
+  var controller = Controller.new(2, 4096, 100)
+  presses: List<Request> = [:arm(0), handles(20, 30), points(100, 200), :hold_live(0), bad]
+  events = presses.map(request => event_at(0, request))
+  expect controller.process(u32(each(1, 7, 4096)), events) fails BadEvent {
+    index: 4,
+    flaw: :unknown_track,
+  }
+
+  expect controller == Controller.new(2, 4096, 100)
+}
+
+test "the holds are kinds 14, 15 and 16" {
+  holds: List<Request> = [:hold_live(0), :hold_playback(0), :clear_hold(0)]
+  expect holds.map(request => event_at(0, request).command.kind) == [14, 15, 16]
+}
+
+// These two are rule 6 of NOTES.md.
+test "a track that's held on playback is live for just its punch" {
+  outcome = usual([(0, :hold_playback(0)), (10, :record), (300, :stop)])
+  expect switches(outcome) == [(110, :live), (210, :playback)]
+  expect outcome.spans() == [(80, 100, 200, 230)]
+}
+
+test "a hold on playback that's given in the punch waits for the punch to end" {
+  ending: Request = each(:punch_out, :stop)
+  outcome = usual([(0, :hold_live(0)), (0, :record), (150, :hold_playback(0)), (170, ending)])
+  expect switches(outcome) == [(0, :live), (170, :playback)]
+}
