@@ -38,6 +38,8 @@ pub type Model {
   is_running: Bool = false,
   is_record_on: Bool = false,
   has_jumped: Bool = false,
+  // Whether the latest sample was in the punch.
+  pub readonly was_in_punch: Bool = false,
   pub readonly position: Int = 0,
   pass: Int = 0,
   pub readonly takes: List<Take> = [],
@@ -88,6 +90,7 @@ pub fn Model.next_sample(edit self) -> Sample {
   if is_playing and @has_jumped { (@pass, @has_jumped) = (@pass + 1, false) }
 
   part = if is_playing and @is_record_on { @lead_or_punch() } else { none }
+  @was_in_punch = part == :punch
   var sample = Sample { playing: none, click, sources: [], capturing: [] }
   for track in 0..@track_count {
     is_chosen_live = if @holds.get(track) is some(held) { held == :live } else { not is_playing }

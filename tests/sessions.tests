@@ -18,9 +18,16 @@ type Workstation {
   takes: List<Take> = [],
   // Whether the session has set a handle above 0. Until then, it's held to stricter rules.
   has_handles: Bool = false,
+  // The tracks that have ever been held live. No other is live in a handle.
+  held_live: Set<Int> = Set(),
 }
 
-fn Workstation.run_block(edit self, size: u32, instructions: [Instruction]) -> List<Sample> {
+fn Workstation.run_block(
+  edit self,
+  size: u32,
+  instructions: [Instruction],
+  is_punch: [Bool],
+) -> List<Sample> {
   expect instructions.map(each => each.offset).is_sorted()
   expect instructions.all(each => each.offset < size)
 
@@ -38,16 +45,19 @@ fn Workstation.run_block(edit self, size: u32, instructions: [Instruction]) -> L
 
     samples.push(Sample { playing: @playing, click, sources: @sources, capturing: @capturing })
     if @playing is some((pass, position)) { @playing = (pass, position + 1) }
-    for id in @capturing.filter_map(id => id) { @write_sample(id) }
+    for id in @capturing.filter_map(id => id) { @write_sample(id, is_punch[offset]) }
   }
 
   samples
 }
 
-// The workstation isn't told where a punch is until its take closes, but it's what was heard live.
-fn Workstation.write_sample(edit self, id: Int) {
+// The workstation isn't told where a punch is until its take closes, so the model says. It's what
+// was heard live, though a track that's held live may be so in its handles too.
+fn Workstation.write_sample(edit self, id: Int, is_punch: Bool) {
   edit open = @takes[id]
-  if @sources[open.track] == :live {
+  is_live = @sources[open.track] == :live
+  expect if is_punch { is_live } else { not is_live or @held_live.has(open.track) }
+  if is_punch {
     expect open.punch_end == open.end
     open.punch_end += 1
   } else if open.punch_start == open.end {
@@ -109,13 +119,14 @@ fn check_session(script: [List<Request>], block_sizes: [u32], limits: Limits = L
       size /= 2
     }
 
-    var events = List<Event>(), expected = List<Sample>()
+    var events = List<Event>(), expected = List<Sample>(), is_punch = List<Bool>()
     for offset in 0..size {
       for command in rest[offset] {
         event = event_at(offset, command)
         if limits.allow(command) {
           events.push(event)
           model.apply(command)
+          if command is :hold_live(track) { workstation.held_live.add(track) }
         } else {
           refusal = BadEvent { index: events.size, flaw: :loop_too_short }
           expect_refusal(edit controller, size, events + [event], refusal)
@@ -124,10 +135,11 @@ fn check_session(script: [List<Request>], block_sizes: [u32], limits: Limits = L
 
       if model.handles != Handles { lead: 0, tail: 0 } { workstation.has_handles = true }
       expected.push(model.next_sample())
+      is_punch.push(model.was_in_punch)
     }
 
     controller.process(size, events)
-    expect workstation.run_block(size, controller.instructions()) == expected
+    expect workstation.run_block(size, controller.instructions(), is_punch) == expected
     expect controller.takes() == model.takes and workstation.takes == model.takes
     expect controller.position() == model.position
     rest = rest[size..]
@@ -188,6 +200,23 @@ fn with_random_handles(
   script
 }
 
+// Returns each hold's time and command.
+fn random_holds(edit rng: random.Rng, length: Int) -> List<(Int, Request)> {
+  List.filled_by(1 + rng.below(60), _ => {
+    track = rng.below(track_count)
+    commands: List<Request> = [:hold_live(track), :hold_playback(track), :clear_hold(track)]
+    (rng.below(length), commands[rng.below(commands.size)])
+  })
+}
+
+fn with_presses(
+  take script: List<List<Request>>,
+  presses: [(Int, Request)],
+) -> List<List<Request>> {
+  for (at, command) in presses { script[at].push(command) }
+  script
+}
+
 fn check_random_session(seed: Int, origin: Origin, limits: Limits = Limits {}) {
   var rng = random.new(seed)
 
@@ -203,6 +232,29 @@ fn check_random_session(seed: Int, origin: Origin, limits: Limits = Limits {}) {
   with_handles = with_random_handles(edit rng, script)
   check_block_sizes(edit rng, with_handles, limits)
   expect performance(with_handles) == performance(script)
+
+  holds = random_holds(edit rng, script.size)
+  held = with_presses(script, holds)
+  held_with_handles = with_presses(with_handles, holds)
+  check_block_sizes(edit rng, if rng.below(4) == 0 { held } else { held_with_handles }, limits)
+  expect performance(held_with_handles) == performance(held)
+  check_holds_change_nothing_else(with_handles, holds)
+}
+
+// Leaving out a track's holds changes only what that track hears, whatever the others are held on.
+fn check_holds_change_nothing_else(script: List<List<Request>>, holds: [(Int, Request)]) {
+  held = run_in_one_block(with_presses(script, holds))
+  for track in 0..track_count {
+    own: List<Request> = [:hold_live(track), :hold_playback(track), :clear_hold(track)]
+    free = run_in_one_block(with_presses(script, holds.filter(((_, hold)) => not own.has(hold))))
+    expect without_monitors(held.instructions(), track)
+      == without_monitors(free.instructions(), track)
+    expect held.takes() == free.takes() and held.position() == free.position()
+  }
+}
+
+fn without_monitors(instructions: [Instruction], track: Int) -> List<Instruction> {
+  instructions.filter(each => not (each.action is :monitor(monitor) and monitor.track == track))
 }
 
 // All that handles mustn't change.
@@ -213,7 +265,7 @@ data Performance {
   punches: List<(Int, Int, Int, Int)>,
 }
 
-fn performance(script: [List<Request>]) -> Performance {
+fn run_in_one_block(script: [List<Request>]) -> Controller {
   var events = List<Event>()
   for offset, commands in script {
     for command in commands { events.push(event_at(u32(offset), command)) }
@@ -221,6 +273,11 @@ fn performance(script: [List<Request>]) -> Performance {
 
   var controller = Controller.new(track_count, u32.max_value(), 0)
   controller.process(u32(script.size), events)
+  controller
+}
+
+fn performance(script: [List<Request>]) -> Performance {
+  controller = run_in_one_block(script)
   heard = controller.instructions().filter(each => each.action is not :capture(_) | :close_take(_))
   punches = controller.takes()
     .filter(each => each.punch_start < each.punch_end)
