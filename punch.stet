@@ -138,7 +138,7 @@ export fn Controller.process(edit self, block_size: u32, events: [Event]) fails 
   }
 
   // **Harm.** No block leaves a singer being recorded on a disarmed track, or unable to hear the
-  // microphone in the punch, or the playback in a handle.
+  // microphone in the punch, or the playback in a handle unless the track is held live.
   claim if succeeds and block_size > 0 { @tracks.are_heard_rightly() }
 
   @instructions.clear()
@@ -333,12 +333,21 @@ fn Controller.run_stretch(edit self, offset: u32, samples: u32) {
       == (was.is_armed and (start.song.is_in_lead() or start.song.is_in_punch() or is_in_tail))
   }
 
-  // **Monitoring.** It's then live in the punch, and on playback in a handle.
+  // **Monitoring.** It's then live in the punch, whatever its hold. In a handle it's on playback,
+  // unless it's held live.
   claim every track in @tracks.tracks {
-    track.open_take is none or (track.source == :live) == transport.is_punched_in()
+    track.open_take is none
+      or (track.source == :live) == (transport.is_punched_in() or track.hold == :live)
   }
 
   claim @tracks.are_heard_rightly()
+
+  // **Harm.** A microphone that's disarmed or held on playback is heard only as it records a punch.
+  claim every track in @tracks.tracks {
+    if track.source == :live and (not track.is_armed or track.hold == :playback) {
+      track.open_take is not none and transport.is_punched_in()
+    }
+  }
 
   // **Takes.** The samples go to the end of a take of this pass, and a new pass has new takes.
   claim @pass_count == old @pass_count + if transport.motion is :starting_pass { 1 } else { 0 }

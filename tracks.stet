@@ -18,7 +18,7 @@ pub data Track {
 }
 
 // Returns the track in the terms of the rules.
-pub spec fn Track.lane(self) -> Lane { Lane { is_armed: @is_armed, source: @source } }
+pub spec fn Track.lane(self) -> Lane { Lane { is_armed: @is_armed, hold: @hold, source: @source } }
 
 fn Track.should_capture(self, transport: Transport) -> Bool {
   @is_armed and transport.is_in_lead_or_punch()
@@ -118,12 +118,13 @@ pub spec fn is_told(
 pub fn Tracks.new(count: u16) -> Tracks { Tracks { tracks: List.filled(count, Track {}) } }
 
 // Returns whether each track with an open take is armed, and is live just if its latest sample was
-// in the punch.
+// in the punch or it's held live.
 pub spec fn Tracks.are_heard_rightly(self) -> Bool {
   every each in @takes {
     track = @tracks[each.track]
     if each.is_open {
-      track.is_armed and (track.source == :live) == recording(each).ends_in_punch()
+      track.is_armed
+        and (track.source == :live) == (recording(each).ends_in_punch() or track.hold == :live)
     }
   }
 }
@@ -305,6 +306,7 @@ pub fn Tracks.open_takes(
   claim every index, was in old @tracks {
     now = @tracks[index]
     now.is_armed == was.is_armed
+      and now.hold == was.hold
       and now.source == was.source
       and if was.open_take is none and was.should_capture(transport) {
         now.open_take is not none

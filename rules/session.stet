@@ -6,7 +6,7 @@ import /instructions { Action, Instruction, Source, Take }
 import ./song { Song }
 
 // A track. Its `source` is that of the sample before.
-pub spec data Lane { is_armed: Bool, source: Source }
+pub spec data Lane { is_armed: Bool, hold: Source?, source: Source }
 
 // A take. Its id is its index.
 pub spec data Recording {
@@ -80,7 +80,7 @@ pub spec fn Session.new(track_count: u16) -> Session {
     handles: Handles { lead: 0, tail: 0 },
   }
 
-  idle = Lane { is_armed: false, source: :playback }
+  idle = Lane { is_armed: false, hold: none, source: :playback }
   lanes = range_list(0, track_count).map(_ => idle)
   Session { song, lanes, takes: [], pass_count: 0, was_playing: false }
 }
@@ -90,15 +90,23 @@ pub spec fn Session.given(self, request: Request) -> Session {
   lanes = match request {
     :arm(track) | :disarm(track) if 0 <= track < @lanes.size =>
       @lanes.with_item_at(track, Lane { ..@lanes[track], is_armed: request is :arm(_) })
+    :hold_live(track) if 0 <= track < @lanes.size =>
+      @lanes.with_item_at(track, Lane { ..@lanes[track], hold: :live })
+    :hold_playback(track) if 0 <= track < @lanes.size =>
+      @lanes.with_item_at(track, Lane { ..@lanes[track], hold: :playback })
+    :clear_hold(track) if 0 <= track < @lanes.size =>
+      @lanes.with_item_at(track, Lane { ..@lanes[track], hold: none })
     else => @lanes
   }
 
   Session { ..self, song: @song.given(request), lanes }
 }
 
-// **Monitoring.** Returns the track with what's heard on the song's sample.
+// **Monitoring.** Returns the track with what's heard on the song's sample. A hold takes the place
+// of the song's choice, other than in the punch.
 pub spec fn Lane.during(self, song: Song) -> Lane {
-  is_live = @is_armed and (song.is_in_punch() or not song.is_playing())
+  is_chosen_live = @hold == :live or (@hold is none and not song.is_playing())
+  is_live = @is_armed and (song.is_in_punch() or is_chosen_live)
   Lane { ..self, source: if is_live { :live } else { :playback } }
 }
 
