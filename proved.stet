@@ -6,6 +6,9 @@ import ./proofs/cuts { instructions_split, sessions_split }
 import ./proofs/endings { only_tails_go_on, record_stays_off, tail_is_within }
 import ./proofs/growth { passes_are_spaced, takes_grow_with_time }
 import ./proofs/handles { differ_only_in_handles, have_same_punches, punches_stay_the_same }
+import ./proofs/holds {
+  differ_only_in_hold, only_the_hold_differs, sample_ignores_the_hold, without_holds,
+}
 import ./punch { Controller }
 import ./transport { Transport }
 
@@ -116,6 +119,56 @@ pub fn handles_never_change_the_punch(
   proof_only(
     have_same_punches(one.session(), other.session()) and every each: Instruction {
       each.action is :capture(_) | :close_take(_)
+        or one.instructions().has(each) == other.instructions().has(each)
+    }
+  )
+}
+
+// **A hold changes nothing else.** Give two controllers the same block, but leave one track's holds
+// out of the second's. They go on having the same song and the same takes, and give the same
+// instructions other than that track's `monitor`. Two new controllers don't differ, so that goes
+// for whole sessions, and a track at a time for all the holds.
+pub fn a_hold_changes_nothing_else(
+  one_start: Controller,
+  other_start: Controller,
+  block_size: u32,
+  events: [Event],
+  track: Int,
+) -> ProofOnly<Bool> fails BadEvent {
+  proved require differ_only_in_hold(one_start.session(), other_start.session(), track)
+
+  claim if succeeds { result }
+
+  other_events = without_holds(events, track)
+  var one = copy one_start, other = copy other_start
+  one.process(block_size, events)
+  other.process(block_size, other_events)
+  prove every offset in 0..=Int(block_size) {
+    differ_only_in_hold(
+      one_start.session().at(events, offset),
+      other_start.session().at(other_events, offset),
+      track,
+    )
+  } by {
+    only_the_hold_differs(one_start.session(), other_start.session(), events, track, offset)
+  }
+
+  prove every each: Instruction {
+    (each.action is :monitor(monitor) and monitor.track == track)
+      or one.instructions().has(each) == other.instructions().has(each)
+  } by {
+    if each.offset < block_size {
+      sample_ignores_the_hold(
+        one_start.session().at(events, each.offset),
+        other_start.session().at(other_events, each.offset),
+        track,
+      )
+    }
+  }
+
+  proof_only(
+    differ_only_in_hold(one.session(), other.session(), track) and every each: Instruction {
+      (each.action is :monitor(monitor) and monitor.track == track)
         or one.instructions().has(each) == other.instructions().has(each)
     }
   )

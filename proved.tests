@@ -29,3 +29,19 @@ test "the laws apply to a punch with handles" {
   without_handles[1] = event_at(0, :set_handles(Handles { lead: 0, tail: 0 }))
   expect handles_never_change_the_punch(start, start, 16, presses, without_handles) succeeds
 }
+
+test "the laws apply to a punch with holds" {
+  start = Controller.new(2, 16, 4)
+  presses = [
+    event_at(0, :arm(0)),
+    event_at(0, :arm(1)),
+    event_at(0, :hold_live(0)),
+    event_at(0, :hold_playback(1)),
+    event_at(0, :set_punch(Span { start: 4, end: 12 })),
+    event_at(1, :record),
+  ]
+
+  cleared = [event_at(6, :clear_hold(0))]
+  expect cutting_a_block_changes_nothing(start, 8, presses, 8, cleared) succeeds
+  expect a_hold_changes_nothing_else(start, start, 16, presses[..] + cleared, each(0, 1)) succeeds
+}
