@@ -207,6 +207,56 @@ static void test_the_longest_handles_on_the_most_tracks_stay_within_the_reserve(
   punch_drop_Controller(&controller);
 }
 
+// Gives the commands in one block, and expects each track to be switched to that source and nothing else.
+static void expect_all_switched(punch_Controller *controller, const punch_Event *events, size_t track_count,
+                                punch_Source source) {
+  punch_InstructionSlice instructions = process(controller, 480, events, track_count);
+  EXPECT(instructions.size == track_count);
+  for (size_t track = 0; track < track_count; track++) {
+    const punch_Action *action = &instructions.data[track].action;
+    EXPECT(action->kind == punch_Action_monitor);
+    EXPECT(action->monitor.track == (int64_t)track && action->monitor.source == source);
+  }
+}
+
+static void test_holds_on_the_most_tracks_stay_within_the_reserve(void) {
+  enum { TRACKS = UINT16_MAX };
+  punch_Controller controller;
+  punch_Controller_new(TRACKS, 480, 24000, &controller);
+  punch_Controller_reserve(&controller, 0, TRACKS);
+
+  punch_Event *events = calloc(TRACKS, sizeof *events);
+  EXPECT(events);
+  long before = heap_calls;
+
+  for (int track = 0; track < TRACKS; track++) {
+    events[track].command = (punch_Command){.kind = punch_command_arm, .arm = track};
+  }
+  expect_all_switched(&controller, events, TRACKS, punch_Source_live);
+
+  for (int track = 0; track < TRACKS; track++) {
+    events[track].command = (punch_Command){.kind = punch_command_hold_playback, .hold_playback = track};
+  }
+  expect_all_switched(&controller, events, TRACKS, punch_Source_playback);
+
+  punch_Event play = {0, {.kind = punch_command_play}};
+  EXPECT(process(&controller, 480, &play, 1).size == 1);
+
+  for (int track = 0; track < TRACKS; track++) {
+    events[track].command = (punch_Command){.kind = punch_command_hold_live, .hold_live = track};
+  }
+  expect_all_switched(&controller, events, TRACKS, punch_Source_live);
+
+  for (int track = 0; track < TRACKS; track++) {
+    events[track].command = (punch_Command){.kind = punch_command_clear_hold, .clear_hold = track};
+  }
+  expect_all_switched(&controller, events, TRACKS, punch_Source_playback);
+
+  EXPECT(heap_calls == before);
+  free(events);
+  punch_drop_Controller(&controller);
+}
+
 static void test_a_reserve_in_the_middle_of_a_take_is_enough_even_after_a_refusal(void) {
   punch_Controller controller;
   punch_Controller_new(1, UINT32_MAX, 0, &controller);
@@ -258,6 +308,7 @@ int main(void) {
   test_a_loop_of_one_sample_is_refused_and_the_take_goes_on();
   test_an_hour_within_the_reserve_never_touches_the_heap();
   test_the_longest_handles_on_the_most_tracks_stay_within_the_reserve();
+  test_holds_on_the_most_tracks_stay_within_the_reserve();
   test_a_reserve_in_the_middle_of_a_take_is_enough_even_after_a_refusal();
   test_the_most_tracks_lose_nothing_past_the_reserve();
   test_the_largest_block_holds_a_million_passes();
