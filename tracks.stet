@@ -42,13 +42,16 @@ fn tail_left(open: Take, transport: Transport) -> Int {
   transport.handles.tail - (open.end - open.punch_end)
 }
 
-// No hold can keep the microphone from the musician in the punch. Outside it, and with no hold,
-// they need to hear the lead-in while the song rolls, and the microphone while it doesn't.
-fn Track.wanted_source(self, transport: Transport) -> Source {
-  if not @is_armed { return :playback }
-  if transport.is_punched_in() { return :live }
-  if @hold is some(held) { return held }
+// Outside the punch, the musician needs to hear the lead-in while the song rolls, and the
+// microphone while it doesn't.
+fn song_source(transport: Transport) -> Source {
   if transport.is_rolling() { :playback } else { :live }
+}
+
+// No hold can keep the microphone from the musician in the punch.
+fn Track.wanted_source(self, is_punch: Bool, unheld: Source) -> Source {
+  if not @is_armed { return :playback }
+  if is_punch { :live } else { @hold else unheld }
 }
 
 pub type Tracks {
@@ -252,7 +255,10 @@ pub fn Tracks.switch_monitors(
   claim are_in_order(out, (offset, 4, 0))
   claim is_told(old @tracks, @tracks, old out, out)
   claim every index, was in old @tracks {
-    @tracks[index] == Track { ..was, source: was.wanted_source(transport) }
+    @tracks[index] == Track {
+      ..was,
+      source: was.wanted_source(transport.is_punched_in(), song_source(transport)),
+    }
   }
 
   claim every each: Instruction {
@@ -261,10 +267,12 @@ pub fn Tracks.switch_monitors(
         or (each.offset == offset and switches(old @tracks, @tracks, each.action)))
   }
 
+  is_punch = transport.is_punched_in()
+  unheld = song_source(transport)
   for index, edit track in @tracks {
     invariant are_in_order(out, (offset, 3, index))
 
-    source = track.wanted_source(transport)
+    source = track.wanted_source(is_punch, unheld)
     if source == track.source { continue }
 
     track.source = source
@@ -334,6 +342,8 @@ pub fn Tracks.open_takes(
   // The new takes are in order of track.
   claim @takes[old @takes.size..].map(each => each.track)
     == waiting_tracks(old @tracks, transport, @tracks.size)
+
+  if not transport.is_in_lead_or_punch() { return }
 
   for index, edit track in @tracks {
     if track.open_take is not none or not track.should_capture(transport) { continue }
