@@ -52,6 +52,7 @@ Positions count samples from the start of the song, and a span includes its star
 | `set_loop`, `clear_loop` | Repeat a span |
 | `set_count_in`, `clear_count_in` | Give the count-in's beats, and its whole length in samples |
 | `set_handles` | Gives the `lead` and the `tail` to capture on each side of the punch |
+| `hold_live`, `hold_playback`, `clear_hold` | Choose what one track hears outside the punch, or give that choice back to the song |
 
 | Instruction, in the order that they come on one sample | What the workstation does |
 |-|-|
@@ -64,7 +65,7 @@ Positions count samples from the start of the song, and a span includes its star
 `punch_Controller_takes_of_pass` lists one pass's takes, and `punch_Controller_takes` lists them all. out/punch.h documents every function and type.
 
 ### Handles
-The **punch** is where the song rolls, record is on, and the position is inside any punch points. **Handles** are audio that's captured on each side of it, for crossfades and for an early breath or a held note. The singer hears playback during both, and the live microphone throughout the punch.
+The **punch** is where the song rolls, record is on, and the position is inside any punch points. **Handles** are audio that's captured on each side of it, for crossfades and for an early breath or a held note. The singer hears playback during both unless her track is [held live](#holds), and the live microphone throughout the punch.
 
 `set_handles` gives a `lead` and a `tail` for all tracks. Each is in samples, from 0 to 4,294,967,295, and begins at 0. It applies from its own sample, to open takes too. With a lead of 20, a tail of 30 and the punch points 100 to 200:
 
@@ -82,6 +83,24 @@ The **punch** is where the song rolls, record is on, and the position is inside 
 - **A take has at most one punch.** Another punch cuts a tail short, and begins a new take on the same sample. A lead waits for the tail to end.
 - **A stop, a disarm or a new pass closes a take at once.** So leave room for the handles inside a loop.
 
+### Holds
+A **hold** keeps an armed track on one source in place of the song's choice. Hold it live so that a singer can hear herself before the punch and in the tail, or on playback so that a stop doesn't open her microphone over the speakers. Each of the three events gives its track in the field of the same name, and is refused as `unknown_track` just as `arm` is:
+```c
+punch_Event hold = {0, {.kind = punch_command_hold_live, .hold_live = 3}};
+```
+
+| The track is | Stopped or counting in | Rolling outside the punch, handles included | In the punch |
+|-|-|-|-|
+| Armed, with no hold | `live` | `playback` | `live` |
+| Armed, and held live | `live` | `live` | `live` |
+| Armed, and held on playback | `playback` | `playback` | `live` |
+| Unarmed, with any hold or none | `playback` | `playback` | `playback` |
+
+- **A track that's held on playback is still live in the punch,** since the singer always hears her microphone there. So turn the speakers down before you record.
+- **Every track begins with no hold.** A new hold replaces the old one, and `clear_hold` removes it. Each applies from its own sample.
+- **A hold lasts through stops, locates, loops and disarming.** An unarmed track can be given one, which applies whenever it's armed.
+- **`monitor` comes only when a track's source changes,** and events on one sample have only their combined effect. So a hold may give no instruction, and `monitor` needn't mark where a punch begins or ends. Read that from the take.
+
 ### Limits, refusals and memory
 - **The limits are fixed for the controller's life.** `new` takes the largest block and the shortest loop after the track count. Both are in samples, from 0 to 4,294,967,295. Give the largest block that your device can deliver. **Half a second is a good shortest loop,** which is 24,000 at 48 kHz. It limits only what `set_loop` accepts, so a punch, a take or a pass may still be one sample long.
 - **A block above the largest is refused** with `block_too_large`, before its events are looked at. The index is -1, so look up no event by it. Nothing has changed, so **keep the presses,** and give them again with a true size. If there really are that many samples, give them in smaller blocks, with each offset counted from its own block's start.
@@ -92,16 +111,17 @@ The **punch** is where the song rolls, record is on, and the position is inside 
 - **The library can't check a pointer, a slice's size, or a wrong block size that's within the largest,** and running out of memory aborts the process.
 - **Takes are never freed** until the controller is dropped. Each costs 64 bytes, and a loop adds one for each armed track on each pass, even if it only reaches the lead. So recording a half-second loop on 128 tracks takes about 59 MB an hour. A list that outgrows its reserve may set aside as much again.
 - **Use a controller on one thread at a time.** The slices that it returns last until the next `process` or `reserve`.
-- **`process` doesn't allocate within what was reserved.** Past that it allocates, and loses nothing. One sample gives at most 3 instructions for each track, and 2 more, so allow that for each sample of a block on which something changes. Its time grows with the number of tracks. For 128, it was measured at about 0.5 microseconds a block, and 1.2 during a handle.
+- **`process` doesn't allocate within what was reserved.** Past that it allocates, and loses nothing. One sample gives at most 3 instructions for each track, and 2 more, so allow that for each sample of a block on which something changes. Its time grows with the number of tracks. For 128, it was measured at about 0.55 microseconds a block in the punch, and 1.1 during a handle.
 - **If the audio device dies,** process a block of one sample with a `stop` in it to close the open takes. A take's `end` counts every block that was processed, even one whose audio never came, so trim the take and its punch to what you wrote.
 
 ## What's proved
-[rules/](rules) says what a session has to do, one sample at a time: what each button does, when the count-in clicks, when the loop jumps, who captures, where the handles fall, what's heard, and which instructions are due. For any events, any block sizes and anywhere in the song:
+[rules/](rules) says what a session has to do, one sample at a time: what each button does, when the count-in clicks, when the loop jumps, who captures, where the handles fall, what's heard with each hold or none, and which instructions are due. For any events, any block sizes and anywhere in the song:
 - **`process` follows those rules.** It runs each sample of a block exactly once, and each event takes effect on its own sample. The position, the pass count and the takes are the ones that the rules give.
 - **The instructions are exactly those that are due,** each once and at its own sample's offset, inside the block. They come by offset, then in the order of the table above, and then by track.
 - **The block size doesn't matter.** Two blocks give the same instructions on the same samples as one that covers both and isn't too large, and leave the same session.
 - **Handles never change the punch.** With any handles, the song, the clicks, what's heard, and the tracks, passes and spans that are punched are just as with none. Takes may get other ids, since a lead can change the order in which they begin.
-- On each sample, a track captures exactly when it's armed, and the sample is in the lead, the punch or the tail of its open take. A track that's capturing is live in the punch, and on playback in a handle.
+- **A hold changes nothing but what its own track hears.** With a track's holds left out, the song, the takes and every instruction other than that track's `monitor` are the same.
+- On each sample, a track captures exactly when it's armed, and the sample is in the lead, the punch or the tail of its open take. A track that's capturing is live in the punch, whatever its hold. In a handle it's on playback, unless it's held live.
 - Rolling to the loop's end starts a new pass at its start. A take grows only in its own pass, and a pass's list has all its takes and no others.
 - A block is refused exactly when it's above the largest or has a bad event. The failure gives `block_too_large` and -1, or else the first bad event's index, and changes nothing but to empty the instructions.
 - The limits never change. No block above the largest is run, and the song never has a loop below the shortest. A `set_loop` with a good span is bad only if it's below the shortest.
@@ -109,6 +129,7 @@ The **punch** is where the song rolls, record is on, and the position is inside 
 
 The rules could be wrong themselves, so these are claimed beside them:
 - No take begins unless its track was armed and record was pressed.
+- A track that's unarmed or held on playback is never live, unless it's capturing a punch.
 - After a `stop`, nothing is captured until record is pressed again. After a `punch_out`, no take begins until then, and an open one gains only a tail, no longer than the longest that's set.
 - Whatever size is reported, no take gains more than the largest block in one call.
 - A song that's left to run, with no events, begins at most one pass for each shortest loop of time, and two more.
@@ -119,8 +140,8 @@ The rules could be wrong themselves, so these are claimed beside them:
 The proofs are about the Stet source, and stop at the generated C. The header from `stet release` lists their claims as proved. One from `stet build` lists the same claims as not proved, since that command doesn't prove them.
 
 ## What's only tested
-- That a workstation which does just what it's told plays, hears and writes the right thing on every sample, and is never given an empty take. [tests/](tests) runs one against a separate model, at the song's start, at its end and in between, with and without handles, and with blocks and loops refused along the way.
+- That a workstation which does just what it's told plays, hears and writes the right thing on every sample, and is never given an empty take. [tests/](tests) runs one against a separate model, at the song's start, at its end and in between, with and without handles and holds, and with blocks and loops refused along the way.
 - Which command an event's `kind` and fields stand for, that an unknown `kind` counts as bad, and which `flaw` a bad event gives. The proofs take that reading of an event as given.
 - That one sample gives at most 3 instructions for each track, and 2 more. If handles are never set, it's 2 for each track.
 - That if handles are never set, `punch_start` and `punch_end` equal `start` and `end`.
-- The C interface, and that `process` doesn't allocate within the reserve. [hosts/c/tests.c](hosts/c/tests.c) records an hour on 128 tracks, 65,535 tracks at once with and without handles, and a million passes in one block, and reports every unknown `kind` in the middle of a take.
+- The C interface, and that `process` doesn't allocate within the reserve. [hosts/c/tests.c](hosts/c/tests.c) records an hour on 128 tracks, 65,535 tracks at once with and without handles, and a million passes in one block. It also gives each hold to 65,535 tracks, and reports every unknown `kind` in the middle of a take.
