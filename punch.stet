@@ -152,6 +152,7 @@ export fn Controller.process(edit self, block_size: u32, events: [Event]) fails 
       @instructions.has(each) == start.is_due_in(events[..done], offset, each)
     }
 
+    // The block has been run up to the latest event.
     invariant offset == if done == 0 { 0 } else { events[done - 1].offset }
     invariant not @transport.is_record_on or was_record_pressed(old @transport, events)
     invariant @tracks.tracks.size == old @tracks.tracks.size
