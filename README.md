@@ -118,30 +118,32 @@ punch_Event hold = {0, {.kind = punch_command_hold_live, .hold_live = 3}};
 [rules/](rules) says what a session has to do, one sample at a time: what each button does, when the count-in clicks, when the loop jumps, who captures, where the handles fall, what's heard with each hold or none, and which instructions are due. For any events, any block sizes and anywhere in the song:
 - **`process` follows those rules.** It runs each sample of a block exactly once, and each event takes effect on its own sample. The position, the pass count and the takes are the ones that the rules give.
 - **The instructions are exactly those that are due,** each once and at its own sample's offset, inside the block. They come by offset, then in the order of the table above, and then by track.
-- **The block size doesn't matter.** Two blocks give the same instructions on the same samples as one that covers both and isn't too large, and leave the same session.
+- **The block size doesn't matter,** up to the largest. Joining two blocks into one gives the same instructions on the same samples, and leaves the same session.
 - **Handles never change the punch.** With any handles, the song, the clicks, what's heard, and the tracks, passes and spans that are punched are just as with none. Takes may get other ids, since a lead can change the order in which they begin.
 - **A hold changes nothing but what its own track hears.** With a track's holds left out, the song, the takes and every instruction other than that track's `monitor` are the same.
 - On each sample, a track captures exactly when it's armed, and the sample is in the lead, the punch or the tail of its open take. A track that's capturing is live in the punch, whatever its hold. In a handle it's on playback, unless it's held live.
 - Rolling to the loop's end starts a new pass at its start. A take grows only in its own pass, and a pass's list has all its takes and no others.
-- A block is refused exactly when it's above the largest or has a bad event. The failure gives `block_too_large` and -1, or else the first bad event's index, and changes nothing but to empty the instructions.
-- The limits never change. No block above the largest is run, and the song never has a loop below the shortest. A `set_loop` with a good span is bad only if it's below the shortest.
+- A block is refused exactly when it's above the largest or has a bad event. One that's too large gives `block_too_large` and the index -1, and any other gives its first bad event's index. A refusal empties the instructions, and changes nothing else.
+- The limits never change. No block above the largest is run, and the song never has a loop below the shortest. A loop of exactly the shortest is accepted.
 - `process` always returns and never crashes, unless memory runs out or there have been 2^63 - 1 passes.
 
-The rules could be wrong themselves, so these are claimed beside them:
+The rules could be wrong themselves, so these are proved as well:
 - No take begins unless its track was armed and record was pressed.
-- A track that's unarmed or held on playback is never live, unless it's capturing a punch.
-- After a `stop`, nothing is captured until record is pressed again. After a `punch_out`, no take begins until then, and an open one gains only a tail, no longer than the longest that's set.
+- An unarmed track is never live. One that's held on playback is live only while it captures a punch.
+- After a `stop`, nothing is captured until record is pressed again. After a `punch_out`, no take begins until then, and an open one gains only its tail. If the tail's setting changes meanwhile, the longest setting is the limit.
 - Whatever size is reported, no take gains more than the largest block in one call.
-- A song that's left to run, with no events, begins at most one pass for each shortest loop of time, and two more.
+- With no events, the song can't flood the list with passes. In the time that N of the shortest loops would take, it begins at most N + 2.
 - No take is ever dropped or shortened, nor is its punch, and a closed one never changes. A take's punch lies within it.
 - A `close_take` has the very take that the list of takes has. A `capture` has that take's id, track, pass and start.
 - When a block changes a track's source or its open take, the last instruction about that says what it now is.
 
-The proofs are about the Stet source, and stop at the generated C. The header from `stet release` lists their claims as proved. One from `stet build` lists the same claims as not proved, since that command doesn't prove them.
+**The proofs cover the Stet source, from a command to its instructions and takes.** They don't cover the compiler or the C interface. They also take as given which command an event's `kind` and fields stand for, so only a test would notice if two commands were swapped.
+
+The header from `stet release` lists the claims on each function as proved. One from `stet build` lists them as not proved, since that command doesn't prove them. Those that compare calls, such as the one on block sizes, are in [proved.stet](proved.stet) and not in the header.
 
 ## What's only tested
 - That a workstation which does just what it's told plays, hears and writes the right thing on every sample, and is never given an empty take. [tests/](tests) runs one against a separate model, at the song's start, at its end and in between, with and without handles and holds, and with blocks and loops refused along the way.
-- Which command an event's `kind` and fields stand for, that an unknown `kind` counts as bad, and which `flaw` a bad event gives. The proofs take that reading of an event as given.
+- Which command an event's `kind` and fields stand for, that an unknown `kind` counts as bad, and which `flaw` a bad event gives.
 - That one sample gives at most 3 instructions for each track, and 2 more. If handles are never set, it's 2 for each track.
 - That if handles are never set, `punch_start` and `punch_end` equal `start` and `end`.
 - The C interface, and that `process` doesn't allocate within the reserve. [hosts/c/tests.c](hosts/c/tests.c) records an hour on 128 tracks, 65,535 tracks at once with and without handles, and a million passes in one block. It also gives each hold to 65,535 tracks, and reports every unknown `kind` in the middle of a take.
