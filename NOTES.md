@@ -1,7 +1,7 @@
 # Notes
 
-## Open question
-**Should a hold on playback silence the singer in the punch too?** The ticket for holds puts a held track on its source whenever the song rolls, but rule 6 and SPEC.md say that she hears the live microphone throughout the punch. The ticket doesn't name that rule, and none of its cases has a punch on a track that's held on playback. So the rule is kept: that track is live for just the punch, and on playback the rest of the time. On speakers it can still howl during the punch. To let the hold win there, the owner has to change rule 6 and SPEC.md.
+## Open questions
+None.
 
 ## Rules that must always hold
 1. Only armed tracks ever capture.
@@ -25,10 +25,10 @@
 - The tail runs on from a take's punch, even after `punch_out`. No new take begins until record is pressed again.
 - A take has at most one punch. Another punch cuts its tail short and begins a new take, but a lead waits for the tail to end.
 - Punch points that are moved with no sample left outside them make one punch, and so one take.
-- A stop, a disarm or a new pass closes a take at once, so handles never cross a jump.
+- A stop, a disarm or a new pass closes a take at once, so handles never cross a jump. A loop that equals the punch leaves no room for them.
 - `set_handles` applies from its own sample, to open takes too, and never reopens a closed one.
 - An armed track with no hold plays back while the song rolls outside the punch, even as it captures a handle, and is live while stopped or counting in.
-- Outside the punch, an armed track that's held is on that source, whether the song is stopped, counting in or rolling, and in its handles too.
+- Outside the punch, an armed track that's held is on that source, whether the song is stopped, counting in or rolling, and in its handles too. So one that's held on playback is live for just the punch.
 - Every track begins with no hold. A new hold replaces the old one, and `clear_hold` gives the choice back to the song. Each applies from its own sample.
 - A hold lasts through stops, locates, loops, punches and disarming.
 - Record stays on after the punch's end, with or without a loop. So the next pass captures too, and clearing the punch points punches in at once. Play doesn't turn it off.

@@ -81,7 +81,7 @@ The **punch** is where the song rolls, record is on, and the position is inside 
 - **A lead may come to nothing,** as after an early `punch_out`. Its take is kept, has no tail and replaces nothing.
 - **The tail** follows a punch that ends at the punch points or by `punch_out`. Record needn't be on.
 - **A take has at most one punch.** Another punch cuts a tail short, and begins a new take on the same sample. A lead waits for the tail to end.
-- **A stop, a disarm or a new pass closes a take at once.** So leave room for the handles inside a loop.
+- **A stop, a disarm or a new pass closes a take at once.** So leave room for the handles inside a loop. One that equals the punch has none.
 
 ### Holds
 A **hold** keeps an armed track on one source in place of the song's choice. Hold it live so that a singer can hear herself before the punch and in the tail, or on playback so that a stop doesn't open her microphone over the speakers. Each of the three events gives its track in the field of the same name, and is refused as `unknown_track` just as `arm` is:
