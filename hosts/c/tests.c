@@ -34,6 +34,10 @@ static punch_InstructionSlice process(punch_Controller *controller, uint32_t blo
   return punch_Controller_instructions(controller);
 }
 
+static bool has_spans(const punch_Take *take, int64_t start, int64_t punch_start, int64_t punch_end, int64_t end) {
+  return take->start == start && take->punch_start == punch_start && take->punch_end == punch_end && take->end == end;
+}
+
 static void test_a_bad_event_is_refused_and_the_song_goes_on(void) {
   punch_Controller controller;
   punch_Controller_new(2, UINT32_MAX, 0, &controller);
@@ -285,6 +289,33 @@ static void test_a_reserve_in_the_middle_of_a_take_is_enough_even_after_a_refusa
   punch_drop_Controller(&controller);
 }
 
+static void test_a_wrong_reservation_is_refused_and_the_take_goes_on(void) {
+  punch_Controller controller;
+  punch_Controller_new(2, 4096, 100, &controller);
+
+  punch_Event record[] = {{0, {.kind = punch_command_arm, .arm = 0}}, {0, {.kind = punch_command_record}}};
+  process(&controller, 512, record, COUNT(record));
+
+  const struct { uint32_t takes, instructions; } slips[] = {{-1, 256}, {256, -1}, {16777217, 0}, {0, 16777217}};
+  for (size_t i = 0; i < COUNT(slips); i++) {
+    long before = heap_calls;
+    punch_Controller_reserve(&controller, slips[i].takes, slips[i].instructions);
+    EXPECT(heap_calls == before);
+
+    punch_InstructionSlice instructions = punch_Controller_instructions(&controller);
+    EXPECT(instructions.size == 3 && instructions.data[0].action.kind == punch_Action_play);
+    EXPECT(instructions.data[1].action.kind == punch_Action_monitor);
+    EXPECT(instructions.data[1].action.monitor.source == punch_Source_live);
+    EXPECT(instructions.data[2].action.kind == punch_Action_capture);
+  }
+
+  punch_Event stop = {100, {.kind = punch_command_stop}};
+  process(&controller, 512, &stop, 1);
+  punch_TakeSlice takes = punch_Controller_takes(&controller);
+  EXPECT(takes.size == 1 && !takes.data[0].is_open && has_spans(&takes.data[0], 0, 0, 612, 612));
+  punch_drop_Controller(&controller);
+}
+
 static void test_the_most_tracks_lose_nothing_past_the_reserve(void) {
   punch_Controller controller;
   punch_Controller_new(UINT16_MAX, UINT32_MAX, 0, &controller);
@@ -310,6 +341,7 @@ int main(void) {
   test_the_longest_handles_on_the_most_tracks_stay_within_the_reserve();
   test_holds_on_the_most_tracks_stay_within_the_reserve();
   test_a_reserve_in_the_middle_of_a_take_is_enough_even_after_a_refusal();
+  test_a_wrong_reservation_is_refused_and_the_take_goes_on();
   test_the_most_tracks_lose_nothing_past_the_reserve();
   test_the_largest_block_holds_a_million_passes();
 }
