@@ -5,6 +5,7 @@ part proofs/punch
 // A panic would abort the workstation in the middle of a take.
 must only panic explicitly
 
+import cost
 import ./events {
   BadEvent, Event, Request, are_valid, check_events, is_first_bad, is_valid_request,
 }
@@ -68,6 +69,12 @@ export fn Controller.new(track_count: u16, largest_block: u32, shortest_loop: u3
 // One sample gives at most 3 instructions for each track, and 2 more.
 export fn Controller.reserve(edit self, takes: u32, instructions: u32) {
   claim self == old self
+  claim never panics
+
+  // **Harm.** Running out of memory would abort the workstation in the middle of a take, so no
+  // count can ask for more than this. A take is 64 bytes and an instruction 80, and a list that
+  // grows may set aside as much again.
+  claim cost.memory() <= 2 * (64 * (old @tracks.takes.size + 16_777_216) + 80 * 16_777_216)
 
   @tracks.reserve_takes(takes)
   if instructions > @instructions.size { @instructions.reserve(instructions - @instructions.size) }
