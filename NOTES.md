@@ -15,6 +15,7 @@ None.
 9. A refusal loses nothing: open takes go on unbroken in the next good block.
 10. Handles never change the punch. With any handles, the song, the clicks, what's heard, and the tracks, passes and spans that are punched are just as with none.
 11. A hold never changes the song, the clicks, the takes, or what any other track hears.
+12. A refused reservation neither crashes the workstation nor changes the recording.
 
 ## Other rules that a user would notice
 - Events on one sample apply in order, and only their combined effect is carried out. So no take or pass is empty, and a punch out and in on one sample doesn't break a take.

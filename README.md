@@ -112,6 +112,7 @@ punch_Event hold = {0, {.kind = punch_command_hold_live, .hold_live = 3}};
 - **Takes are never freed** until the controller is dropped. Each costs 64 bytes, and a loop adds one for each armed track on each pass, even if it only reaches the lead. So recording a half-second loop on 128 tracks takes about 59 MB an hour. A list that outgrows its reserve may set aside as much again.
 - **Use a controller on one thread at a time.** The slices that it returns last until the next `process` or `reserve`.
 - **`process` doesn't allocate within what was reserved.** Past that it allocates, and loses nothing. One sample gives at most 3 instructions for each track, and 2 more, so allow that for each sample of a block on which something changes. Its time grows with the number of tracks. For 128, it was measured at about 0.55 microseconds a block in the punch, and 1.1 during a handle.
+- **A reservation is refused if either count is above 16,777,216,** which is `punch_largest_reservation`. So a count of -1 is refused. The failure is `too_many_takes` or `too_many_instructions`, and nothing is allocated or changed. The lists may still grow past that size. **Memory can still run out below it,** which aborts the process: that many takes need 1 GiB, and that many instructions 1.25 GiB.
 - **If the audio device dies,** process a block of one sample with a `stop` in it to close the open takes. A take's `end` counts every block that was processed, even one whose audio never came, so trim the take and its punch to what you wrote.
 
 ## What's proved
@@ -125,6 +126,7 @@ punch_Event hold = {0, {.kind = punch_command_hold_live, .hold_live = 3}};
 - Rolling to the loop's end starts a new pass at its start. A take grows only in its own pass, and a pass's list has all its takes and no others.
 - A block is refused exactly when it's above the largest or has a bad event. One that's too large gives `block_too_large` and the index -1, and any other gives its first bad event's index. A refusal empties the instructions, and changes nothing else.
 - The limits never change. No block above the largest is run, and the song never has a loop below the shortest. A loop of exactly the shortest is accepted.
+- A reservation is refused exactly when a count is above 16,777,216, and then takes no memory. Refused or not, it changes nothing in the session, its takes or its instructions, and never crashes unless memory runs out.
 - `process` always returns and never crashes, unless memory runs out or there have been 2^63 - 1 passes.
 
 The rules could be wrong themselves, so these are proved as well:

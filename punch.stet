@@ -64,17 +64,31 @@ export fn Controller.new(track_count: u16, largest_block: u32, shortest_loop: u3
   Controller { largest_block, shortest_loop, tracks: Tracks.new(track_count) }
 }
 
+// The most that either of `reserve`'s counts can be. The lists may still grow past it.
+export const largest_reservation: u32 = 16_777_216
+
+// Says which count was above `largest_reservation`. If both were, it's the takes.
+pub type BadReservation = too_many_takes | too_many_instructions
+
 // Sets memory aside for that many more takes, and for that many instructions in a block, so that
 // `process` needn't allocate on the audio thread. These aren't limits: past them, it allocates.
 // One sample gives at most 3 instructions for each track, and 2 more.
-export fn Controller.reserve(edit self, takes: u32, instructions: u32) {
+//
+// If either count is above `largest_reservation`, the call fails, and allocates and changes
+// nothing. Memory can still run out below that, which aborts the process.
+export fn Controller.reserve(edit self, takes: u32, instructions: u32) fails BadReservation {
   claim self == old self
   claim never panics
+  claim fails == (takes > 16_777_216 or instructions > 16_777_216)
+  claim if fails { cost.memory() == 0 }
 
   // **Harm.** Running out of memory would abort the workstation in the middle of a take, so no
   // count can ask for more than this. A take is 64 bytes and an instruction 80, and a list that
   // grows may set aside as much again.
   claim cost.memory() <= 2 * (64 * (old @tracks.takes.size + 16_777_216) + 80 * 16_777_216)
+
+  if takes > largest_reservation { fail :too_many_takes }
+  if instructions > largest_reservation { fail :too_many_instructions }
 
   @tracks.reserve_takes(takes)
   if instructions > @instructions.size { @instructions.reserve(instructions - @instructions.size) }

@@ -379,6 +379,20 @@ test "a largest block of 0 allows only empty blocks" {
   expect controller.block(1) fails too_large
 }
 
+test "a reservation above the limit is refused, and the take goes on" {
+  count = u32(each(16_777_217, 4_294_967_295))
+  var controller = studio(2)
+  _ = controller.block(512, [(0, :arm(0)), (0, :record)])
+
+  before = copy controller
+  expect controller.reserve(count, 256) fails :too_many_takes
+  expect controller.reserve(256, count) fails :too_many_instructions
+  expect controller == before
+
+  _ = controller.block(512, [(100, :stop)])
+  expect controller.takes() == first_takes(1, 612, is_open: false)
+}
+
 const too_short = BadEvent { index: 0, flaw: :loop_too_short }
 
 test "a loop of one sample is refused, and the block can be given again without it" {

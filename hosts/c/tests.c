@@ -22,7 +22,9 @@ _Static_assert(punch_command_set_handles == 13, "set_handles is kind 13");
 _Static_assert(punch_command_hold_live == 14 && punch_command_hold_playback == 15 && punch_command_clear_hold == 16,
                "the holds are kinds 14, 15 and 16");
 
-// README.md gives this as the memory that a take costs.
+// README.md gives these sizes.
+_Static_assert(punch_largest_reservation == 16777216, "a reservation is of at most 16,777,216");
+_Static_assert(sizeof(punch_Instruction) == 80, "an instruction is 80 bytes");
 _Static_assert(sizeof(punch_Take) == 64, "a take is 64 bytes");
 _Static_assert(offsetof(punch_Take, is_open) == 40 && offsetof(punch_Take, punch_start) == 48,
                "a take's punch comes after its older fields");
@@ -296,10 +298,20 @@ static void test_a_wrong_reservation_is_refused_and_the_take_goes_on(void) {
   punch_Event record[] = {{0, {.kind = punch_command_arm, .arm = 0}}, {0, {.kind = punch_command_record}}};
   process(&controller, 512, record, COUNT(record));
 
-  const struct { uint32_t takes, instructions; } slips[] = {{-1, 256}, {256, -1}, {16777217, 0}, {0, 16777217}};
+  const struct {
+    uint32_t takes, instructions;
+    punch_BadReservation refusal;
+  } slips[] = {
+    {-1, 256, punch_BadReservation_too_many_takes},
+    {256, -1, punch_BadReservation_too_many_instructions},
+    {16777217, 0, punch_BadReservation_too_many_takes},
+    {0, 16777217, punch_BadReservation_too_many_instructions},
+    {-1, -1, punch_BadReservation_too_many_takes},
+  };
   for (size_t i = 0; i < COUNT(slips); i++) {
     long before = heap_calls;
-    punch_Controller_reserve(&controller, slips[i].takes, slips[i].instructions);
+    punch_NothingOrBadReservation result = punch_Controller_reserve(&controller, slips[i].takes, slips[i].instructions);
+    EXPECT(result.kind == punch_NothingOrBadReservation_failed && result.failed == slips[i].refusal);
     EXPECT(heap_calls == before);
 
     punch_InstructionSlice instructions = punch_Controller_instructions(&controller);
@@ -314,6 +326,18 @@ static void test_a_wrong_reservation_is_refused_and_the_take_goes_on(void) {
   punch_TakeSlice takes = punch_Controller_takes(&controller);
   EXPECT(takes.size == 1 && !takes.data[0].is_open && has_spans(&takes.data[0], 0, 0, 612, 612));
   punch_drop_Controller(&controller);
+}
+
+static void test_the_largest_and_smallest_reservations_are_accepted(void) {
+  const struct { uint32_t takes, instructions; } counts[] = {{16777216, 0}, {0, 16777216}, {0, 0}};
+  for (size_t i = 0; i < COUNT(counts); i++) {
+    punch_Controller controller;
+    punch_Controller_new(2, 4096, 100, &controller);
+    punch_NothingOrBadReservation result =
+      punch_Controller_reserve(&controller, counts[i].takes, counts[i].instructions);
+    EXPECT(result.kind == punch_NothingOrBadReservation_ok);
+    punch_drop_Controller(&controller);
+  }
 }
 
 static void test_the_most_tracks_lose_nothing_past_the_reserve(void) {
@@ -342,6 +366,7 @@ int main(void) {
   test_holds_on_the_most_tracks_stay_within_the_reserve();
   test_a_reserve_in_the_middle_of_a_take_is_enough_even_after_a_refusal();
   test_a_wrong_reservation_is_refused_and_the_take_goes_on();
+  test_the_largest_and_smallest_reservations_are_accepted();
   test_the_most_tracks_lose_nothing_past_the_reserve();
   test_the_largest_block_holds_a_million_passes();
 }
