@@ -121,6 +121,25 @@ static void test_a_loop_of_one_sample_is_refused_and_the_take_goes_on(void) {
   punch_drop_Controller(&controller);
 }
 
+static void test_record_is_shown_to_be_on_until_a_punch_out(void) {
+  punch_Controller controller;
+  punch_Controller_new(2, 4096, 100, &controller);
+  EXPECT(!punch_Controller_is_record_on(&controller));
+
+  punch_Event record[] = {
+    {0, {.kind = punch_command_arm, .arm = 0}},
+    {0, {.kind = punch_command_set_punch, .set_punch = {100, 200}}},
+    {0, {.kind = punch_command_record}},
+  };
+  process(&controller, 300, record, COUNT(record));
+  EXPECT(punch_Controller_is_record_on(&controller));
+
+  punch_Event punch_out = {0, {.kind = punch_command_punch_out}};
+  process(&controller, 1, &punch_out, 1);
+  EXPECT(!punch_Controller_is_record_on(&controller));
+  punch_drop_Controller(&controller);
+}
+
 static long heap_calls;
 
 static void *counted_malloc(size_t size) { return heap_calls++, malloc(size); }
@@ -361,6 +380,7 @@ int main(void) {
   test_an_unknown_kind_is_refused_and_the_take_goes_on();
   test_an_error_code_for_a_size_is_refused_and_the_take_goes_on();
   test_a_loop_of_one_sample_is_refused_and_the_take_goes_on();
+  test_record_is_shown_to_be_on_until_a_punch_out();
   test_an_hour_within_the_reserve_never_touches_the_heap();
   test_the_longest_handles_on_the_most_tracks_stay_within_the_reserve();
   test_holds_on_the_most_tracks_stay_within_the_reserve();
