@@ -209,7 +209,7 @@ pub fn recording_ends_when_asked(
   }
 
   proof_only(
-    not controller.session().song.is_record_on
+    not controller.is_record_on()
       and (every each in controller.takes() {
         not each.is_open or block_size - asked <= each.end - each.punch_end <= tail
       })
@@ -220,6 +220,23 @@ pub fn recording_ends_when_asked(
           }
       }
   )
+}
+
+// **Harm.** The record lamp can be trusted. While record is reported off, it stays off and no take
+// begins until it's pressed again, whether a block is accepted or refused.
+pub fn no_take_begins_while_record_is_off(
+  start: Controller,
+  block_size: u32,
+  events: [Event],
+) -> Bool {
+  require not start.is_record_on()
+  require every event in events { event.command.request() != :record }
+
+  claim result
+
+  var controller = copy start
+  controller.process(block_size, events) catch _ {}
+  not controller.is_record_on() and controller.takes().size == start.takes().size
 }
 
 // **Harm.** Whatever size is reported, no take gains more audio than the device could have

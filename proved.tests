@@ -10,6 +10,7 @@ test "the laws apply to an ordinary punch" {
   expect cutting_a_block_changes_nothing(start, 8, punch_in, 8, punch_out) succeeds
   expect recording_ends_when_asked(start, 8, punch_in[..] + punch_out, 2, 0) succeeds
   _ = no_take_outruns_the_device(start, 16, punch_in)
+  expect no_take_begins_while_record_is_off(start, 8, [event_at(0, :arm(0)), event_at(3, :play)])
 }
 
 test "the laws apply to a punch with handles" {

@@ -36,7 +36,7 @@ pub type Model {
   // For each sample that's left of the count-in, its click.
   clicks: List<Int?> = [],
   is_running: Bool = false,
-  is_record_on: Bool = false,
+  pub readonly is_record_on: Bool = false,
   has_jumped: Bool = false,
   // Whether the latest sample was in the punch.
   pub readonly was_in_punch: Bool = false,

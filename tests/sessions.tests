@@ -142,6 +142,7 @@ fn check_session(script: [List<Request>], block_sizes: [u32], limits: Limits = L
     expect workstation.run_block(size, controller.instructions(), is_punch) == expected
     expect controller.takes() == model.takes and workstation.takes == model.takes
     expect controller.position() == model.position
+    expect controller.is_record_on() == model.is_record_on
     rest = rest[size..]
     block += 1
   }
