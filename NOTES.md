@@ -16,6 +16,7 @@ None.
 10. Handles never change the punch. With any handles, the song, the clicks, what's heard, and the tracks, passes and spans that are punched are just as with none.
 11. A hold never changes the song, the clicks, the takes, or what any other track hears.
 12. A refused reservation neither crashes the workstation nor changes the recording.
+13. While record is reported off, no take begins until it's pressed again.
 
 ## Other rules that a user would notice
 - Events on one sample apply in order, and only their combined effect is carried out. So no take or pass is empty, and a punch out and in on one sample doesn't break a take.
@@ -32,7 +33,6 @@ None.
 - Outside the punch, an armed track that's held is on that source, whether the song is stopped, counting in or rolling, and in its handles too. So one that's held on playback is live for just the punch.
 - Every track begins with no hold. A new hold replaces the old one, and `clear_hold` gives the choice back to the song. Each applies from its own sample.
 - A hold lasts through stops, locates, loops, punches and disarming.
-- Record stays on after the punch's end, with or without a loop. So the next pass captures too, and clearing the punch points punches in at once. Play doesn't turn it off.
 - Every start or jump begins a pass, even one that captures nothing. Locating while recording goes on in a new take.
 - A track can have several takes in one pass, if it's punched in more than once.
 - The jump back happens as the loop's last sample is played. Setting or clearing a loop exactly at its end is too late for that jump, and stopping there leaves the song at the loop's start.
@@ -43,4 +43,4 @@ None.
 - A click that falls between two samples sounds on the earlier.
 - An unarmed track is always on playback. It can be given a hold, which applies whenever it's armed.
 - A block may be empty, but then it can't have events.
-- The song begins at position 0, and stops by itself at 2^63 - 1.
+- The song begins at position 0, and stops by itself at 2^63 - 1. Play and record do nothing there.

@@ -43,7 +43,7 @@ Positions count samples from the start of the song, and a span includes its star
 
 | Event | What it does |
 |-|-|
-| `play` | Rolls from the current position |
+| `play` | Rolls from the current position, and [leaves record on](#record-stays-on) if it's on |
 | `record` | Turns record on. From a stop it counts in and rolls, and while rolling it punches in at once |
 | `punch_out`, `stop` | Turn record off. `punch_out` lets a tail run, and `stop` also stops the song |
 | `locate` | Moves to a position |
@@ -63,6 +63,11 @@ Positions count samples from the start of the song, and a span includes its star
 | `capture` | Begins writing a track's input to a new take |
 
 `punch_Controller_takes_of_pass` lists one pass's takes, and `punch_Controller_takes` lists them all. out/punch.h documents every function and type.
+
+### Record stays on
+**`play` and `locate` leave record on,** and so does the punch's end. So locating back to listen records the phrase again, and the singer hears her microphone in its place. **`clear_punch` then punches in at once. To listen back, press `punch_out` or `stop` first.**
+
+`punch_Controller_is_record_on` says whether record is on, so light the record lamp by it. The answer is as of the last accepted block's end. It's on from `record`, count-in included, until `punch_out`, `stop` or the song's end. While it's off no take begins, though an open one may still be capturing its tail.
 
 ### Handles
 The **punch** is where the song rolls, record is on, and the position is inside any punch points. **Handles** are audio that's captured on each side of it, for crossfades and for an early breath or a held note. The singer hears playback during both unless her track is [held live](#holds), and the live microphone throughout the punch.
@@ -117,7 +122,7 @@ punch_Event hold = {0, {.kind = punch_command_hold_live, .hold_live = 3}};
 
 ## What's proved
 [rules/](rules) says what a session has to do, one sample at a time: what each button does, when the count-in clicks, when the loop jumps, who captures, where the handles fall, what's heard with each hold or none, and which instructions are due. For any events, any block sizes and anywhere in the song:
-- **`process` follows those rules.** It runs each sample of a block exactly once, and each event takes effect on its own sample. The position, the pass count and the takes are the ones that the rules give.
+- **`process` follows those rules.** It runs each sample of a block exactly once, and each event takes effect on its own sample. The position, the pass count, the takes and whether record is on are as the rules say.
 - **The instructions are exactly those that are due,** each once and at its own sample's offset, inside the block. They come by offset, then in the order of the table above, and then by track.
 - **The block size doesn't matter,** up to the largest. Joining two blocks into one gives the same instructions on the same samples, and leaves the same session.
 - **Handles never change the punch.** With any handles, the song, the clicks, what's heard, and the tracks, passes and spans that are punched are just as with none. Takes may get other ids, since a lead can change the order in which they begin.
@@ -131,6 +136,7 @@ punch_Event hold = {0, {.kind = punch_command_hold_live, .hold_live = 3}};
 
 The rules could be wrong themselves, so these are proved as well:
 - No take begins unless its track was armed and record was pressed.
+- While record is reported off, it stays off and no take begins until it's pressed again.
 - An unarmed track is never live. One that's held on playback is live only while it captures a punch.
 - After a `stop`, nothing is captured until record is pressed again. After a `punch_out`, no take begins until then, and an open one gains only its tail. If the tail's setting changes meanwhile, the longest setting is the limit.
 - Whatever size is reported, no take gains more than the largest block in one call.

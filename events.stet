@@ -20,7 +20,7 @@ pub data Handles { lead: u32, tail: u32 }
 
 // The kinds of command.
 
-// Rolls from the current position.
+// Rolls from the current position. If record is on, it stays on.
 export const command_play: u8 = 0
 
 // Turns record on, and rolls after any count-in. Pressed while rolling, it punches in.
@@ -32,7 +32,7 @@ export const command_punch_out: u8 = 2
 // Turns record off, and stops where the song is.
 export const command_stop: u8 = 3
 
-// Moves to a position.
+// Moves to a position. If record is on, it stays on.
 export const command_locate: u8 = 4
 
 // Lets a track capture. Tracks are numbered from 0.
@@ -44,7 +44,7 @@ export const command_disarm: u8 = 6
 // Limits the punch to these punch points.
 export const command_set_punch: u8 = 7
 
-// Lets the punch happen anywhere.
+// Lets the punch happen anywhere. If the song is rolling with record on, it punches in at once.
 export const command_clear_punch: u8 = 8
 
 // Makes the song jump back to the span's start each time that it rolls to its end. The span has to

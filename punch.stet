@@ -158,6 +158,9 @@ export fn Controller.process(edit self, block_size: u32, events: [Event]) fails 
       and was_record_pressed(old @transport, events)
   }
 
+  // Record never comes on by itself.
+  claim not @transport.is_record_on or was_record_pressed(old @transport, events)
+
   // **Harm.** No block leaves a singer being recorded on a disarmed track, or unable to hear the
   // microphone in the punch, or the playback in a handle unless the track is held live.
   claim if succeeds and block_size > 0 { @tracks.are_heard_rightly() }
@@ -212,6 +215,15 @@ export fn Controller.position(self) -> Int {
   claim result == @session().song.position
 
   @transport.position
+}
+
+// Returns whether record is on at the end of the last accepted block, for the record lamp. It's on
+// from `record`, count-in included, until `punch_out`, `stop` or the song's end. `play`, `locate`
+// and the punch's end leave it on. A take may still be open in its tail while it's off.
+export fn Controller.is_record_on(self) -> Bool {
+  claim result == @session().song.is_record_on
+
+  @transport.is_record_on
 }
 
 // Returns every take so far, in order of id.

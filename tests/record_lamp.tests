@@ -15,9 +15,7 @@ fn after_first_block(size: u32, presses: [Request]) -> Controller {
 
 fn spans(of: Take) -> examples.Spans { (of.start, of.punch_start, of.punch_end, of.end) }
 
-test "record is off in a new controller" {
-  expect not Controller.new(2, 4096, 100).is_record_on()
-}
+test "record is off in a new controller" { expect not Controller.new(2, 4096, 100).is_record_on() }
 
 test "record is shown to be on after the phrase, and listening back records again" {
   var controller = after_first_block(300, [points(100, 200), :record])
@@ -49,6 +47,7 @@ test "record is on through a count-in and a refusal, and off in the tail after a
     index: -1,
     flaw: :block_too_large,
   }
+
   expect controller.is_record_on()
 
   controller.process(150, [event_at(140, :punch_out)])
