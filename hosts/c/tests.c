@@ -1,17 +1,5 @@
 // Tests the built library through its C interface.
-#include <stdio.h>
-#include <stdlib.h>
-#include "punch.h"
-
-#define COUNT(array) (sizeof(array) / sizeof((array)[0]))
-
-#define EXPECT(condition) \
-  do { \
-    if (!(condition)) { \
-      fprintf(stderr, "%s:%d: failed: %s\n", __FILE__, __LINE__, #condition); \
-      exit(1); \
-    } \
-  } while (0)
+#include "testing.h"
 
 // A workstation may have logged or stored these numbers.
 _Static_assert(punch_Flaw_outside_block == 0 && punch_Flaw_out_of_order == 1 && punch_Flaw_bad_position == 2 &&
@@ -28,17 +16,6 @@ _Static_assert(sizeof(punch_Instruction) == 80, "an instruction is 80 bytes");
 _Static_assert(sizeof(punch_Take) == 64, "a take is 64 bytes");
 _Static_assert(offsetof(punch_Take, is_open) == 40 && offsetof(punch_Take, punch_start) == 48,
                "a take's punch comes after its older fields");
-
-static punch_InstructionSlice process(punch_Controller *controller, uint32_t block_size,
-                                      const punch_Event *events, size_t event_count) {
-  punch_EventSlice slice = {events, event_count};
-  EXPECT(punch_Controller_process(controller, block_size, slice).kind == punch_NothingOrBadEvent_ok);
-  return punch_Controller_instructions(controller);
-}
-
-static bool has_spans(const punch_Take *take, int64_t start, int64_t punch_start, int64_t punch_end, int64_t end) {
-  return take->start == start && take->punch_start == punch_start && take->punch_end == punch_end && take->end == end;
-}
 
 static void test_a_bad_event_is_refused_and_the_song_goes_on(void) {
   punch_Controller controller;
@@ -139,20 +116,6 @@ static void test_record_is_shown_to_be_on_until_a_punch_out(void) {
   EXPECT(!punch_Controller_is_record_on(&controller));
   punch_drop_Controller(&controller);
 }
-
-static long heap_calls;
-
-static void *counted_malloc(size_t size) { return heap_calls++, malloc(size); }
-static void *counted_calloc(size_t size) { return heap_calls++, calloc(1, size); }
-static void *counted_realloc(void *block, size_t size) { return heap_calls++, realloc(block, size); }
-static void counted_free(void *block) { heap_calls++, free(block); }
-
-static const punch_Allocator counting_allocator = {
-  .allocate = counted_malloc,
-  .allocate_zeros = counted_calloc,
-  .resize = counted_realloc,
-  .release = counted_free,
-};
 
 // Arms every track, and records whole passes of a loop. Each pass has to leave a take on each track.
 static void record_loop(punch_Controller *controller, int track_count, int64_t loop_length,
