@@ -15,8 +15,17 @@ compile() {
 compile hosts/c/tests.c -o dist/tests
 dist/tests
 
+# Builds a program so that it fails if any of its blocks touches the heap.
+compile_no_heap() {
+  cat hosts/c/no_heap.h "$1" > "$2.c"
+  compile -iquote hosts/c "$2.c" -o "$2"
+}
+
 compile hosts/c/demo.c -o dist/demo
-for block_size in 1 64 441 1000 4096 4294967295; do
-  dist/demo "$block_size" > dist/demo.printed
-  diff hosts/c/demo.expected dist/demo.printed
+compile_no_heap hosts/c/demo.c dist/demo_no_heap
+for demo in dist/demo dist/demo_no_heap; do
+  for block_size in 1 64 441 1000 4096 4294967295; do
+    "$demo" "$block_size" > dist/demo.printed
+    diff hosts/c/demo.expected dist/demo.printed
+  done
 done
