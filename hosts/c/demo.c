@@ -9,6 +9,7 @@
 
 enum { SECOND = 48000, SESSION_LENGTH = 13 * SECOND, SHORTEST_LOOP = SECOND / 2 };
 enum { BAND, VOCAL, TRACK_COUNT };
+enum { BEATS = 4 };
 
 static const char *const track_names[TRACK_COUNT] = {"band", "vocal"};
 
@@ -18,7 +19,7 @@ static const struct {
   punch_Command command;
 } script[] = {
   {0, {.kind = punch_command_arm, .arm = VOCAL}},
-  {0, {.kind = punch_command_set_count_in, .set_count_in = {.beats = 4, .samples = 2 * SECOND}}},
+  {0, {.kind = punch_command_set_count_in, .set_count_in = {.beats = BEATS, .samples = 2 * SECOND}}},
   {0, {.kind = punch_command_set_loop, .set_loop = {.start = 10 * SECOND, .end = 14 * SECOND}}},
   {0, {.kind = punch_command_set_punch, .set_punch = {.start = 11 * SECOND, .end = 13 * SECOND}}},
   {0, {.kind = punch_command_set_handles, .set_handles = {.lead = SECOND / 4, .tail = SECOND / 2}}},
@@ -27,6 +28,15 @@ static const struct {
   {560123, {.kind = punch_command_stop}},
 };
 enum { SCRIPT_SIZE = sizeof script / sizeof script[0] };
+
+// What the whole session could need, even if it all came in one block. A press can lead to two passes, as a locate
+// near the loop's end does. A pass changes things at its start, its lead, its punch's two ends and its tail's end.
+enum {
+  MOST_PASSES = SESSION_LENGTH / SHORTEST_LOOP + 2 * SCRIPT_SIZE,
+  MOST_CHANGES = 5 * MOST_PASSES + BEATS + SCRIPT_SIZE,
+  MOST_TAKES = TRACK_COUNT * MOST_PASSES,
+  MOST_INSTRUCTIONS = (3 * TRACK_COUNT + 2) * MOST_CHANGES,
+};
 
 typedef struct {
   bool is_capturing;
@@ -136,6 +146,16 @@ int main(int argc, char **argv) {
   // The largest block is the size that the device was opened with, since it never delivers more.
   punch_Controller controller;
   punch_Controller_new(TRACK_COUNT, block_size, SHORTEST_LOOP, &controller);
+
+  // All memory is set aside before the song rolls, so that no block allocates, even to print. A real workstation
+  // would lock it too.
+  static char printed[BUFSIZ];
+  setvbuf(stdout, printed, _IOLBF, sizeof printed);
+  if (punch_Controller_reserve(&controller, MOST_TAKES, MOST_INSTRUCTIONS).kind != punch_NothingOrBadReservation_ok) {
+    fprintf(stderr, "the session is too large to reserve for\n");
+    punch_drop_Controller(&controller);
+    return 1;
+  }
 
   Workstation workstation = {0};
   while (workstation.time < SESSION_LENGTH) {
