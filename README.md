@@ -19,7 +19,11 @@ int main(void) {
   // Tracks 0 to 7, blocks of up to 4,096 samples, and loops of at least half a second at 48 kHz.
   punch_Controller controller;
   punch_Controller_new(8, 4096, 24000, &controller);
-  punch_Controller_reserve(&controller, 4096, 256);  // Room for takes, and for a block's instructions.
+
+  // Reserve for the whole session before rolling. Here that's up to 8,000 passes on all 8 tracks, which is over
+  // an hour of the shortest loop, with changes on up to 16 samples of a block.
+  punch_NothingOrBadReservation room = punch_Controller_reserve(&controller, 8000 * 8, 16 * (3 * 8 + 2));
+  if (room.kind == punch_NothingOrBadReservation_failed) return 1;
 
   punch_Event events[] = {
     {0, {.kind = punch_command_arm, .arm = 3}},
@@ -106,7 +110,7 @@ punch_Event hold = {0, {.kind = punch_command_hold_live, .hold_live = 3}};
 - **A hold lasts through stops, locates, loops and disarming.** An unarmed track can be given one, which applies whenever it's armed.
 - **`monitor` comes only when a track's source changes,** and events on one sample have only their combined effect. So a hold may give no instruction, and `monitor` needn't mark where a punch begins or ends. Read that from the take.
 
-### Limits, refusals and memory
+### Limits and refusals
 - **The limits are fixed for the controller's life.** `new` takes the largest block and the shortest loop after the track count. Both are in samples, from 0 to 4,294,967,295. Give the largest block that your device can deliver. **Half a second is a good shortest loop,** which is 24,000 at 48 kHz. It limits only what `set_loop` accepts, so a punch, a take or a pass may still be one sample long.
 - **A block above the largest is refused** with `block_too_large`, before its events are looked at. The index is -1, so look up no event by it. Nothing has changed, so **keep the presses,** and give them again with a true size. If there really are that many samples, give them in smaller blocks, with each offset counted from its own block's start.
 - **A bad event fails the whole block,** and the failure has its index and flaw. Nothing has changed, so give the block again as follows. That goes for any bytes in an event, even an unknown `kind`.
@@ -114,11 +118,24 @@ punch_Event hold = {0, {.kind = punch_command_hold_live, .hold_live = 3}};
   - For `loop_too_short`, a `set_loop` was below the shortest loop. Leave it out, keep the other presses, and tell the engineer. The old loop stays, or the song rolls on if there was none.
   - For any other flaw, leave the event out and tell the engineer, since the old setting stays. After a refused `set_punch`, `record` punches between the old punch points, or everywhere if there were none.
 - **The library can't check a pointer, a slice's size, or a wrong block size that's within the largest,** and running out of memory aborts the process.
-- **Takes are never freed** until the controller is dropped. Each costs 64 bytes, and a loop adds one for each armed track on each pass, even if it only reaches the lead. So recording a half-second loop on 128 tracks takes about 59 MB an hour. A list that outgrows its reserve may set aside as much again.
 - **Use a controller on one thread at a time.** The slices that it returns last until the next `process` or `reserve`.
-- **`process` doesn't allocate within what was reserved.** Past that it allocates, and loses nothing. One sample gives at most 3 instructions for each track, and 2 more, so allow that for each sample of a block on which something changes. Its time grows with the number of tracks. For 128, it was measured at about 0.55 microseconds a block in the punch, and 1.1 during a handle.
-- **A reservation is refused if either count is above 16,777,216,** which is `punch_largest_reservation`. So a count of -1 is refused. The failure is `too_many_takes` or `too_many_instructions`, and nothing is allocated or changed. The lists may still grow past that size. **Memory can still run out below it,** which aborts the process: that many takes need 1 GiB, and that many instructions 1.25 GiB.
 - **If the audio device dies,** process a block of one sample with a `stop` in it to close the open takes. A take's `end` counts every block that was processed, even one whose audio never came, so trim the take and its punch to what you wrote.
+
+### Memory and late blocks
+**`process` doesn't allocate within what was reserved. Past that it allocates, which can make a block late and drop audio,** though the list loses no take. With only 4,096 takes reserved and an allocator that copies, an hour of a half-second loop on 128 tracks had five late blocks of 64 samples. The worst took 29 ms of its 1.3.
+
+**So reserve for the whole session before rolling.** `reserve` may allocate and copy too, so keep it off the audio thread. It takes two counts:
+
+| Count | What to allow | That hour, at 48 kHz |
+|-|-|-|
+| Takes, on top of those that there are | One for each armed track on each pass, and another whenever a track begins capturing again in a pass. Every start, locate and loop jump begins a pass | 7,200 passes of 128 tracks are 921,600 |
+| Instructions in one block | 3 for each track, and 2 more, for each sample of the block on which something changes | With one such sample to a block, 386 |
+
+That's just enough for that hour. Allow more for restarts, and for a press, a handle or a punch point that shares a block with a jump.
+- **Locking the memory is the workstation's job.** `reserve` neither locks its pages nor touches them, so a block can still wait on a page fault within the reserve. On Linux, call `mlockall(MCL_CURRENT | MCL_FUTURE)` before rolling.
+- **A reservation is refused if either count is above 16,777,216,** which is `punch_largest_reservation`. So a count of -1 is refused. The failure is `too_many_takes` or `too_many_instructions`, and nothing is allocated or changed. The lists may still grow past that size. **Memory can still run out below it,** which aborts the process: that many takes need 1 GiB, and that many instructions 1.25 GiB.
+- **Takes are never freed** until the controller is dropped. Each costs 64 bytes, and a loop adds one for each armed track on each pass, even if it only reaches the lead. So recording a half-second loop on 128 tracks takes about 59 MB an hour. A list that outgrows its reserve may set aside as much again.
+- **The time that `process` takes grows with the number of tracks.** For 128, it was measured at about 0.55 microseconds a block in the punch, and 1.1 during a handle.
 
 ## What's proved
 [rules/](rules) says what a session has to do, one sample at a time: what each button does, when the count-in clicks, when the loop jumps, who captures, where the handles fall, what's heard with each hold or none, and which instructions are due. For any events, any block sizes and anywhere in the song:
@@ -154,4 +171,4 @@ The header from `stet release` lists the claims on each function as proved. One 
 - Which command an event's `kind` and fields stand for, that an unknown `kind` counts as bad, and which `flaw` a bad event gives.
 - That one sample gives at most 3 instructions for each track, and 2 more. If handles are never set, it's 2 for each track.
 - That if handles are never set, `punch_start` and `punch_end` equal `start` and `end`.
-- The C interface, and that `process` doesn't allocate within the reserve. [hosts/c/tests.c](hosts/c/tests.c) records an hour on 128 tracks, 65,535 tracks at once with and without handles, and a million passes in one block. It also gives each hold to 65,535 tracks, and reports every unknown `kind` in the middle of a take.
+- The C interface, and that `process` doesn't allocate within the reserve. [hosts/c/tests.c](hosts/c/tests.c) records an hour of a half-second loop on 128 tracks, 65,535 tracks at once with and without handles, and a million passes in one block. It also gives each hold to 65,535 tracks, and reports every unknown `kind` in the middle of a take.

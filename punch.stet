@@ -71,8 +71,10 @@ export const largest_reservation: u32 = 16_777_216
 pub type BadReservation = too_many_takes | too_many_instructions
 
 // Sets memory aside for that many more takes, and for that many instructions in a block, so that
-// `process` needn't allocate on the audio thread. These aren't limits: past them, it allocates.
-// One sample gives at most 3 instructions for each track, and 2 more.
+// `process` needn't allocate on the audio thread. These aren't limits: past them, it allocates,
+// which can make a block late and drop audio. So reserve for the whole session before rolling. Each
+// pass adds a take for each track that captures, and one sample gives at most 3 instructions for
+// each track, and 2 more. Locking the memory is the workstation's job.
 //
 // If either count is above `largest_reservation`, the call fails, and allocates and changes
 // nothing. Memory can still run out below that, which aborts the process.

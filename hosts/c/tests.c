@@ -159,6 +159,28 @@ static void test_an_hour_within_the_reserve_never_touches_the_heap(void) {
   punch_drop_Controller(&controller);
 }
 
+// README.md gives these numbers as its way to reserve for a whole session.
+static void test_an_hour_of_a_half_second_loop_fits_what_is_reserved_for_it(void) {
+  enum { TRACKS = 128, HOUR = 3600 * 48000, LOOP = 24000, BLOCK = 64 };
+  punch_Controller controller;
+  punch_Controller_new(TRACKS, 4096, 100, &controller);
+  EXPECT(punch_Controller_reserve(&controller, 921600, 386).kind == punch_NothingOrBadReservation_ok);
+
+  punch_Event events[TRACKS + 2] = {
+    [TRACKS] = {0, {.kind = punch_command_set_loop, .set_loop = {0, LOOP}}},
+    [TRACKS + 1] = {0, {.kind = punch_command_record}},
+  };
+  for (int track = 0; track < TRACKS; track++) {
+    events[track].command = (punch_Command){.kind = punch_command_arm, .arm = track};
+  }
+
+  long before = heap_calls;
+  process(&controller, BLOCK, events, COUNT(events));
+  for (int time = BLOCK; time < HOUR; time += BLOCK) process(&controller, BLOCK, NULL, 0);
+  EXPECT(heap_calls == before && punch_Controller_takes(&controller).size == 921600);
+  punch_drop_Controller(&controller);
+}
+
 // The loop begins with the punch and ends in the tail. So each jump closes a take, switches the monitor and
 // begins a take on every track, which is the most that one sample can ask of a track.
 static void test_the_longest_handles_on_the_most_tracks_stay_within_the_reserve(void) {
@@ -345,6 +367,7 @@ int main(void) {
   test_a_loop_of_one_sample_is_refused_and_the_take_goes_on();
   test_record_is_shown_to_be_on_until_a_punch_out();
   test_an_hour_within_the_reserve_never_touches_the_heap();
+  test_an_hour_of_a_half_second_loop_fits_what_is_reserved_for_it();
   test_the_longest_handles_on_the_most_tracks_stay_within_the_reserve();
   test_holds_on_the_most_tracks_stay_within_the_reserve();
   test_a_reserve_in_the_middle_of_a_take_is_enough_even_after_a_refusal();
