@@ -15,6 +15,9 @@ compile() {
 compile hosts/c/tests.c -o dist/tests
 dist/tests
 
+compile hosts/c/refusal_tests.c -o dist/refusal_tests
+dist/refusal_tests
+
 # Builds a program so that it fails if any of its blocks touches the heap.
 compile_no_heap() {
   cat hosts/c/no_heap.h "$1" > "$2.c"

@@ -1,0 +1,67 @@
+// Gives a block to the controller, and follows README.md's advice if it's refused. It never allocates.
+#pragma once
+#include "punch.h"
+
+// The presses that are waiting to be given. Add each block's own after any that are still here.
+typedef struct {
+  punch_Event *events;
+  size_t count;
+} Presses;
+
+// Tells the engineer that a press was left out, and why.
+typedef void TellEngineer(punch_Flaw flaw);
+
+// Moves a press back to its place among the earlier ones, after any that have the same offset.
+static void move_into_order(Presses *presses, size_t index) {
+  punch_Event late = presses->events[index];
+  for (; index > 0 && presses->events[index - 1].offset > late.offset; index--) {
+    presses->events[index] = presses->events[index - 1];
+  }
+  presses->events[index] = late;
+}
+
+static void leave_out(Presses *presses, size_t refused) {
+  size_t kept = 0;
+  for (size_t i = 0; i < presses->count; i++) {
+    if (i != refused) presses->events[kept++] = presses->events[i];
+  }
+  presses->count = kept;
+}
+
+// Drops the presses that were given, and holds the rest for the next block.
+static void hold_the_rest(Presses *presses, size_t given, uint32_t block_size) {
+  presses->count -= given;
+  for (size_t i = 0; i < presses->count; i++) {
+    presses->events[i] = presses->events[given + i];
+    presses->events[i].offset -= block_size;
+  }
+}
+
+// Processes a block, and leaves in `presses` just those that are held for the next. Returns false if the block is
+// too large. The presses are then as they were, to be given again with a true size.
+static bool process_presses(punch_Controller *controller, uint32_t block_size, Presses *presses,
+                            TellEngineer *tell_engineer) {
+  size_t given = presses->count;
+  for (;;) {
+    punch_NothingOrBadEvent result =
+      punch_Controller_process(controller, block_size, (punch_EventSlice){presses->events, given});
+    if (result.kind == punch_NothingOrBadEvent_ok) break;
+
+    switch (result.failed.flaw) {
+      case punch_Flaw_block_too_large:
+        return false;
+      case punch_Flaw_out_of_order:
+      case punch_Flaw_outside_block:
+        for (size_t i = 0; i < presses->count; i++) move_into_order(presses, i);
+        for (given = 0; given < presses->count && presses->events[given].offset < block_size;) given++;
+        break;
+      default:
+        leave_out(presses, result.failed.index);
+        tell_engineer(result.failed.flaw);
+        given = presses->count;
+    }
+  }
+
+  hold_the_rest(presses, given, block_size);
+  return true;
+}
