@@ -83,7 +83,126 @@ static void test_a_block_that_is_too_large_keeps_its_presses(void) {
   punch_drop_Controller(&caller.controller);
 }
 
+static uint64_t random_state;
+
+static uint32_t below(uint32_t limit) {
+  random_state = random_state * 6364136223846793005u + 1442695040888963407u;
+  return (random_state >> 33) % limit;
+}
+
+// A press, and whether it's one that the controller can never carry out.
+typedef struct {
+  punch_Event event;
+  bool is_slip;
+} Press;
+
+static Press random_press(uint32_t offset) {
+  static const punch_Command good[] = {
+    {.kind = punch_command_record},
+    {.kind = punch_command_record},
+    {.kind = punch_command_record},
+    {.kind = punch_command_stop},
+    {.kind = punch_command_stop},
+    {.kind = punch_command_punch_out},
+    {.kind = punch_command_play},
+    {.kind = punch_command_locate, .locate = 20},
+    {.kind = punch_command_arm, .arm = 0},
+    {.kind = punch_command_arm, .arm = 1},
+    {.kind = punch_command_disarm, .disarm = 1},
+    {.kind = punch_command_set_punch, .set_punch = {30, 60}},
+    {.kind = punch_command_clear_punch},
+    {.kind = punch_command_set_loop, .set_loop = {0, 100}},
+    {.kind = punch_command_set_count_in, .set_count_in = {2, 10}},
+    {.kind = punch_command_set_handles, .set_handles = {5, 5}},
+  };
+  static const punch_Command slips[] = {
+    {.kind = punch_command_locate, .locate = -5},
+    {.kind = punch_command_arm, .arm = 2},
+    {.kind = punch_command_disarm, .disarm = -1},
+    {.kind = punch_command_hold_live, .hold_live = 2},
+    {.kind = punch_command_set_punch, .set_punch = {200, 100}},
+    {.kind = punch_command_set_loop, .set_loop = {5, 5}},
+    {.kind = punch_command_set_loop, .set_loop = {0, 1}},
+    {.kind = punch_command_set_count_in, .set_count_in = {0, 10}},
+    {.kind = 200},
+  };
+  bool is_slip = below(8) == 0;
+  return (Press){{offset, is_slip ? slips[below(COUNT(slips))] : good[below(COUNT(good))]}, is_slip};
+}
+
+// Gives a block only the presses that should take effect, so it's never refused. Returns how many were slips.
+static size_t give_plainly(punch_Controller *controller, uint32_t block_size, const Press *presses, size_t count) {
+  size_t slips = 0;
+  for (size_t i = 0; i < count; i++) slips += presses[i].is_slip;
+
+  punch_Event events[MOST_PRESSES];
+  size_t event_count = 0;
+  for (uint32_t offset = 0; offset < block_size; offset++) {
+    for (size_t i = 0; i < count; i++) {
+      bool is_left_out = presses[i].is_slip || (slips > 0 && presses[i].event.command.kind == punch_command_record);
+      if (presses[i].event.offset == offset && !is_left_out) events[event_count++] = presses[i].event;
+    }
+  }
+  process(controller, block_size, events, event_count);
+  return slips;
+}
+
+static void expect_same_session(const punch_Controller *one, const punch_Controller *other) {
+  EXPECT(punch_Controller_is_record_on(one) == punch_Controller_is_record_on(other));
+  EXPECT(punch_Controller_position(one) == punch_Controller_position(other));
+
+  punch_InstructionSlice given = punch_Controller_instructions(one), due = punch_Controller_instructions(other);
+  EXPECT(given.size == due.size);
+  for (size_t i = 0; i < due.size; i++) {
+    EXPECT(given.data[i].offset == due.data[i].offset && given.data[i].action.kind == due.data[i].action.kind);
+  }
+
+  punch_TakeSlice takes = punch_Controller_takes(one), expected = punch_Controller_takes(other);
+  EXPECT(takes.size == expected.size);
+  for (size_t id = 0; id < expected.size; id++) {
+    const punch_Take *take = &takes.data[id], *right = &expected.data[id];
+    EXPECT(take->track == right->track && take->pass == right->pass && take->is_open == right->is_open);
+    EXPECT(has_spans(take, right->start, right->punch_start, right->punch_end, right->end));
+  }
+}
+
+// Runs a session whose presses come in any order, with slips among them, beside one that's given plainly.
+static void check_random_session(void) {
+  Caller caller;
+  begin(&caller);
+  punch_Controller plain;
+  punch_Controller_new(2, LARGEST_BLOCK, 100, &plain);
+
+  for (int block = 0; block < 30; block++) {
+    uint32_t block_size = 1 + below(below(2) ? 3 : 60);
+    Press presses[MOST_PRESSES];
+    punch_Event events[MOST_PRESSES];
+    size_t count = below(7);
+    for (size_t i = 0; i < count; i++) {
+      presses[i] = random_press(below(block_size));
+      events[i] = presses[i].event;
+    }
+
+    bool was_record_on = punch_Controller_is_record_on(&caller.controller);
+    size_t take_count = punch_Controller_takes(&caller.controller).size;
+    give(&caller, block_size, events, count);
+
+    // Harm: a block that isn't carried out as the engineer meant it never begins a recording.
+    if (told.refusals > 0 && !was_record_on) {
+      EXPECT(!punch_Controller_is_record_on(&caller.controller));
+      EXPECT(punch_Controller_takes(&caller.controller).size == take_count);
+    }
+
+    EXPECT(told.refusals == give_plainly(&plain, block_size, presses, count));
+    expect_same_session(&caller.controller, &plain);
+  }
+
+  punch_drop_Controller(&plain);
+  punch_drop_Controller(&caller.controller);
+}
+
 int main(void) {
+  for (int session = 0; session < 20000; session++) check_random_session();
   test_a_block_that_is_too_large_keeps_its_presses();
   test_record_is_left_out_with_a_refused_event();
 }
