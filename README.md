@@ -31,7 +31,7 @@ int main(void) {
     {10, {.kind = punch_command_record}},
   };
   punch_NothingOrBadEvent result = punch_Controller_process(&controller, 512, (punch_EventSlice){events, 3});
-  if (result.kind == punch_NothingOrBadEvent_failed) return 1;
+  if (result.kind == punch_NothingOrBadEvent_failed) puts("refused");  // See "Limits and refusals" for what to do.
 
   punch_InstructionSlice instructions = punch_Controller_instructions(&controller);
   for (size_t i = 0; i < instructions.size; i++) {
@@ -113,10 +113,9 @@ punch_Event hold = {0, {.kind = punch_command_hold_live, .hold_live = 3}};
 ### Limits and refusals
 - **The limits are fixed for the controller's life.** `new` takes the largest block and the shortest loop after the track count. Both are in samples, from 0 to 4,294,967,295. Give the largest block that your device can deliver. **Half a second is a good shortest loop,** which is 24,000 at 48 kHz. It limits only what `set_loop` accepts, so a punch, a take or a pass may still be one sample long.
 - **A block above the largest is refused** with `block_too_large`, before its events are looked at. The index is -1, so look up no event by it. Nothing has changed, so **keep the presses,** and give them again with a true size. If there really are that many samples, give them in smaller blocks, with each offset counted from its own block's start.
-- **A bad event fails the whole block,** and the failure has its index and flaw. Nothing has changed, so give the block again as follows. That goes for any bytes in an event, even an unknown `kind`.
+- **A bad event fails the whole block,** and the failure has its index and flaw. Nothing has changed, so give the block again as follows, until it's accepted. That goes for any bytes in an event, even an unknown `kind`. [refusals.h](hosts/c/refusals.h) does all of this.
   - For `outside_block` or `out_of_order`, **keep the press,** which may be a good `stop` or `record`. Put the events in order of offset, and hold any that don't fit for the next block. None fits in an empty block.
-  - For `loop_too_short`, a `set_loop` was below the shortest loop. Leave it out, keep the other presses, and tell the engineer. The old loop stays, or the song rolls on if there was none.
-  - For any other flaw, leave the event out and tell the engineer, since the old setting stays. After a refused `set_punch`, `record` punches between the old punch points, or everywhere if there were none.
+  - For any other flaw, `loop_too_short` included, **leave out the event and every `record` in that block, and tell the engineer.** Keep the other presses. The old position, punch points or loop would stay, so that `record` could record over the wrong place. **This doesn't guard a record that's already on, or that's pressed in a later block.** After a refused `set_punch`, that one punches between the old punch points, or everywhere if there were none.
 - **The library can't check a pointer, a slice's size, or a wrong block size that's within the largest,** and running out of memory aborts the process.
 - **Use a controller on one thread at a time.** The slices that it returns last until the next `process` or `reserve`.
 - **If the audio device dies,** process a block of one sample with a `stop` in it to close the open takes. A take's `end` counts every block that was processed, even one whose audio never came, so trim the take and its punch to what you wrote.

@@ -104,9 +104,9 @@ export fn Controller.reserve(edit self, takes: u32, instructions: u32) fails Bad
 // - For `outside_block` or `out_of_order`, mend the offset or the order, or hold the event for the
 //   next block, since dropping it may lose a good `stop` or `record`. An empty block takes no
 //   events.
-// - For `loop_too_short`, give the block again without that `set_loop`, and tell the engineer. The
-//   old loop stays, if there was one.
-// - For any other flaw, leave the event out and tell the engineer, since the old setting stays.
+// - For any other flaw, `loop_too_short` included, leave out the event and every `record` in that
+//   block, and tell the engineer. The old setting stays, so that `record` could record over the
+//   wrong place. This doesn't guard a record that's already on, or that's pressed in a later block.
 export fn Controller.process(edit self, block_size: u32, events: [Event]) fails BadEvent {
   spec start = (old self).session()
 

@@ -105,8 +105,9 @@ fn expect_refusal(edit controller: Controller, size: u32, events: [Event], refus
   expect controller.instructions() == []
 }
 
-// The script has the commands for each sample of the session. After a refusal, this does what
-// README.md says. The model never hears of it, so it has to leave no trace.
+// The script has the commands for each sample of the session. After a refusal, this gives the block
+// again with every other press, even a `record` that README.md would have it leave out. The model
+// never hears of the refusal, so it has to leave no trace.
 fn check_session(script: [List<Request>], block_sizes: [u32], limits: Limits = Limits {}) {
   var controller = Controller.new(track_count, limits.largest_block, limits.shortest_loop)
   var model = Model.new(track_count), workstation = Workstation {}

@@ -17,10 +17,12 @@ typedef struct {
 static struct {
   size_t refusals;
   punch_Flaw last_flaw;
+  bool is_record_left_out;
 } told;
 
-static void tell_engineer(punch_Flaw flaw) {
+static void tell_engineer(punch_Flaw flaw, bool is_record_left_out) {
   told.refusals++;
+  told.is_record_left_out |= is_record_left_out;
   told.last_flaw = flaw;
 }
 
@@ -33,6 +35,7 @@ static punch_InstructionSlice give(Caller *caller, uint32_t block_size, const pu
   EXPECT(caller->presses.count + count <= MOST_PRESSES);
   for (size_t i = 0; i < count; i++) caller->room[caller->presses.count++] = events[i];
   told.refusals = 0;
+  told.is_record_left_out = false;
   EXPECT(process_presses(&caller->controller, block_size, &caller->presses, tell_engineer));
   return punch_Controller_instructions(&caller->controller);
 }
@@ -65,7 +68,7 @@ static void test_record_is_left_out_with_a_refused_event(void) {
     EXPECT(instructions.size == 1 && instructions.data[0].offset == 0);
     EXPECT(instructions.data[0].action.kind == punch_Action_monitor);
     EXPECT(instructions.data[0].action.monitor.source == punch_Source_live);
-    EXPECT(told.refusals == 1 && told.last_flaw == slips[i].flaw);
+    EXPECT(told.refusals == 1 && told.last_flaw == slips[i].flaw && told.is_record_left_out);
     punch_drop_Controller(&caller.controller);
   }
 }

@@ -8,8 +8,8 @@ typedef struct {
   size_t count;
 } Presses;
 
-// Tells the engineer that a press was left out, and why.
-typedef void TellEngineer(punch_Flaw flaw);
+// Tells the engineer that a press was left out, why, and whether a `record` went with it.
+typedef void TellEngineer(punch_Flaw flaw, bool is_record_left_out);
 
 // Moves a press back to its place among the earlier ones, after any that have the same offset.
 static void move_into_order(Presses *presses, size_t index) {
@@ -20,12 +20,20 @@ static void move_into_order(Presses *presses, size_t index) {
   presses->events[index] = late;
 }
 
-static void leave_out(Presses *presses, size_t refused) {
+// Leaves out a refused press and every `record`, which could now record over the wrong place. Returns whether there
+// was a `record`.
+static bool leave_out(Presses *presses, size_t refused) {
+  bool has_record = false;
   size_t kept = 0;
   for (size_t i = 0; i < presses->count; i++) {
-    if (i != refused) presses->events[kept++] = presses->events[i];
+    if (presses->events[i].command.kind == punch_command_record) {
+      has_record = true;
+    } else if (i != refused) {
+      presses->events[kept++] = presses->events[i];
+    }
   }
   presses->count = kept;
+  return has_record;
 }
 
 // Drops the presses that were given, and holds the rest for the next block.
@@ -55,10 +63,11 @@ static bool process_presses(punch_Controller *controller, uint32_t block_size, P
         for (size_t i = 0; i < presses->count; i++) move_into_order(presses, i);
         for (given = 0; given < presses->count && presses->events[given].offset < block_size;) given++;
         break;
-      default:
-        leave_out(presses, result.failed.index);
-        tell_engineer(result.failed.flaw);
+      default: {
+        bool is_record_left_out = leave_out(presses, result.failed.index);
+        tell_engineer(result.failed.flaw, is_record_left_out);
         given = presses->count;
+      }
     }
   }
 
