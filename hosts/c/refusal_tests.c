@@ -73,6 +73,32 @@ static void test_record_is_left_out_with_a_refused_event(void) {
   }
 }
 
+static void test_a_stop_that_is_stamped_early_closes_the_take_in_the_next_block(void) {
+  for (int empty_blocks = 0; empty_blocks <= 2; empty_blocks++) {
+    Caller caller;
+    begin(&caller);
+    give(&caller, BLOCK, (punch_Event[]){arm, record}, 2);
+    give(&caller, BLOCK, &(punch_Event){-1, {.kind = punch_command_stop}}, 1);
+    for (int i = 0; i < empty_blocks; i++) give(&caller, 0, NULL, 0);
+    give(&caller, BLOCK, NULL, 0);
+
+    punch_TakeSlice takes = punch_Controller_takes(&caller.controller);
+    EXPECT(takes.size == 1 && !takes.data[0].is_open && has_spans(&takes.data[0], 0, 0, 1024, 1024));
+    punch_drop_Controller(&caller.controller);
+  }
+}
+
+static void test_a_held_record_does_not_outlast_the_stop_that_followed_it(void) {
+  Caller caller;
+  begin(&caller);
+  give(&caller, BLOCK, &arm, 1);
+  give(&caller, BLOCK, (punch_Event[]){{-1, record.command}, {100, {.kind = punch_command_stop}}}, 2);
+  give(&caller, BLOCK, NULL, 0);
+  expect_nothing_recorded(&caller.controller);
+  EXPECT(caller.presses.count == 0);
+  punch_drop_Controller(&caller.controller);
+}
+
 static void test_a_block_that_is_too_large_keeps_its_presses(void) {
   Caller caller;
   begin(&caller);
@@ -208,4 +234,6 @@ int main(void) {
   for (int session = 0; session < 20000; session++) check_random_session();
   test_a_block_that_is_too_large_keeps_its_presses();
   test_record_is_left_out_with_a_refused_event();
+  test_a_stop_that_is_stamped_early_closes_the_take_in_the_next_block();
+  test_a_held_record_does_not_outlast_the_stop_that_followed_it();
 }
