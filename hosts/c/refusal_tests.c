@@ -159,20 +159,46 @@ static Press random_press(uint32_t offset) {
   return (Press){{offset, is_slip ? slips[below(COUNT(slips))] : good[below(COUNT(good))]}, is_slip};
 }
 
-// Gives a block only the presses that should take effect, so it's never refused. Returns how many were slips.
-static size_t give_plainly(punch_Controller *controller, uint32_t block_size, const Press *presses, size_t count) {
-  size_t slips = 0;
-  for (size_t i = 0; i < count; i++) slips += presses[i].is_slip;
+static uint32_t random_offset(uint32_t block_size) {
+  if (block_size > 0 && below(10) > 0) return below(block_size);
+  const uint32_t wrong[] = {-1, -1 - below(100), block_size, block_size + below(1000), INT32_MAX};
+  return wrong[below(COUNT(wrong))];
+}
+
+// A caller that knows beforehand which presses should take effect, and when, so it's never refused.
+typedef struct {
+  punch_Controller controller;
+  Press held[MOST_PRESSES];
+  size_t held_count;
+} PlainCaller;
+
+// Returns how many slips were left out.
+static size_t give_plainly(PlainCaller *plain, uint32_t block_size, const Press *own, size_t own_count) {
+  Press presses[MOST_PRESSES];
+  size_t count = 0;
+  for (size_t i = 0; i < plain->held_count; i++) presses[count++] = plain->held[i];
+  for (size_t i = 0; i < own_count; i++) presses[count++] = own[i];
+
+  size_t fitting = 0, slips = 0;
+  for (; fitting < count && presses[fitting].event.offset < block_size; fitting++) slips += presses[fitting].is_slip;
+
+  bool is_wanted[MOST_PRESSES];
+  for (size_t i = 0; i < count; i++) is_wanted[i] = slips == 0 || presses[i].event.command.kind != punch_command_record;
 
   punch_Event events[MOST_PRESSES];
   size_t event_count = 0;
   for (uint32_t offset = 0; offset < block_size; offset++) {
-    for (size_t i = 0; i < count; i++) {
-      bool is_left_out = presses[i].is_slip || (slips > 0 && presses[i].event.command.kind == punch_command_record);
-      if (presses[i].event.offset == offset && !is_left_out) events[event_count++] = presses[i].event;
+    for (size_t i = 0; i < fitting; i++) {
+      if (presses[i].event.offset != offset || presses[i].is_slip || !is_wanted[i]) continue;
+      events[event_count++] = presses[i].event;
     }
   }
-  process(controller, block_size, events, event_count);
+  process(&plain->controller, block_size, events, event_count);
+
+  plain->held_count = 0;
+  for (size_t i = fitting; i < count; i++) {
+    if (is_wanted[i]) plain->held[plain->held_count++] = (Press){{0, presses[i].event.command}, presses[i].is_slip};
+  }
   return slips;
 }
 
@@ -195,20 +221,20 @@ static void expect_same_session(const punch_Controller *one, const punch_Control
   }
 }
 
-// Runs a session whose presses come in any order, with slips among them, beside one that's given plainly.
+// Runs a session whose presses come in any order, with slips and wrong offsets among them, beside a plain caller.
 static void check_random_session(void) {
   Caller caller;
   begin(&caller);
-  punch_Controller plain;
-  punch_Controller_new(2, LARGEST_BLOCK, 100, &plain);
+  PlainCaller plain = {.held_count = 0};
+  punch_Controller_new(2, LARGEST_BLOCK, 100, &plain.controller);
 
   for (int block = 0; block < 30; block++) {
-    uint32_t block_size = 1 + below(below(2) ? 3 : 60);
+    uint32_t block_size = below(below(2) ? 4 : 61);
     Press presses[MOST_PRESSES];
     punch_Event events[MOST_PRESSES];
     size_t count = below(7);
     for (size_t i = 0; i < count; i++) {
-      presses[i] = random_press(below(block_size));
+      presses[i] = random_press(random_offset(block_size));
       events[i] = presses[i].event;
     }
 
@@ -222,11 +248,21 @@ static void check_random_session(void) {
       EXPECT(punch_Controller_takes(&caller.controller).size == take_count);
     }
 
+    // Harm: no press waits past the next block that has a sample.
+    if (block_size > 0) EXPECT(caller.presses.count <= count);
+
     EXPECT(told.refusals == give_plainly(&plain, block_size, presses, count));
-    expect_same_session(&caller.controller, &plain);
+    expect_same_session(&caller.controller, &plain.controller);
   }
 
-  punch_drop_Controller(&plain);
+  // Harm: however it's stamped, a last stop has ended the recording one sample into the next block.
+  give(&caller, BLOCK, &(punch_Event){random_offset(BLOCK), {.kind = punch_command_stop}}, 1);
+  give(&caller, 1, NULL, 0);
+  EXPECT(!punch_Controller_is_record_on(&caller.controller));
+  punch_TakeSlice takes = punch_Controller_takes(&caller.controller);
+  for (size_t id = 0; id < takes.size; id++) EXPECT(!takes.data[id].is_open);
+
+  punch_drop_Controller(&plain.controller);
   punch_drop_Controller(&caller.controller);
 }
 
