@@ -43,4 +43,6 @@ None.
 - A click that falls between two samples sounds on the earlier.
 - An unarmed track is always on playback. It can be given a hold, which applies whenever it's armed.
 - A block may be empty, but then it can't have events.
+- In the advice on refusals, a press that's been held counts as part of the block that it's given in. So a bad event there takes a held `record` with it, and a held event that proves bad takes that block's own.
+- When an event is left out, a `record` in that block goes too even if its offset doesn't fit. It isn't held.
 - The song begins at position 0, and stops by itself at 2^63 - 1. Play and record do nothing there.

@@ -114,7 +114,8 @@ punch_Event hold = {0, {.kind = punch_command_hold_live, .hold_live = 3}};
 - **The limits are fixed for the controller's life.** `new` takes the largest block and the shortest loop after the track count. Both are in samples, from 0 to 4,294,967,295. Give the largest block that your device can deliver. **Half a second is a good shortest loop,** which is 24,000 at 48 kHz. It limits only what `set_loop` accepts, so a punch, a take or a pass may still be one sample long.
 - **A block above the largest is refused** with `block_too_large`, before its events are looked at. The index is -1, so look up no event by it. Nothing has changed, so **keep the presses,** and give them again with a true size. If there really are that many samples, give them in smaller blocks, with each offset counted from its own block's start.
 - **A bad event fails the whole block,** and the failure has its index and flaw. Nothing has changed, so give the block again as follows, until it's accepted. That goes for any bytes in an event, even an unknown `kind`. [refusals.h](hosts/c/refusals.h) does all of this.
-  - For `outside_block` or `out_of_order`, **keep the press,** which may be a good `stop` or `record`. Put the events in order of offset, and hold any that don't fit for the next block. None fits in an empty block.
+  - For `outside_block`, **hold that press and those that follow it in its block,** since it may be a good `stop` or `record`. Give them in the same order, at offset 0 of the next block that isn't empty, ahead of that block's own presses. Don't work out a new offset from the old one, since -1 arrives as 4,294,967,295. No press fits in an empty block.
+  - For `out_of_order`, **keep the press,** and move it back to its place by offset, after any that have the same one. Don't sort the whole block, which would put a `record` at offset -1 behind the `stop` that followed it.
   - For any other flaw, `loop_too_short` included, **leave out the event and every `record` in that block, and tell the engineer.** Keep the other presses. The old position, punch points or loop would stay, so that `record` could record over the wrong place. **This doesn't guard a record that's already on, or that's pressed in a later block.** After a refused `set_punch`, that one punches between the old punch points, or everywhere if there were none.
 - **The library can't check a pointer, a slice's size, or a wrong block size that's within the largest,** and running out of memory aborts the process.
 - **Use a controller on one thread at a time.** The slices that it returns last until the next `process` or `reserve`.
@@ -170,4 +171,5 @@ The header from `stet release` lists the claims on each function as proved. One 
 - Which command an event's `kind` and fields stand for, that an unknown `kind` counts as bad, and which `flaw` a bad event gives.
 - That one sample gives at most 3 instructions for each track, and 2 more. If handles are never set, it's 2 for each track.
 - That if handles are never set, `punch_start` and `punch_end` equal `start` and `end`.
+- The advice on refusals. [hosts/c/refusal_tests.c](hosts/c/refusal_tests.c) follows it through 20,000 random sessions with slips, wrong offsets and empty blocks. No block that has an event left out turns record on, and no press waits past the next block that isn't empty.
 - The C interface, and that `process` doesn't allocate within the reserve. [hosts/c/tests.c](hosts/c/tests.c) records an hour of a half-second loop on 128 tracks, 65,535 tracks at once with and without handles, and a million passes in one block. It also gives each hold to 65,535 tracks, and reports every unknown `kind` in the middle of a take.

@@ -101,9 +101,11 @@ export fn Controller.reserve(edit self, takes: u32, instructions: u32) fails Bad
 // fails, there are no instructions and nothing else changes, so the block can be given again:
 // - For `block_too_large`, keep the presses, and give them again with a true size, or in smaller
 //   blocks if there really are that many samples. The index is -1, so look up no event by it.
-// - For `outside_block` or `out_of_order`, mend the offset or the order, or hold the event for the
-//   next block, since dropping it may lose a good `stop` or `record`. An empty block takes no
-//   events.
+// - For `outside_block`, hold that press and those that follow it in its block, since it may be a
+//   good `stop` or `record`. Give them in the same order, at offset 0 of the next block that isn't
+//   empty, ahead of that block's own presses. An empty block takes no events.
+// - For `out_of_order`, move that press back to its place by offset, after any that have the same
+//   one. Don't sort the whole block, since a later press may have to be held.
 // - For any other flaw, `loop_too_short` included, leave out the event and every `record` in that
 //   block, and tell the engineer. The old setting stays, so that `record` could record over the
 //   wrong place. This doesn't guard a record that's already on, or that's pressed in a later block.

@@ -179,25 +179,30 @@ static size_t give_plainly(PlainCaller *plain, uint32_t block_size, const Press 
   for (size_t i = 0; i < plain->held_count; i++) presses[count++] = plain->held[i];
   for (size_t i = 0; i < own_count; i++) presses[count++] = own[i];
 
-  size_t fitting = 0, slips = 0;
-  for (; fitting < count && presses[fitting].event.offset < block_size; fitting++) slips += presses[fitting].is_slip;
+  bool has_slip = false;
+  for (size_t i = 0; i < count && presses[i].event.offset < block_size; i++) has_slip |= presses[i].is_slip;
 
-  bool is_wanted[MOST_PRESSES];
-  for (size_t i = 0; i < count; i++) is_wanted[i] = slips == 0 || presses[i].event.command.kind != punch_command_record;
+  // A `record` that's left out is never refused for its offset, so nothing is held behind it.
+  size_t kept = 0;
+  for (size_t i = 0; i < count; i++) {
+    if (!has_slip || presses[i].event.command.kind != punch_command_record) presses[kept++] = presses[i];
+  }
+
+  size_t fitting = 0, slips = 0;
+  for (; fitting < kept && presses[fitting].event.offset < block_size; fitting++) slips += presses[fitting].is_slip;
 
   punch_Event events[MOST_PRESSES];
   size_t event_count = 0;
   for (uint32_t offset = 0; offset < block_size; offset++) {
     for (size_t i = 0; i < fitting; i++) {
-      if (presses[i].event.offset != offset || presses[i].is_slip || !is_wanted[i]) continue;
-      events[event_count++] = presses[i].event;
+      if (presses[i].event.offset == offset && !presses[i].is_slip) events[event_count++] = presses[i].event;
     }
   }
   process(&plain->controller, block_size, events, event_count);
 
   plain->held_count = 0;
-  for (size_t i = fitting; i < count; i++) {
-    if (is_wanted[i]) plain->held[plain->held_count++] = (Press){{0, presses[i].event.command}, presses[i].is_slip};
+  for (size_t i = fitting; i < kept; i++) {
+    plain->held[plain->held_count++] = (Press){{0, presses[i].event.command}, presses[i].is_slip};
   }
   return slips;
 }

@@ -11,7 +11,8 @@ typedef struct {
 // Tells the engineer that a press was left out, why, and whether a `record` went with it.
 typedef void TellEngineer(punch_Flaw flaw, bool is_record_left_out);
 
-// Moves a press back to its place among the earlier ones, after any that have the same offset.
+// Moves a press back to its place among the earlier ones, after any that have the same offset. Sorting them all would
+// put a `record` at offset -1 behind the `stop` that followed it.
 static void move_into_order(Presses *presses, size_t index) {
   punch_Event late = presses->events[index];
   for (; index > 0 && presses->events[index - 1].offset > late.offset; index--) {
@@ -36,12 +37,12 @@ static bool leave_out(Presses *presses, size_t refused) {
   return has_record;
 }
 
-// Drops the presses that were given, and holds the rest for the next block.
-static void hold_the_rest(Presses *presses, size_t given, uint32_t block_size) {
+// Drops the presses that were given, and holds the rest for the start of the next block. If that's empty, they're
+// refused and held again.
+static void hold_the_rest(Presses *presses, size_t given) {
   presses->count -= given;
   for (size_t i = 0; i < presses->count; i++) {
-    presses->events[i] = presses->events[given + i];
-    presses->events[i].offset -= block_size;
+    presses->events[i] = (punch_Event){.offset = 0, .command = presses->events[given + i].command};
   }
 }
 
@@ -58,10 +59,11 @@ static bool process_presses(punch_Controller *controller, uint32_t block_size, P
     switch (result.failed.flaw) {
       case punch_Flaw_block_too_large:
         return false;
-      case punch_Flaw_out_of_order:
       case punch_Flaw_outside_block:
-        for (size_t i = 0; i < presses->count; i++) move_into_order(presses, i);
-        for (given = 0; given < presses->count && presses->events[given].offset < block_size;) given++;
+        given = result.failed.index;
+        break;
+      case punch_Flaw_out_of_order:
+        move_into_order(presses, result.failed.index);
         break;
       default: {
         bool is_record_left_out = leave_out(presses, result.failed.index);
@@ -71,6 +73,6 @@ static bool process_presses(punch_Controller *controller, uint32_t block_size, P
     }
   }
 
-  hold_the_rest(presses, given, block_size);
+  hold_the_rest(presses, given);
   return true;
 }
