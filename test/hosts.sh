@@ -32,3 +32,23 @@ for demo in dist/demo dist/demo_no_heap; do
     diff hosts/c/demo.expected dist/demo.printed
   done
 done
+
+# With a slip in the middle of its first take, the demo tells the engineer and records the same session.
+for slip in \
+  '{.kind = punch_command_set_loop, .set_loop = {0, 1}}' \
+  '{.kind = punch_command_locate, .locate = -5}' \
+  '{.kind = 200}'
+do
+  sed "s/^  {560123, /  {160000, $slip}, &/" hosts/c/demo.c > dist/slip.c
+  compile_no_heap dist/slip.c dist/demo_slip
+  for block_size in 1 256 4096; do
+    dist/demo_slip "$block_size" > dist/demo.printed 2> dist/demo.told
+    diff hosts/c/demo.expected dist/demo.printed
+    test "$(grep -c 'was left out' dist/demo.told)" = 1
+  done
+
+  # In one block with the slip, record is left out too.
+  dist/demo_slip 4294967295 > dist/demo.printed 2> dist/demo.told
+  grep -q 'so was record' dist/demo.told
+  if grep take dist/demo.printed; then exit 1; fi
+done
