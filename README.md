@@ -7,7 +7,7 @@ stet release punch.stet --lib c -o out
 cc -O2 -iquote out hosts/c/demo.c out/punch_rt.c out/libpunch.a -pthread -o out/demo
 out/demo 256
 ```
-[The demo](hosts/c/demo.c) is a small workstation to start from. It counts a singer in, loops one phrase, records it with handles, and stops partway through the third take. It prints [the same session](hosts/c/demo.expected) whatever block size it's given.
+[The demo](hosts/c/demo.c) is a small workstation to start from. It counts a singer in, loops one phrase, records it with handles, and stops partway through the third take. It prints [the same session](hosts/c/demo.expected) whatever block size it's given. It reserves for that session before rolling, and follows the [advice on refused events](#limits-and-refusals) by [refusals.h](hosts/c/refusals.h).
 
 ## Calling it
 For each block, report its events and carry out the instructions. Both take effect just before the block's sample at their `offset`. Give offset 0 to a press that came between blocks.

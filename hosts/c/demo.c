@@ -6,6 +6,7 @@
 #include <stdio.h>
 #include <stdlib.h>
 #include "punch.h"
+#include "refusals.h"
 
 enum { SECOND = 48000, SESSION_LENGTH = 13 * SECOND, SHORTEST_LOOP = SECOND / 2 };
 enum { BAND, VOCAL, TRACK_COUNT };
@@ -87,16 +88,25 @@ static void carry_out(Workstation *workstation, const punch_Action *action) {
   }
 }
 
+static void tell_engineer(punch_Flaw flaw, bool is_record_left_out) {
+  const char *reason = "it made no sense";
+  switch (flaw) {
+    case punch_Flaw_bad_position: reason = "there's no such position"; break;
+    case punch_Flaw_unknown_track: reason = "there's no such track"; break;
+    case punch_Flaw_bad_span: reason = "its start is negative or isn't before its end"; break;
+    case punch_Flaw_bad_count_in: reason = "the count-in's beats don't fit"; break;
+    case punch_Flaw_loop_too_short: reason = "the loop is too short"; break;
+  }
+  fprintf(stderr, "a press was left out, since %s%s\n", reason, is_record_left_out ? ", and so was record" : "");
+}
+
 // This is the audio callback. It renders up to each instruction, and then carries that out.
 static void run_block(Workstation *workstation, punch_Controller *controller, uint32_t block_size,
-                      punch_EventSlice events) {
-  punch_NothingOrBadEvent result = punch_Controller_process(controller, block_size, events);
-  if (result.kind == punch_NothingOrBadEvent_failed) {
-    if (result.failed.flaw == punch_Flaw_block_too_large) {
-      fprintf(stderr, "a block of %" PRIu32 " is too large\n", block_size);
-    } else {
-      fprintf(stderr, "event %" PRId64 " was refused\n", result.failed.index);
-    }
+                      Presses *presses) {
+  // This can't happen here, where every block is the size that the controller was made for. With a device that can
+  // report a wrong size, give the presses again with the true one.
+  if (!process_presses(controller, block_size, presses, tell_engineer)) {
+    fprintf(stderr, "a block of %" PRIu32 " is too large\n", block_size);
     exit(1);
   }
 
@@ -110,16 +120,14 @@ static void run_block(Workstation *workstation, punch_Controller *controller, ui
   render(workstation, block_size - done);
 }
 
-// Fills `events` with the part of the script that falls in a block.
-static punch_EventSlice events_in_block(int64_t start, uint32_t block_size, punch_Event events[SCRIPT_SIZE]) {
-  size_t count = 0;
+// Adds the part of the script that falls in a block, after any presses that were held.
+static void add_presses(Presses *presses, int64_t start, uint32_t block_size) {
   for (int i = 0; i < SCRIPT_SIZE; i++) {
     int64_t offset = script[i].time - start;
     if (0 <= offset && offset < block_size) {
-      events[count++] = (punch_Event){.offset = (uint32_t)offset, .command = script[i].command};
+      presses->events[presses->count++] = (punch_Event){.offset = (uint32_t)offset, .command = script[i].command};
     }
   }
-  return (punch_EventSlice){events, count};
 }
 
 static void print_takes(const punch_Controller *controller) {
@@ -158,9 +166,11 @@ int main(int argc, char **argv) {
   }
 
   Workstation workstation = {0};
+  punch_Event events[SCRIPT_SIZE];
+  Presses presses = {events, 0};
   while (workstation.time < SESSION_LENGTH) {
-    punch_Event events[SCRIPT_SIZE];
-    run_block(&workstation, &controller, block_size, events_in_block(workstation.time, block_size, events));
+    add_presses(&presses, workstation.time, block_size);
+    run_block(&workstation, &controller, block_size, &presses);
   }
 
   print_takes(&controller);
