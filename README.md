@@ -116,7 +116,7 @@ punch_Event hold = {0, {.kind = punch_command_hold_live, .hold_live = 3}};
 - **A bad event fails the whole block,** and the failure has its index and flaw. Nothing has changed, so give the block again as follows, until it's accepted. That goes for any bytes in an event, even an unknown `kind`. [refusals.h](hosts/c/refusals.h) does all of this.
   - For `outside_block`, **hold that press and those that follow it in its block,** since it may be a good `stop` or `record`. Give them in the same order, at offset 0 of the next block that isn't empty, ahead of that block's own presses. Don't work out a new offset from the old one, since -1 arrives as 4,294,967,295. No press fits in an empty block.
   - For `out_of_order`, **keep the press,** and move it back to its place by offset, after any that have the same one. Don't sort the whole block, which would put a `record` at offset -1 behind the `stop` that followed it.
-  - For any other flaw, `loop_too_short` included, **leave out the event and every `record` in that block, and tell the engineer.** Keep the other presses. The old position, punch points or loop would stay, so that `record` could record over the wrong place. **This doesn't guard a record that's already on, or that's pressed in a later block.** After a refused `set_punch`, that one punches between the old punch points, or everywhere if there were none.
+  - For any other flaw, even `loop_too_short` for a loop below the shortest, **leave out the event and every `record` in that block, and tell the engineer.** Keep the other presses. The old position, punch points or loop stay, so a `record` there could replace the wrong part of the song. **This doesn't guard a record that's already on, or that's pressed in a later block.** After a refused `set_punch`, that one punches between the old punch points, or everywhere if there were none.
 - **The library can't check a pointer, a slice's size, or a wrong block size that's within the largest,** and running out of memory aborts the process.
 - **Use a controller on one thread at a time.** The slices that it returns last until the next `process` or `reserve`.
 - **If the audio device dies,** process a block of one sample with a `stop` in it to close the open takes. A take's `end` counts every block that was processed, even one whose audio never came, so trim the take and its punch to what you wrote.
@@ -148,7 +148,7 @@ That's just enough for that hour. Allow more for restarts, and for a press, a ha
 - Rolling to the loop's end starts a new pass at its start. A take grows only in its own pass, and a pass's list has all its takes and no others.
 - A block is refused exactly when it's above the largest or has a bad event. One that's too large gives `block_too_large` and the index -1, and any other gives its first bad event's index. A refusal empties the instructions, and changes nothing else.
 - The limits never change. No block above the largest is run, and the song never has a loop below the shortest. A loop of exactly the shortest is accepted.
-- A reservation is refused exactly when a count is above 16,777,216, and then takes no memory. Refused or not, it changes nothing in the session, its takes or its instructions, and never crashes unless memory runs out.
+- A reservation is refused exactly when a count is above 16,777,216, and then takes no memory, by Stet's model of memory. Refused or not, it changes nothing in the session, its takes or its instructions, and never crashes unless memory runs out.
 - `process` always returns and never crashes, unless memory runs out or there have been 2^63 - 1 passes.
 
 The rules could be wrong themselves, so these are proved as well:
@@ -168,7 +168,7 @@ The header from `stet release` lists the claims on each function as proved. One 
 
 ## What's only tested
 - That a workstation which does just what it's told plays, hears and writes the right thing on every sample, and is never given an empty take. [tests/](tests) runs one against a separate model, at the song's start, at its end and in between, with and without handles and holds, and with blocks and loops refused along the way.
-- Which command an event's `kind` and fields stand for, that an unknown `kind` counts as bad, and which `flaw` a bad event gives.
+- Which command an event's `kind` and fields stand for, that an unknown `kind` counts as bad, which `flaw` a bad event gives, and which count a refused reservation blames.
 - That one sample gives at most 3 instructions for each track, and 2 more. If handles are never set, it's 2 for each track.
 - That if handles are never set, `punch_start` and `punch_end` equal `start` and `end`.
 - The advice on refusals. [hosts/c/refusal_tests.c](hosts/c/refusal_tests.c) follows it through 20,000 random sessions with slips, wrong offsets and empty blocks. No block that has an event left out turns record on, and no press waits past the next block that isn't empty.

@@ -1,4 +1,5 @@
 # Reviews
+Each describes the program as it was at its commit. The owner has since decided all seven cases below, and README.md and NOTES.md say what holds today.
 
 ## 2027-01-07, at b3d9cd6
 **No bug found.**

@@ -107,8 +107,9 @@ export fn Controller.reserve(edit self, takes: u32, instructions: u32) fails Bad
 // - For `out_of_order`, move that press back to its place by offset, after any that have the same
 //   one. Don't sort the whole block, since a later press may have to be held.
 // - For any other flaw, `loop_too_short` included, leave out the event and every `record` in that
-//   block, and tell the engineer. The old setting stays, so that `record` could record over the
-//   wrong place. This doesn't guard a record that's already on, or that's pressed in a later block.
+//   block, and tell the engineer. The old setting stays, so a `record` there could replace the
+//   wrong part of the song. This doesn't guard a record that's already on, or that's pressed in a
+//   later block.
 export fn Controller.process(edit self, block_size: u32, events: [Event]) fails BadEvent {
   spec start = (old self).session()
 
