@@ -148,7 +148,7 @@ That's just enough for that hour. Allow more for restarts, and for a press, a ha
 - Rolling to the loop's end starts a new pass at its start. A take grows only in its own pass, and a pass's list has all its takes and no others.
 - A block is refused exactly when it's above the largest or has a bad event. One that's too large gives `block_too_large` and the index -1, and any other gives its first bad event's index. A refusal empties the instructions, and changes nothing else.
 - The limits never change. No block above the largest is run, and the song never has a loop below the shortest. A loop of exactly the shortest is accepted.
-- A reservation is refused exactly when a count is above 16,777,216, and then takes no memory, by Stet's model of memory. Refused or not, it changes nothing in the session, its takes or its instructions, and never crashes unless memory runs out.
+- A reservation is refused exactly when a count is above 16,777,216. Refused or not, it changes nothing in the session, its takes or its instructions, and never crashes unless memory runs out.
 - `process` always returns and never crashes, unless memory runs out or there have been 2^63 - 1 passes.
 
 The rules could be wrong themselves, so these are proved as well:
@@ -172,4 +172,4 @@ The header from `stet release` lists the claims on each function as proved. One 
 - That one sample gives at most 3 instructions for each track, and 2 more. If handles are never set, it's 2 for each track.
 - That if handles are never set, `punch_start` and `punch_end` equal `start` and `end`.
 - The advice on refusals. [hosts/c/refusal_tests.c](hosts/c/refusal_tests.c) follows it through 20,000 random sessions with slips, wrong offsets and empty blocks. No block that has an event left out turns record on, and no press waits past the next block that isn't empty.
-- The C interface, and that `process` doesn't allocate within the reserve. [hosts/c/tests.c](hosts/c/tests.c) records an hour of a half-second loop on 128 tracks, 65,535 tracks at once with and without handles, and a million passes in one block. It also gives each hold to 65,535 tracks, and reports every unknown `kind` in the middle of a take.
+- The C interface, that a refused reservation allocates nothing, and that `process` doesn't allocate within the reserve. [hosts/c/tests.c](hosts/c/tests.c) records an hour of a half-second loop on 128 tracks, 65,535 tracks at once with and without handles, and a million passes in one block. It also gives each hold to 65,535 tracks, and reports every unknown `kind` in the middle of a take.

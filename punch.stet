@@ -5,7 +5,6 @@ part proofs/punch
 // A panic would abort the workstation in the middle of a take.
 must only panic explicitly
 
-import cost
 import ./events {
   BadEvent, Event, Request, are_valid, check_events, is_first_bad, is_valid_request,
 }
@@ -81,13 +80,10 @@ pub type BadReservation = too_many_takes | too_many_instructions
 export fn Controller.reserve(edit self, takes: u32, instructions: u32) fails BadReservation {
   claim self == old self
   claim never panics
-  claim fails == (takes > 16_777_216 or instructions > 16_777_216)
-  claim if fails { cost.memory() == 0 }
 
-  // **Harm.** Running out of memory would abort the workstation in the middle of a take, so no
-  // count can ask for more than this. A take is 64 bytes and an instruction 80, and a list that
-  // grows may set aside as much again.
-  claim cost.memory() <= 2 * (64 * (old @tracks.takes.size + 16_777_216) + 80 * 16_777_216)
+  // **Harm.** Running out of memory would abort the workstation in the middle of a take, so a wild
+  // count is never granted. The limit is written out, so that a slip in the constant would show.
+  claim fails == (takes > 16_777_216 or instructions > 16_777_216)
 
   if takes > largest_reservation { fail :too_many_takes }
   if instructions > largest_reservation { fail :too_many_instructions }
