@@ -130,7 +130,7 @@ test "the holds are kinds 14, 15 and 16" {
   expect holds.map(request => event_at(0, request).command.kind) == [14, 15, 16]
 }
 
-// These two are rule 6 of NOTES.md.
+// No hold may keep the microphone from the singer in the punch.
 test "a track that's held on playback is live for just its punch" {
   outcome = usual([(0, :hold_playback(0)), (10, :record), (300, :stop)])
   expect switches(outcome) == [(110, :live), (210, :playback)]
