@@ -49,6 +49,14 @@ pub fn Outcome.actions_at(self, time: Int) -> List<Action> {
   @instructions.filter(((at, _)) => at == time).map(((_, action)) => action)
 }
 
+// Returns each time that a track was switched, and to what.
+pub fn Outcome.switches(self, track: Int = 0) -> List<(Int, Source)> {
+  @instructions.filter_map(((time, action)) => match action {
+    :monitor(monitor) if monitor.track == track => (time, monitor.source)
+    else => none
+  })
+}
+
 // Returns the action that begins track 0's take.
 pub fn capture(id: Int, pass: Int, start: Int) -> Action {
   :capture(Take {

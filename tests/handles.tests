@@ -90,6 +90,13 @@ test "nor do they cross a locate, even to where the song is" {
     == [(80, 90, 90, 90), (90, 100, 200, 210)]
 }
 
+test "a loop that equals the punch has no handles after its first lead" {
+  outcome = usual(400, [(0, :set_loop(Span { start: 100, end: 200 })), (350, :stop)])
+  expect outcome.spans() == [(80, 100, 200, 200), (100, 100, 200, 200), (100, 100, 150, 150)]
+  expect outcome.takes.map(each => each.pass) == [1, 2, 3]
+  expect outcome.switches() == [(100, :live)] and outcome.switches(track: 1) == []
+}
+
 test "a punch on the fly has a tail, which the next punch cuts short" {
   outcome = session(400, [
     (0, :arm(0)),
@@ -114,6 +121,16 @@ test "when the punch points move, a tail outlasts a lead but not a punch" {
   expect usual(400, [(205, points(215, 300))]).spans()
     == [(80, 100, 200, 215), (215, 215, 300, 330)]
   expect usual(400, [(90, points(240, 300))]).spans() == [(80, 90, 90, 90), (220, 240, 300, 330)]
+}
+
+test "punch points that move on at the punch's end make one take, and a sample later two" {
+  in_time = usual(400, [(200, points(200, 300))])
+  expect in_time.spans() == [(80, 100, 300, 330)]
+  expect in_time.switches() == [(100, :live), (300, :playback)]
+
+  late = usual(400, [(201, points(200, 300))])
+  expect late.spans() == [(80, 100, 200, 201), (201, 201, 300, 330)]
+  expect late.switches() == [(100, :live), (200, :playback), (201, :live), (300, :playback)]
 }
 
 test "with no tail, a lead that follows a punch at once is still a new take" {

@@ -1,7 +1,7 @@
 // Examples of holds. Times count samples since the session began.
 
 import /events { BadEvent, CountIn, Request, Span }
-import /instructions { Action, Monitor, Source }
+import /instructions { Source }
 import /punch { Controller }
 import ./commands { event_at }
 import ./examples { Outcome, capture, close, handles, hear, play, points, session }
@@ -11,14 +11,6 @@ import ./examples { Outcome, capture, close, handles, hear, play, points, sessio
 fn usual(presses: [(Int, Request)]) -> Outcome {
   setup: List<(Int, Request)> = [(0, :arm(0)), (0, handles(20, 30)), (0, points(100, 200))]
   session(400, setup + presses)
-}
-
-// Returns each time that a track was switched, and to what.
-fn switches(outcome: Outcome, track: Int = 0) -> List<(Int, Source)> {
-  outcome.instructions.filter_map(((time, action)) => match action {
-    :monitor(monitor) if monitor.track == track => (time, monitor.source)
-    else => none
-  })
 }
 
 test "a track that's held live is live before its punch, in its handles and after a stop" {
@@ -43,7 +35,7 @@ test "clearing a hold gives the choice back to the song, on its own sample" {
 
   for (cleared, expected) in cases {
     outcome = usual([(0, :hold_live(0)), (0, :record), (cleared, :clear_hold(0))])
-    expect switches(outcome) == expected
+    expect outcome.switches() == expected
     expect outcome.spans() == [(80, 100, 200, 230)]
   }
 }
@@ -56,7 +48,7 @@ test "a hold lasts through a loop" {
     (335, :stop),
   ])
 
-  expect switches(outcome) == [(0, :live)] and switches(outcome, track: 1) == []
+  expect outcome.switches() == [(0, :live)] and outcome.switches(track: 1) == []
   expect outcome.spans() == [(80, 100, 200, 210), (90, 100, 200, 210), (90, 95, 95, 95)]
   expect outcome.takes.map(each => each.pass) == [1, 2, 3]
 }
@@ -93,8 +85,8 @@ test "a hold applies during a count-in" {
 
 test "an unarmed track keeps its hold for whenever it's armed" {
   outcome = usual([(0, :hold_live(1)), (0, :play), (10, :arm(1)), (20, :disarm(1)), (30, :arm(1))])
-  expect switches(outcome, track: 1) == [(10, :live), (20, :playback), (30, :live)]
-  expect switches(outcome) == []
+  expect outcome.switches(track: 1) == [(10, :live), (20, :playback), (30, :live)]
+  expect outcome.switches() == []
 }
 
 test "holds on one sample have only their combined effect, and only a change is told" {
@@ -133,12 +125,26 @@ test "the holds are kinds 14, 15 and 16" {
 // No hold may keep the microphone from the singer in the punch.
 test "a track that's held on playback is live for just its punch" {
   outcome = usual([(0, :hold_playback(0)), (10, :record), (300, :stop)])
-  expect switches(outcome) == [(110, :live), (210, :playback)]
+  expect outcome.switches() == [(110, :live), (210, :playback)]
   expect outcome.spans() == [(80, 100, 200, 230)]
 }
 
 test "a hold on playback that's given in the punch waits for the punch to end" {
   ending: Request = each(:punch_out, :stop)
   outcome = usual([(0, :hold_live(0)), (0, :record), (150, :hold_playback(0)), (170, ending)])
-  expect switches(outcome) == [(0, :live), (170, :playback)]
+  expect outcome.switches() == [(0, :live), (170, :playback)]
+}
+
+test "a track that's held on playback is live for just a punch on the fly, and not its tail" {
+  outcome = session(400, [
+    (0, :arm(0)),
+    (0, handles(20, 30)),
+    (0, :hold_playback(0)),
+    (10, :record),
+    (110, :punch_out),
+  ])
+
+  expect outcome.switches() == [(10, :live), (110, :playback)]
+  expect outcome.spans() == [(0, 0, 100, 130)]
+  expect outcome.actions_at(140) == [close(0, 1, (0, 0, 100, 130))]
 }

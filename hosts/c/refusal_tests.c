@@ -99,6 +99,53 @@ static void test_a_held_record_does_not_outlast_the_stop_that_followed_it(void) 
   punch_drop_Controller(&caller.controller);
 }
 
+static void test_a_press_that_is_out_of_order_is_moved_to_its_place(void) {
+  Caller caller;
+  begin(&caller);
+  punch_Event set_tail = {0, {.kind = punch_command_set_handles, .set_handles = {.tail = 30}}};
+  give(&caller, BLOCK, (punch_Event[]){arm, set_tail, record}, 3);
+
+  punch_Event swapped[] = {{300, {.kind = punch_command_stop}}, {100, {.kind = punch_command_punch_out}}};
+  give(&caller, BLOCK, swapped, COUNT(swapped));
+  EXPECT(told.refusals == 0 && caller.presses.count == 0);
+
+  punch_TakeSlice takes = punch_Controller_takes(&caller.controller);
+  EXPECT(takes.size == 1 && !takes.data[0].is_open && has_spans(&takes.data[0], 0, 0, 612, 642));
+  EXPECT(punch_Controller_position(&caller.controller) == 812);
+  punch_drop_Controller(&caller.controller);
+}
+
+// Gives two blocks. The second has a `record` at offset -1, which is held for the third.
+static void begin_with_a_held_record(Caller *caller) {
+  begin(caller);
+  give(caller, BLOCK, &arm, 1);
+  give(caller, BLOCK, &(punch_Event){-1, record.command}, 1);
+  EXPECT(told.refusals == 0);
+}
+
+static void test_a_held_record_begins_a_take_in_the_next_block(void) {
+  Caller caller;
+  begin_with_a_held_record(&caller);
+  give(&caller, BLOCK, NULL, 0);
+  give(&caller, BLOCK, NULL, 0);
+
+  punch_TakeSlice takes = punch_Controller_takes(&caller.controller);
+  EXPECT(takes.size == 1 && takes.data[0].is_open && has_spans(&takes.data[0], 0, 0, 1024, 1024));
+  punch_drop_Controller(&caller.controller);
+}
+
+static void test_a_held_record_is_left_out_with_a_slip_in_the_next_block(void) {
+  Caller caller;
+  begin_with_a_held_record(&caller);
+  give(&caller, BLOCK, &(punch_Event){100, {.kind = punch_command_locate, .locate = -5}}, 1);
+  EXPECT(told.refusals == 1 && told.last_flaw == punch_Flaw_bad_position && told.is_record_left_out);
+
+  give(&caller, BLOCK, NULL, 0);
+  EXPECT(told.refusals == 0);
+  expect_nothing_recorded(&caller.controller);
+  punch_drop_Controller(&caller.controller);
+}
+
 static void test_a_block_that_is_too_large_keeps_its_presses(void) {
   Caller caller;
   begin(&caller);
@@ -277,4 +324,7 @@ int main(void) {
   test_record_is_left_out_with_a_refused_event();
   test_a_stop_that_is_stamped_early_closes_the_take_in_the_next_block();
   test_a_held_record_does_not_outlast_the_stop_that_followed_it();
+  test_a_press_that_is_out_of_order_is_moved_to_its_place();
+  test_a_held_record_begins_a_take_in_the_next_block();
+  test_a_held_record_is_left_out_with_a_slip_in_the_next_block();
 }
