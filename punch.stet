@@ -1,4 +1,7 @@
 // Tells a recording program when to roll, capture and switch what the musician hears.
+//
+// Each claim on an `export fn` or on Controller is a promise to the user. On a private function,
+// only one with a **title** is. The rest are steps in the proof of `process`.
 
 part proofs/punch
 
@@ -81,8 +84,8 @@ export fn Controller.reserve(edit self, takes: u32, instructions: u32) fails Bad
   claim self == old self
   claim never panics
 
-  // **Harm.** Running out of memory would abort the workstation in the middle of a take, so a wild
-  // count is never granted. The limit is written out, so that a slip in the constant would show.
+  // **No wild count is granted,** since running out of memory would abort the workstation in the
+  // middle of a take. The limit is written out, so that a slip in the constant would show.
   claim fails == (takes > 16_777_216 or instructions > 16_777_216)
 
   if takes > largest_reservation { fail :too_many_takes }
@@ -109,6 +112,8 @@ export fn Controller.reserve(edit self, takes: u32, instructions: u32) fails Bad
 export fn Controller.process(edit self, block_size: u32, events: [Event]) fails BadEvent {
   spec start = (old self).session()
 
+  // ---- It follows the rules ----
+
   // **Every sample once.** The block leaves the session just as the rules do, which go one sample
   // at a time, and apply each event just before its own sample.
   claim if succeeds { @session() == start.at(events, block_size) }
@@ -123,27 +128,14 @@ export fn Controller.process(edit self, block_size: u32, events: [Event]) fails 
   // **Order.** They're in the order to carry them out, and none comes twice.
   claim are_in_order(@instructions(), (block_size, 0, 0))
 
-  // **Harm.** What the workstation is told of a take is what the list of takes has.
-  claim agree_with_takes(@instructions(), @takes())
+  // ---- It refuses a bad block safely ----
 
-  claim is_told(old @tracks.tracks, @tracks.tracks, [], @instructions)
-  claim terminates
-
-  // **No crash.** The other claims say nothing of a call that panics.
-  claim never panics except [out_of_pass_numbers]
-
-  // **Nothing is lost.** No take is dropped or shortened, and a closed one never changes.
-  claim keeps_takes(old @tracks.takes, @tracks.takes)
-
-  // **Limits.** They never change.
-  claim @largest_block == old @largest_block and @shortest_loop == old @shortest_loop
-
-  // **Bad reports.** A block is refused just when it's too large or has a bad event, and that
-  // spoils nothing.
+  // **Bad reports.** A block is refused just when it's too large or has a bad event.
   claim succeeds
     == (block_size <= @largest_block
       and are_valid(events, block_size, old @tracks.tracks.size, @shortest_loop))
-  claim if fails { self == Controller { ..old self, instructions: [] } }
+
+  // **Blame.** A refusal names the block's size, or else the first bad event.
   claim if fails bad {
     if block_size > @largest_block {
       bad.index == -1 and bad.flaw == :block_too_large
@@ -152,19 +144,45 @@ export fn Controller.process(edit self, block_size: u32, events: [Event]) fails 
     }
   }
 
-  // **Harm.** Nobody is recorded unawares. A new take needs its track to have been armed and record
-  // to have been pressed.
+  // **Nothing is spoiled.** A refusal empties the instructions, and changes nothing else.
+  claim if fails { self == Controller { ..old self, instructions: [] } }
+
+  // **Limits.** They never change.
+  claim @largest_block == old @largest_block and @shortest_loop == old @shortest_loop
+
+  // ---- It does no harm, even if the rules are wrong ----
+
+  // **Nothing is lost.** No take is dropped or shortened, and a closed one never changes.
+  claim keeps_takes(old @tracks.takes, @tracks.takes)
+
+  // **Nobody is recorded unawares.** A new take needs its track to have been armed and record to
+  // have been pressed.
   claim every id in (old @tracks.takes.size)..@tracks.takes.size {
     was_armed(old @tracks, events, @tracks.takes[id].track)
       and was_record_pressed(old @transport, events)
   }
 
-  // Record never comes on by itself.
+  // **Record never comes on by itself.**
   claim not @transport.is_record_on or was_record_pressed(old @transport, events)
 
-  // **Harm.** No block leaves a singer being recorded on a disarmed track, or unable to hear the
-  // microphone in the punch, or the playback in a handle unless the track is held live.
+  // **The singer hears rightly.** No block leaves her being recorded on a disarmed track, or unable
+  // to hear the microphone in the punch, or the playback in a handle unless the track is held live.
   claim if succeeds and block_size > 0 { @tracks.are_heard_rightly() }
+
+  // **Nothing changes untold.** If the block changes a track's source or its open take, the last
+  // instruction about that says what it now is.
+  claim is_told(old @tracks.tracks, @tracks.tracks, [], @instructions)
+
+  // **No take is misreported.** What the workstation is told of one is what the list of takes has.
+  claim agree_with_takes(@instructions(), @takes())
+
+  // ---- It always returns ----
+
+  // **No hang.** Every call ends.
+  claim terminates
+
+  // **No crash.** The other claims say nothing of a call that panics.
+  claim never panics except [out_of_pass_numbers]
 
   @instructions.clear()
   if block_size > @largest_block { fail BadEvent { index: -1, flaw: :block_too_large } }
@@ -294,23 +312,26 @@ fn Controller.run(edit self, from: u32, to: u32) {
 
   spec start = (old self).session()
 
+  // Steps toward `process` following the rules.
   claim @session() == start.after(to - from)
-  claim are_in_order(@instructions, (to, 0, 0))
-  claim agree_with_takes(@instructions, @tracks.takes)
   claim every each: Instruction {
     @instructions.has(each)
       == ((old @instructions).has(each) or is_due_between(start, from, to, each))
   }
 
+  claim are_in_order(@instructions, (to, 0, 0))
+
+  // Steps toward it doing no harm.
+  claim keeps_takes(old @tracks.takes, @tracks.takes)
   claim every index, was in old @tracks.tracks { @tracks.tracks[index].is_armed == was.is_armed }
-  claim from == to or @tracks.are_heard_rightly()
-  claim old @transport.is_record_on or not @transport.is_record_on
   claim every id in (old @tracks.takes.size)..@tracks.takes.size {
     old @transport.is_record_on and @tracks.tracks[@tracks.takes[id].track].is_armed
   }
 
+  claim old @transport.is_record_on or not @transport.is_record_on
+  claim from == to or @tracks.are_heard_rightly()
   claim is_told(old @tracks.tracks, @tracks.tracks, old @instructions, @instructions)
-  claim keeps_takes(old @tracks.takes, @tracks.takes)
+  claim agree_with_takes(@instructions, @tracks.takes)
 
   var offset = from
   while offset < to {
