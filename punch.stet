@@ -368,16 +368,7 @@ fn Controller.run_stretch(edit self, offset: u32, samples: u32) {
   spec transport = old @transport
   spec start = (old self).session()
 
-  claim @session() == start.after(samples)
-  claim are_in_order(@instructions, (offset + samples, 0, 0))
-  claim agree_with_takes(@instructions, @tracks.takes)
-  claim every each: Instruction {
-    @instructions.has(each)
-      == ((old @instructions).has(each) or is_due_between(start, offset, offset + samples, each))
-  }
-
-  claim is_told(old @tracks.tracks, @tracks.tracks, old @instructions, @instructions)
-  claim keeps_takes(old @tracks.takes, @tracks.takes)
+  // ---- Promises about every sample, which the claims on a whole block can't state ----
 
   // **Capture.** A track captures just when it's armed, and in the lead, the punch or its own tail.
   claim every index, was in old @tracks.tracks {
@@ -389,37 +380,52 @@ fn Controller.run_stretch(edit self, offset: u32, samples: u32) {
       == (was.is_armed and (start.song.is_in_lead() or start.song.is_in_punch() or is_in_tail))
   }
 
-  // **Monitoring.** It's then live in the punch, whatever its hold. In a handle it's on playback,
-  // unless it's held live.
-  claim every track in @tracks.tracks {
-    track.open_take is none
-      or (track.source == :live) == (transport.is_punched_in() or track.hold == :live)
+  // **Passes.** The count goes up just when a pass begins.
+  claim @pass_count == old @pass_count + if transport.motion is :starting_pass { 1 } else { 0 }
+
+  // **Open takes.** The samples go to the end of a take of this pass, and are part of its punch
+  // just when the song is in the punch.
+  claim every each in @tracks.takes {
+    if each.is_open {
+      each.pass == @pass_count
+        and each.end == transport.position + samples
+        and recording(each).ends_in_punch() == transport.is_punched_in()
+    }
   }
 
+  // **New takes.** One begins where the song is, and only on an armed track with record on.
+  claim every id in (old @tracks.takes.size)..@tracks.takes.size {
+    opened = @tracks.takes[id]
+    opened.start == transport.position
+      and opened.is_open
+      and transport.is_record_on
+      and @tracks.tracks[opened.track].is_armed
+  }
+
+  // **Monitoring.** A track that captures is live in the punch, whatever its hold. In a handle it's
+  // on playback, unless it's held live.
   claim @tracks.are_heard_rightly()
 
-  // **Harm.** A microphone that's disarmed or held on playback is heard only as it records a punch.
+  // **No stray microphone.** One that's disarmed or held on playback is heard only as it records a
+  // punch.
   claim every track in @tracks.tracks {
     if track.source == :live and (not track.is_armed or track.hold == :playback) {
       track.open_take is not none and transport.is_punched_in()
     }
   }
 
-  // **Takes.** The samples go to the end of a take of this pass, and a new pass has new takes.
-  claim @pass_count == old @pass_count + if transport.motion is :starting_pass { 1 } else { 0 }
-  claim every each in @tracks.takes {
-    if each.is_open {
-      each.pass == @pass_count and each.end == transport.position + samples
-    }
+  // ---- Steps toward the claims on `run` ----
+
+  claim @session() == start.after(samples)
+  claim every each: Instruction {
+    @instructions.has(each)
+      == ((old @instructions).has(each) or is_due_between(start, offset, offset + samples, each))
   }
 
-  claim every id in (old @tracks.takes.size)..@tracks.takes.size {
-    @tracks.takes[id].start == transport.position and @tracks.takes[id].is_open
-  }
-
-  claim every id in (old @tracks.takes.size)..@tracks.takes.size {
-    transport.is_record_on and @tracks.tracks[@tracks.takes[id].track].is_armed
-  }
+  claim are_in_order(@instructions, (offset + samples, 0, 0))
+  claim keeps_takes(old @tracks.takes, @tracks.takes)
+  claim is_told(old @tracks.tracks, @tracks.tracks, old @instructions, @instructions)
+  claim agree_with_takes(@instructions, @tracks.takes)
 
   proof stretch_is_steady(@transport, samples)
   proof runs_in_one_step(start, samples)
@@ -440,9 +446,8 @@ fn Controller.instruct(edit self, offset: u32) {
   spec start = (old self).session()
   spec next = start.next()
 
-  claim is_told(old @tracks.tracks, @tracks.tracks, old @instructions, @instructions)
-  claim are_in_order(@instructions, (offset + 1, 0, 0))
-  claim agree_with_takes(@instructions, @tracks.takes)
+  // Steps toward the claims on `run_stretch`. All is as the rules have it after one sample, except
+  // that the song hasn't moved and the takes haven't grown.
   claim @transport == old @transport
   claim @pass_count == next.pass_count and @is_playing == next.was_playing
   claim @session().lanes == next.lanes
@@ -455,6 +460,10 @@ fn Controller.instruct(edit self, offset: u32) {
     @instructions.has(each)
       == ((old @instructions).has(each) or (each.offset == offset and start.is_due(each.action)))
   }
+
+  claim are_in_order(@instructions, (offset + 1, 0, 0))
+  claim is_told(old @tracks.tracks, @tracks.tracks, old @instructions, @instructions)
+  claim agree_with_takes(@instructions, @tracks.takes)
 
   @tracks.close_takes(@transport, offset, edit @instructions)
   @instruct_playback(offset)
