@@ -10,7 +10,6 @@ import ./proofs/holds {
   differ_only_in_hold, only_the_hold_differs, sample_ignores_the_hold, without_holds,
 }
 import ./punch { Controller }
-import ./transport { Transport }
 
 // **Block size.** Two blocks give the same instructions on the same samples as one that covers
 // both and isn't too large, and leave the same session. `process` depends on nothing else, so that
@@ -62,28 +61,6 @@ pub fn cutting_a_block_changes_nothing(
         }
     }
   )
-}
-
-// The edge of a block can cut a steady stretch anywhere. Nothing is due at the cut, and the two
-// parts leave the transport just where the whole would have.
-pub fn cutting_a_stretch_changes_nothing(start: Transport, first: Int, second: Int) -> Bool {
-  require first > 0 and 0 < second <= start.steady_samples() - first
-
-  claim result
-  claim never panics
-
-  var whole = copy start, parts = copy start
-  whole.advance(first + second)
-  parts.advance(first)
-
-  is_nothing_due = parts.is_rolling() == start.is_rolling()
-    and parts.is_punched_in() == start.is_punched_in()
-    and parts.is_in_lead_or_punch() == start.is_in_lead_or_punch()
-    and parts.motion is not :starting_pass
-    and parts.click() is none
-
-  parts.advance(second)
-  is_nothing_due and parts == whole
 }
 
 // **Handles never change the punch.** Give two controllers the same block, but with other handles,

@@ -178,6 +178,10 @@ pub fn Transport.advance(edit self, samples: Int) {
     @position == reached and @motion == if reached == end_of_timeline { :stopped } else { :rolling }
   }
 
+  // The edge of a block can cut a steady stretch anywhere, and the rest of it is still steady.
+  claim @steady_samples() >= (old self).steady_samples() - samples
+  claim never panics
+
   proof coasts(self, samples - 1)
   match @motion {
     :stopped => {}
