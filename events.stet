@@ -1,6 +1,8 @@
 // What the workstation reports. What C passes has no ranges or cases, because a value that broke
 // one would abort the workstation. `check_events` checks them instead.
 
+import ./terms { are_valid, is_first_bad }
+
 // Positions count samples from the start of the song. The last sample is just before this one.
 pub const end_of_timeline = Int.max_value()
 
@@ -159,45 +161,6 @@ pub type Flaw =
 // Says which event a block was refused for, and why. For `block_too_large` no event is to blame, so
 // the index is -1.
 pub data BadEvent { index: Int, flaw: Flaw }
-
-pub spec fn are_valid(
-  events: [Event],
-  block_size: u32,
-  track_count: Int,
-  shortest_loop: u32,
-) -> Bool {
-  every index, event in events {
-    event.offset < block_size
-      and (index == 0 or events[index - 1].offset <= event.offset)
-      and event.command.request() is some(request)
-      and is_valid_request(request, track_count, shortest_loop)
-  }
-}
-
-pub spec fn is_valid_request(request: Request, track_count: Int, shortest_loop: u32) -> Bool {
-  match request {
-    :locate(position) => 0 <= position < end_of_timeline
-    :arm(track) | :disarm(track) | :hold_live(track) | :hold_playback(track) | :clear_hold(track) =>
-      0 <= track < track_count
-    :set_punch(span) => 0 <= span.start < span.end
-    :set_loop(span) => 0 <= span.start < span.end and span.start + shortest_loop <= span.end
-    :set_count_in(count_in) => 1 <= count_in.beats <= count_in.samples
-    :play | :record | :punch_out | :stop | :clear_punch | :clear_loop | :clear_count_in => true
-    :set_handles(_) => true
-  }
-}
-
-pub spec fn is_first_bad(
-  index: Int,
-  events: [Event],
-  block_size: u32,
-  track_count: Int,
-  shortest_loop: u32,
-) -> Bool {
-  0 <= index < events.size
-    and are_valid(events[..index], block_size, track_count, shortest_loop)
-    and not are_valid(events[..=index], block_size, track_count, shortest_loop)
-}
 
 // Fails on the first event that can't be carried out.
 pub fn check_events(events: [Event], block_size: u32, track_count: Int, shortest_loop: u32)

@@ -3,13 +3,14 @@
 import ./events { BadEvent, Event }
 import ./instructions { Instruction }
 import ./proofs/cuts { instructions_split, sessions_split }
-import ./proofs/endings { only_tails_go_on, record_stays_off, tail_is_within }
+import ./proofs/endings { only_tails_go_on, record_stays_off }
 import ./proofs/growth { passes_are_spaced, takes_grow_with_time }
-import ./proofs/handles { differ_only_in_handles, have_same_punches, punches_stay_the_same }
-import ./proofs/holds {
-  differ_only_in_hold, only_the_hold_differs, sample_ignores_the_hold, without_holds,
-}
+import ./proofs/handles { punches_stay_the_same }
+import ./proofs/holds { only_the_hold_differs, sample_ignores_the_hold }
 import ./punch { Controller }
+import ./terms {
+  differ_only_in_handles, differ_only_in_hold, have_same_punches, tail_is_within, without_holds,
+}
 
 // **Block size.** Two blocks give the same instructions on the same samples as one that covers
 // both and isn't too large, and leave the same session. `process` depends on nothing else, so that

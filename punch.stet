@@ -8,10 +8,8 @@ part proofs/punch
 // A panic would abort the workstation in the middle of a take.
 must only panic explicitly
 
-import ./events {
-  BadEvent, Event, Request, are_valid, check_events, is_first_bad, is_valid_request,
-}
-import ./instructions { Instruction, Pass, Take, agree_with_takes, are_in_order }
+import ./events { BadEvent, Event, Request, check_events }
+import ./instructions { Instruction, Pass, Take }
 import ./proofs/blocks {
   coasts_after_events, dues_add_up, dues_after_events, event_leaves_earlier_dues,
   event_takes_effect, waits_add_up,
@@ -20,7 +18,11 @@ import ./proofs/stretches {
   is_due_between, lengthened, only_the_first_sample_instructs, runs_in_one_step, stretched,
 }
 import ./rules/session { Session, recording }
-import ./tracks { Track, Tracks, is_told, keeps_takes, waiting_tracks }
+import ./terms {
+  agree_with_takes, are_heard_rightly, are_in_order, are_valid, is_first_bad, is_told,
+  is_valid_request, keeps_takes, was_armed, was_record_pressed,
+}
+import ./tracks { Track, Tracks, waiting_tracks }
 import ./transport { Transport, stretch_is_steady }
 
 pub type Controller {
@@ -167,7 +169,7 @@ export fn Controller.process(edit self, block_size: u32, events: [Event]) fails 
 
   // **The singer hears rightly.** No block leaves her being recorded on a disarmed track, or unable
   // to hear the microphone in the punch, or the playback in a handle unless the track is held live.
-  claim if succeeds and block_size > 0 { @tracks.are_heard_rightly() }
+  claim if succeeds and block_size > 0 { are_heard_rightly(@tracks) }
 
   // **Nothing changes untold.** If the block changes a track's source or its open take, the last
   // instruction about that says what it now is.
@@ -215,15 +217,6 @@ export fn Controller.process(edit self, block_size: u32, events: [Event]) fails 
   proof coasts_after_events(start, events, offset, block_size)
   proof dues_after_events(start, events, offset, block_size)
   @run(offset, block_size)
-}
-
-spec fn was_armed(before: Tracks, events: [Event], track: Int) -> Bool {
-  before.tracks.get(track)?.is_armed == true
-    or events.any(event => event.command.request() == :arm(track))
-}
-
-spec fn was_record_pressed(before: Transport, events: [Event]) -> Bool {
-  before.is_record_on or events.any(event => event.command.request() == :record)
 }
 
 // Returns the latest block's instructions, in the order to carry them out.
@@ -329,7 +322,7 @@ fn Controller.run(edit self, from: u32, to: u32) {
   }
 
   claim old @transport.is_record_on or not @transport.is_record_on
-  claim from == to or @tracks.are_heard_rightly()
+  claim from == to or are_heard_rightly(@tracks)
   claim is_told(old @tracks.tracks, @tracks.tracks, old @instructions, @instructions)
   claim agree_with_takes(@instructions, @tracks.takes)
 
@@ -404,7 +397,7 @@ fn Controller.run_stretch(edit self, offset: u32, samples: u32) {
 
   // **Monitoring.** A track that captures is live in the punch, whatever its hold. In a handle it's
   // on playback, unless it's held live.
-  claim @tracks.are_heard_rightly()
+  claim are_heard_rightly(@tracks)
 
   // **No stray microphone.** One that's disarmed or held on playback is heard only as it records a
   // punch.

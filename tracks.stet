@@ -1,10 +1,9 @@
 // Which tracks are armed, what's heard on each, and the takes that they've captured.
 
-import ./instructions {
-  Action, Instruction, Monitor, Source, Take, are_in_order, told_source, told_take,
-}
+import ./instructions { Action, Instruction, Monitor, Source, Take }
 import ./proofs/stretches { lengthened }
 import ./rules/session { Lane, recording }
+import ./terms { are_in_order, is_told, keeps_takes }
 import ./transport { Transport }
 
 pub data Track {
@@ -82,55 +81,7 @@ pub type Tracks {
   // `every method` claim as not proved even when it is.
   claim every method { keeps_takes(old @takes, @takes) }
 
-// **Nothing is lost.** Every take is still there. A closed one is unchanged, and an open one can
-// only have grown or been closed, with all of its punch still in it.
-pub spec fn keeps_takes(before: [Take], after: [Take]) -> Bool {
-  before.size <= after.size and every id, was in before {
-    now = after[id]
-    now.track == was.track
-      and now.pass == was.pass
-      and now.start == was.start
-      and now.end >= was.end
-      and now.punch_end >= was.punch_end
-      and (was.punch_start == was.punch_end or now.punch_start == was.punch_start)
-      and (was.is_open or now == was)
-  }
-}
-
-// **The workstation is told.** While the instructions went from `earlier` to `later`, each track's
-// source and take either stayed as they were with nothing said, or became what was last said.
-pub spec fn is_told(
-  before: [Track],
-  after: [Track],
-  earlier: [Instruction],
-  later: [Instruction],
-) -> Bool {
-  before.size == after.size and every index, now in after {
-    source = told_source(later, index)
-    latest = told_take(later, index)
-    is_source_untouched =
-      now.source == before[index].source and source == told_source(earlier, index)
-    is_take_untouched =
-      now.open_take == before[index].open_take and latest == told_take(earlier, index)
-    is_take_told = latest is some(told)
-      and if told.is_open { now.open_take == told.id } else { now.open_take is none }
-    (is_source_untouched or source == now.source) and (is_take_untouched or is_take_told)
-  }
-}
-
 pub fn Tracks.new(count: u16) -> Tracks { Tracks { tracks: List.filled(count, Track {}) } }
-
-// Returns whether each track with an open take is armed, and is live just if its latest sample was
-// in the punch or it's held live.
-pub spec fn Tracks.are_heard_rightly(self) -> Bool {
-  every each in @takes {
-    track = @tracks[each.track]
-    if each.is_open {
-      track.is_armed
-        and (track.source == :live) == (recording(each).ends_in_punch() or track.hold == :live)
-    }
-  }
-}
 
 pub fn Tracks.count(self) -> Size { @tracks.size }
 

@@ -2,6 +2,7 @@
 
 import /events { Event }
 import /rules/session { Session }
+import /terms { tail_is_within }
 import ./soundness { is_sound, stays_sound }
 
 // Returns whether that event turns record off, and no later one turns it on.
@@ -37,13 +38,6 @@ pub proof fn record_stays_off(start: Session, events: [Event], index: Int, offse
 
 pub proof fn events_leave_takes(session: Session, events: [Event], offset: Int) {
   claim session.given_events(events, offset).takes == session.takes
-}
-
-// Returns whether the tail is at most that long, both at first and as the events set it.
-pub spec fn tail_is_within(start: Session, events: [Event], longest: Int) -> Bool {
-  start.song.handles.tail <= longest and every event in events {
-    if event.command.request() is some(:set_handles(handles)) { handles.tail <= longest }
-  }
 }
 
 proof fn events_keep_tail_within(session: Session, events: [Event], offset: Int, longest: Int) {

@@ -1,47 +1,11 @@
 // Why two sessions that differ only in their handles go on having the same punches.
 
-import /events { Command, Event, Handles }
-import /rules/session { Recording, Session }
-import /rules/song { Song }
+import /events { Event }
+import /rules/session { Session }
+import /terms {
+  differ_only_in_handles, has_punches_of, have_same_punches, is_being_punched, is_same_punch,
+}
 import ./soundness { is_sound, stays_sound }
-
-// Returns whether all is the same in two sessions, other than the handles and what they captured.
-pub spec fn have_same_punches(one: Session, other: Session) -> Bool {
-  Song { ..one.song, handles: other.song.handles } == other.song
-    and one.lanes == other.lanes
-    and one.pass_count == other.pass_count
-    and one.was_playing == other.was_playing
-    and has_punches_of(one.takes, other.takes)
-    and has_punches_of(other.takes, one.takes)
-}
-
-// A lead can change the order in which takes begin, so their ids may differ.
-spec fn has_punches_of(takes: [Recording], others: [Recording]) -> Bool {
-  every other in others {
-    not other.has_punch() or any each in takes { is_same_punch(each, other) }
-  }
-}
-
-spec fn is_same_punch(one: Recording, other: Recording) -> Bool {
-  one.track == other.track
-    and one.pass == other.pass
-    and one.punch_start == other.punch_start
-    and one.punch_end == other.punch_end
-    and is_being_punched(one) == is_being_punched(other)
-}
-
-spec fn is_being_punched(recording: Recording) -> Bool {
-  recording.is_open and recording.ends_in_punch()
-}
-
-// Returns whether two lists of events are the same, other than in the handles that they set.
-pub spec fn differ_only_in_handles(events: [Event], others: [Event]) -> Bool {
-  events.size == others.size and every index, event in events {
-    other = others[index]
-    event.offset == other.offset
-      and Command { ..event.command, set_handles: other.command.set_handles } == other.command
-  }
-}
 
 pub proof fn punches_stay_the_same(
   one: Session,

@@ -2,27 +2,8 @@
 
 import /events { Event }
 import /instructions { Action }
-import /rules/session { Lane, Session }
-
-// Returns whether all is the same in two sessions, other than that track's hold and its source.
-pub spec fn differ_only_in_hold(one: Session, other: Session, track: Int) -> Bool {
-  Session { ..one, lanes: other.lanes } == other
-    and one.lanes.size == other.lanes.size
-    and every index, lane in one.lanes {
-      twin = other.lanes[index]
-      lane.is_armed == twin.is_armed and (index == track or lane == twin)
-    }
-}
-
-// Returns the events without those that give or clear a hold on that track.
-pub fn without_holds(events: [Event], track: Int) -> List<Event> {
-  events.filter(event => not is_hold(event, track))
-}
-
-fn is_hold(event: Event, track: Int) -> Bool {
-  event.command.request() is some(:hold_live(held) | :hold_playback(held) | :clear_hold(held))
-    and held == track
-}
+import /rules/session { Session }
+import /terms { differ_only_in_hold, without_holds }
 
 pub proof fn only_the_hold_differs(
   one: Session,
