@@ -1,4 +1,5 @@
-// Laws that take several calls to state. Nothing runs these functions.
+// Promises that take several calls to state, in the terms of terms.stet and rules/. Nothing runs
+// these functions, and the `proof` and `prove` lines in them are only steps.
 
 import ./events { BadEvent, Event }
 import ./instructions { Instruction }
@@ -152,9 +153,9 @@ pub fn a_hold_changes_nothing_else(
   )
 }
 
-// **Harm.** Recording can always be ended. Wherever the song is, and whatever else is pressed, no
-// sample is captured from a `stop` on, until record is pressed again. From a `punch_out` on, no
-// take begins or is punched, and those that are open close within the longest tail that's set.
+// **Recording can always be ended.** Wherever the song is, and whatever else is pressed, no sample
+// is captured from a `stop` on, until record is pressed again. From a `punch_out` on, no take
+// begins or is punched, and those that are open close within the longest tail that's set.
 pub fn recording_ends_when_asked(
   start: Controller,
   block_size: u32,
@@ -200,7 +201,7 @@ pub fn recording_ends_when_asked(
   )
 }
 
-// **Harm.** The record lamp can be trusted. While record is reported off, it stays off and no take
+// **The record lamp can be trusted.** While record is reported off, it stays off and no take
 // begins until it's pressed again, whether a block is accepted or refused.
 pub fn no_take_begins_while_record_is_off(
   start: Controller,
@@ -217,8 +218,8 @@ pub fn no_take_begins_while_record_is_off(
   not controller.is_record_on() and controller.takes().size == start.takes().size
 }
 
-// **Harm.** Whatever size is reported, no take gains more audio than the device could have
-// delivered in one block.
+// **No take outruns the device.** Whatever size is reported, none gains more audio than the device
+// could have delivered in one block.
 pub fn no_take_outruns_the_device(
   start: Controller,
   block_size: u32,
@@ -238,9 +239,9 @@ pub fn no_take_outruns_the_device(
   )
 }
 
-// **Harm.** A song that's left to run can't flood the list with passes. However long it runs, only
-// the first two can come sooner than one for each shortest loop. `process` follows these rules, so
-// that goes for any blocks.
+// **Passes never flood the list.** However long a song is left to run, only the first two can come
+// sooner than one for each shortest loop. `process` follows these rules, so that goes for any
+// blocks.
 pub proof fn passes_never_flood(start: Controller, samples: Int) {
   require samples >= 0
 

@@ -1,4 +1,9 @@
 // Which tracks are armed, what's heard on each, and the takes that they've captured.
+//
+// The claims on the type Tracks are promises to the user. Those on its methods are steps toward the
+// promises in punch.stet.
+
+part proofs/tracks
 
 import ./instructions { Action, Instruction, Monitor, Source, Take }
 import ./proofs/stretches { lengthened }
@@ -138,15 +143,6 @@ pub fn Tracks.steady_samples(self, transport: Transport) -> Int {
   samples
 }
 
-// Returns whether the action reports a take that was closed between the two lists.
-pub spec fn closes(before: [Take], after: [Take], action: Action) -> Bool {
-  action is :close_take(closed)
-    and 0 <= closed.id < before.size == after.size
-    and before[closed.id].is_open
-    and not closed.is_open
-    and closed == after[closed.id]
-}
-
 // Closes each take that the next sample doesn't belong to.
 pub fn Tracks.close_takes(
   edit self,
@@ -186,14 +182,6 @@ pub fn Tracks.close_takes(
   }
 }
 
-// Returns whether the action reports a source that changed between the two lists.
-pub spec fn switches(before: [Track], after: [Track], action: Action) -> Bool {
-  action is :monitor(monitor)
-    and 0 <= monitor.track < before.size == after.size
-    and monitor.source != before[monitor.track].source
-    and monitor.source == after[monitor.track].source
-}
-
 // Switches each track whose musician should hear something else on the next sample.
 pub fn Tracks.switch_monitors(
   edit self,
@@ -229,23 +217,6 @@ pub fn Tracks.switch_monitors(
     track.source = source
     out.push(Instruction { offset, action: :monitor(Monitor { track: index, source }) })
   }
-}
-
-// Returns which of the first `count` tracks should capture and have no take open.
-pub spec fn waiting_tracks(tracks: [Track], transport: Transport, count: Int) -> [Int] {
-  require 0 <= count <= tracks.size
-
-  if count == 0 { return [] }
-  track = tracks[count - 1]
-  is_waiting = track.open_take is none and track.should_capture(transport)
-  waiting_tracks(tracks, transport, count - 1) + if is_waiting { [count - 1] } else { [] }
-}
-
-// Returns whether the action reports a take that was added between the two lists.
-pub spec fn opens(before: [Take], after: [Take], action: Action) -> Bool {
-  action is :capture(opened)
-    and before.size <= opened.id < after.size
-    and opened == after[opened.id]
 }
 
 // Opens a take on each track that should capture the next sample and has none open.

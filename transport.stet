@@ -1,4 +1,6 @@
 // Where the song is and how it's moving. The transport knows nothing of blocks or tracks.
+//
+// A claim with a **title** is a promise to the user. The rest are steps toward those in punch.stet.
 
 part proofs/transport
 
@@ -167,8 +169,8 @@ pub fn Transport.advance(edit self, samples: Int) {
   // Skipping ahead is the same as going a sample at a time.
   claim @song() == (old self).song().after(samples)
 
-  // The song moves on by exactly that many samples, unless it has reached the loop's end. Then, and
-  // only then, it starts a pass from the loop's start.
+  // **Loops.** The song moves on by exactly that many samples, unless it has reached the loop's
+  // end. Then, and only then, it starts a pass from the loop's start.
   spec reached = old @position + samples
   claim if not old @is_rolling() {
     @position == old @position and @motion is not :rolling
