@@ -16,8 +16,8 @@ pub data CountIn { beats: u16, samples: u32 }
 
 pub fn CountIn.is_valid(self) -> Bool { 1 <= @beats <= @samples }
 
-// How many samples to capture before the punch points and after a punch, unheard, for editing
-// later.
+// How many samples to capture before the punch points and after a punch, for editing later. A track
+// is on playback in them, unless it's held live.
 pub data Handles { lead: u32, tail: u32 }
 
 // The kinds of command.

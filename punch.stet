@@ -264,14 +264,14 @@ export fn Controller.takes_of_pass(self, pass: Int) -> [Take] {
   @tracks.takes_of_pass(pass)
 }
 
-// A command gives no instructions itself. They're worked out when a sample follows, so commands on
+// A request gives no instructions itself. They're worked out when a sample follows, so requests on
 // one sample have only their combined effect.
 fn Controller.apply(edit self, request: Request) {
   proved require is_valid_request(request, @tracks.tracks.size, @shortest_loop)
 
   claim @session() == (old self).session().given(request)
 
-  // A track is armed or disarmed only by a command that names it.
+  // A track is armed or disarmed only by a request that names it.
   claim every index, was in old @tracks.tracks {
     @tracks.tracks[index].is_armed
       == (request == :arm(index) or (was.is_armed and request != :disarm(index)))
@@ -382,7 +382,7 @@ fn Controller.run_stretch(edit self, offset: u32, samples: u32) {
     if each.is_open {
       each.pass == @pass_count
         and each.end == transport.position + samples
-        and recording(each).ends_in_punch() == transport.is_punched_in()
+        and recording(each).ends_in_punch() == transport.is_in_punch()
     }
   }
 
@@ -403,7 +403,7 @@ fn Controller.run_stretch(edit self, offset: u32, samples: u32) {
   // punch.
   claim every track in @tracks.tracks {
     if track.source == :live and (not track.is_armed or track.hold == :playback) {
-      track.open_take is not none and transport.is_punched_in()
+      track.open_take is not none and transport.is_in_punch()
     }
   }
 
@@ -424,7 +424,7 @@ fn Controller.run_stretch(edit self, offset: u32, samples: u32) {
   proof runs_in_one_step(start, samples)
   proof only_the_first_sample_instructs(start, offset, samples)
   @instruct(offset)
-  @tracks.extend_takes(samples, @transport.is_punched_in())
+  @tracks.extend_takes(samples, @transport.is_in_punch())
   @transport.advance(samples)
   prove @session().takes == stretched(start, samples).takes
 }

@@ -24,7 +24,8 @@ pub data Track {
 // Returns the track in the terms of the rules.
 pub spec fn Track.lane(self) -> Lane { Lane { is_armed: @is_armed, hold: @hold, source: @source } }
 
-fn Track.should_capture(self, transport: Transport) -> Bool {
+// A track also captures in a tail, but only to the take that it already has open.
+fn Track.can_begin_take(self, transport: Transport) -> Bool {
   @is_armed and transport.is_in_lead_or_punch()
 }
 
@@ -35,7 +36,7 @@ fn goes_on(open: Take, transport: Transport) -> Bool {
   if transport.motion is not :rolling { return false }
 
   // A take has one punch, so another ends its tail.
-  if transport.is_punched_in() { return open.punch_end == open.end }
+  if transport.is_in_punch() { return open.punch_end == open.end }
   if open.has_punch() { tail_left(open, transport) > 0 } else { transport.is_in_lead_or_punch() }
 }
 
@@ -121,13 +122,13 @@ pub fn Tracks.steady_samples(self, transport: Transport) -> Int {
   claim result > 0
   claim every each in @takes {
     left = each.punch_end + transport.handles.tail - each.end
-    if each.is_open and each.has_punch() and not transport.is_punched_in() and left > 0 {
+    if each.is_open and each.has_punch() and not transport.is_in_punch() and left > 0 {
       result <= left
     }
   }
 
   var samples = Int.max_value()
-  if transport.handles.tail == 0 or transport.is_punched_in() { return samples }
+  if transport.handles.tail == 0 or transport.is_in_punch() { return samples }
 
   for index, track in @tracks {
     invariant every each in @takes {
@@ -194,10 +195,8 @@ pub fn Tracks.switch_monitors(
   claim are_in_order(out, (offset, 4, 0))
   claim is_told(old @tracks, @tracks, old out, out)
   claim every index, was in old @tracks {
-    @tracks[index] == Track {
-      ..was,
-      source: was.wanted_source(transport.is_punched_in(), song_source(transport)),
-    }
+    @tracks[index]
+      == Track { ..was, source: was.wanted_source(transport.is_in_punch(), song_source(transport)) }
   }
 
   claim every each: Instruction {
@@ -206,7 +205,7 @@ pub fn Tracks.switch_monitors(
         or (each.offset == offset and switches(old @tracks, @tracks, each.action)))
   }
 
-  is_punch = transport.is_punched_in()
+  is_punch = transport.is_in_punch()
   unheld = song_source(transport)
   for index, edit track in @tracks {
     invariant are_in_order(out, (offset, 3, index))
@@ -219,7 +218,7 @@ pub fn Tracks.switch_monitors(
   }
 }
 
-// Opens a take on each track that should capture the next sample and has none open.
+// Opens a take on each track that can begin one on the next sample, and has none open.
 pub fn Tracks.open_takes(
   edit self,
   transport: Transport,
@@ -238,7 +237,7 @@ pub fn Tracks.open_takes(
     now.is_armed == was.is_armed
       and now.hold == was.hold
       and now.source == was.source
-      and if was.open_take is none and was.should_capture(transport) {
+      and if was.open_take is none and was.can_begin_take(transport) {
         now.open_take is not none
       } else {
         now.open_take == was.open_take
@@ -268,7 +267,7 @@ pub fn Tracks.open_takes(
   if not transport.is_in_lead_or_punch() { return }
 
   for index, edit track in @tracks {
-    if track.open_take is not none or not track.should_capture(transport) { continue }
+    if track.open_take is not none or not track.can_begin_take(transport) { continue }
 
     id = @takes.size
     start = transport.position

@@ -56,7 +56,7 @@ pub fn Transport.new() -> Transport { Transport {} }
 pub fn Transport.is_rolling(self) -> Bool { @motion is :starting_pass | :rolling }
 
 // Returns whether the next sample is in the punch.
-pub fn Transport.is_punched_in(self) -> Bool {
+pub fn Transport.is_in_punch(self) -> Bool {
   claim result
     == (@motion is :starting_pass | :rolling
       and @is_record_on

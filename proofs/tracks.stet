@@ -26,12 +26,12 @@ pub spec fn opens(before: [Take], after: [Take], action: Action) -> Bool {
     and opened == after[opened.id]
 }
 
-// Returns which of the first `count` tracks should capture and have no take open.
+// Returns which of the first `count` tracks can begin a take, and have none open.
 pub spec fn waiting_tracks(tracks: [Track], transport: Transport, count: Int) -> [Int] {
   require 0 <= count <= tracks.size
 
   if count == 0 { return [] }
   track = tracks[count - 1]
-  is_waiting = track.open_take is none and track.should_capture(transport)
+  is_waiting = track.open_take is none and track.can_begin_take(transport)
   waiting_tracks(tracks, transport, count - 1) + if is_waiting { [count - 1] } else { [] }
 }
