@@ -1,37 +1,36 @@
 // Examples of count-ins.
 
-import /events { CountIn, Request }
-import ./examples { capture, close, hear, play, session }
-
-const two_beats: Request = :set_count_in(CountIn { beats: 2, samples: 40 })
+import ./helpers { Press, capture, close, count_in, hear, play, session }
 
 test "play and then record on one sample aren't counted in" {
-  outcome = session(400, [(0, :arm(0)), (0, two_beats), (0, :play), (0, :record), (100, :stop)])
+  outcome =
+    session(400, [(0, :arm(0)), (0, count_in(2, 40)), (0, :play), (0, :record), (100, :stop)])
   expect outcome.instructions == [
     (0, play(1, 0)),
     (0, hear(:live)),
-    (0, capture(0, 1, 0)),
-    (100, close(0, 1, (0, 0, 100, 100))),
+    (0, capture(0)),
+    (100, close((0, 0, 100, 100))),
     (100, :stop),
   ]
 }
 
 test "record and then play on one sample are counted in" {
-  outcome = session(400, [(0, :arm(0)), (0, two_beats), (0, :record), (0, :play), (100, :stop)])
+  outcome =
+    session(400, [(0, :arm(0)), (0, count_in(2, 40)), (0, :record), (0, :play), (100, :stop)])
   expect outcome.instructions == [
     (0, :click(1)),
     (0, hear(:live)),
     (20, :click(2)),
     (40, play(1, 0)),
-    (40, capture(0, 1, 0)),
-    (100, close(0, 1, (0, 0, 60, 60))),
+    (40, capture(0)),
+    (100, close((0, 0, 60, 60))),
     (100, :stop),
   ]
 }
 
-const changed_mind: List<(Int, Request)> = [
+const changed_mind: List<Press> = [
   (0, :arm(0)),
-  (0, two_beats),
+  (0, count_in(2, 40)),
   (0, :record),
   (10, :punch_out),
   (25, :locate(500)),
@@ -58,8 +57,8 @@ test "record pressed again in that count-in records from there, and doesn't star
     (0, hear(:live)),
     (20, :click(2)),
     (40, play(1, 500)),
-    (40, capture(0, 1, 500)),
-    (100, close(0, 1, (500, 500, 560, 560))),
+    (40, capture(500)),
+    (100, close((500, 500, 560, 560))),
     (100, :stop),
   ]
 }

@@ -1,28 +1,24 @@
-// Examples of handles. Times count samples since the session began.
+// Examples of handles.
 
-import /events { CountIn, Request, Span, end_of_timeline }
+import /events { end_of_timeline }
 import /punch { Controller }
-import ./commands { event_at }
-import ./examples { Outcome, Spans, capture, close, handles, hear, play, points, session }
+import ./helpers {
+  Outcome, Press, Spans, block, capture, close, count_in, handles, hear, looping, phrase, play,
+  points, session,
+}
 
-// Records track 0 from 100 to 200, with a lead of 20 and a tail of 30, and then the other presses.
-fn usual(length: Int, presses: [(Int, Request)] = []) -> Outcome {
-  setup: List<(Int, Request)> = [
-    (0, :arm(0)),
-    (0, handles(20, 30)),
-    (0, points(100, 200)),
-    (0, :record),
-  ]
-  session(length, setup + presses)
+// Presses record at the session's start, with the phrase set up, and then gives the other presses.
+fn record_phrase(length: Int, presses: [Press] = []) -> Outcome {
+  session(length, phrase + [(0, :record)] + presses)
 }
 
 test "a take runs from its lead to its tail, and only its punch is heard live" {
-  expect usual(400).instructions == [
+  expect record_phrase(400).instructions == [
     (0, play(1, 0)),
-    (80, capture(0, 1, 80)),
+    (80, capture(80)),
     (100, hear(:live)),
     (200, hear(:playback)),
-    (230, close(0, 1, (80, 100, 200, 230))),
+    (230, close((80, 100, 200, 230))),
   ]
 }
 
@@ -32,9 +28,9 @@ test "an open take is listed as far as it has got" {
     (150, (80, 100, 150, 150)),
     (210, (80, 100, 200, 210)),
   ]
-  for (length, spans) in cases {
-    outcome = usual(length)
-    expect outcome.spans() == [spans] and outcome.takes[0].is_open
+  for (length, expected) in cases {
+    outcome = record_phrase(length)
+    expect outcome.spans() == [expected] and outcome.takes[0].is_open
   }
 }
 
@@ -44,12 +40,12 @@ test "until handles are set, a take is just its punch" {
 }
 
 test "a lead goes on into a punch that begins early" {
-  expect usual(400, [(90, :clear_punch), (150, :stop)]).spans() == [(80, 90, 150, 150)]
+  expect record_phrase(400, [(90, :clear_punch), (150, :stop)]).spans() == [(80, 90, 150, 150)]
 }
 
 test "a lead that comes to nothing is kept, and is never heard" {
-  expect usual(400, [(90, :punch_out)]).instructions
-    == [(0, play(1, 0)), (80, capture(0, 1, 80)), (90, close(0, 1, (80, 90, 90, 90)))]
+  expect record_phrase(400, [(90, :punch_out)]).instructions
+    == [(0, play(1, 0)), (80, capture(80)), (90, close((80, 90, 90, 90)))]
 }
 
 test "a lead doesn't reach back, and there's none during a count-in" {
@@ -57,41 +53,42 @@ test "a lead doesn't reach back, and there's none during a count-in" {
     (0, :arm(0)),
     (0, handles(20, 0)),
     (0, points(5, 10)),
-    (0, :set_count_in(CountIn { beats: 1, samples: 40 })),
+    (0, count_in(1, 40)),
     (0, :record),
   ])
   expect counted_in.spans() == [(0, 5, 10, 10)]
-  expect counted_in.actions_at(40) == [play(1, 0), hear(:playback), capture(0, 1, 0)]
+  expect counted_in.actions_at(40) == [play(1, 0), hear(:playback), capture(0)]
 
-  expect usual(150, [(0, :punch_out), (95, :record)]).spans() == [(95, 100, 150, 150)]
+  expect record_phrase(150, [(0, :punch_out), (95, :record)]).spans() == [(95, 100, 150, 150)]
 }
 
 test "a shorter lead closes a take that it leaves behind" {
-  expect usual(150, [(85, handles(5, 30))]).spans() == [(80, 85, 85, 85), (95, 100, 150, 150)]
+  expect record_phrase(150, [(85, handles(5, 30))]).spans()
+    == [(80, 85, 85, 85), (95, 100, 150, 150)]
 }
 
 test "a loop that ends inside the lead leaves a take on each pass" {
-  expect usual(350, [(0, points(110, 200)), (0, :set_loop(Span { start: 0, end: 100 }))]).spans()
+  expect record_phrase(350, [(0, points(110, 200)), (0, looping(0, 100))]).spans()
     == List.filled(3, (90, 100, 100, 100))
 }
 
 test "handles don't cross a loop's jump" {
-  outcome = usual(400, [(0, :set_loop(Span { start: 90, end: 210 })), (335, :stop)])
+  outcome = record_phrase(400, [(0, looping(90, 210)), (335, :stop)])
   expect outcome.spans() == [(80, 100, 200, 210), (90, 100, 200, 210), (90, 95, 95, 95)]
   expect outcome.takes.map(each => each.pass) == [1, 2, 3]
   expect outcome.actions_at(210)
-    == [close(0, 1, (80, 100, 200, 210)), play(2, 90), capture(1, 2, 90)]
+    == [close((80, 100, 200, 210)), play(2, 90), capture(90, id: 1, pass: 2)]
   expect outcome.actions_at(330)
-    == [close(1, 2, (90, 100, 200, 210)), play(3, 90), capture(2, 3, 90)]
+    == [close((90, 100, 200, 210), id: 1, pass: 2), play(3, 90), capture(90, id: 2, pass: 3)]
 }
 
 test "nor do they cross a locate, even to where the song is" {
-  expect usual(400, [(90, :locate(90)), (210, :locate(210))]).spans()
+  expect record_phrase(400, [(90, :locate(90)), (210, :locate(210))]).spans()
     == [(80, 90, 90, 90), (90, 100, 200, 210)]
 }
 
 test "a loop that equals the punch has no handles after its first lead" {
-  outcome = usual(400, [(0, :set_loop(Span { start: 100, end: 200 })), (350, :stop)])
+  outcome = record_phrase(400, [(0, looping(100, 200)), (350, :stop)])
   expect outcome.spans() == [(80, 100, 200, 200), (100, 100, 200, 200), (100, 100, 150, 150)]
   expect outcome.takes.map(each => each.pass) == [1, 2, 3]
   expect outcome.switches() == [(100, :live)] and outcome.switches(track: 1) == []
@@ -111,61 +108,61 @@ test "a punch on the fly has a tail, which the next punch cuts short" {
   expect outcome.spans() == [(50, 50, 120, 130), (130, 130, 160, 190)]
   expect outcome.takes.all(each => each.pass == 1)
   expect outcome.actions_at(120) == [hear(:playback)]
-  expect outcome.actions_at(130)
-    == [close(0, 1, (50, 50, 120, 130)), hear(:live), capture(1, 1, 130)]
+  expect outcome.actions_at(130) == [close((50, 50, 120, 130)), hear(:live), capture(130, id: 1)]
 }
 
 test "when the punch points move, a tail outlasts a lead but not a punch" {
-  expect usual(400, [(205, points(240, 300))]).spans()
+  expect record_phrase(400, [(205, points(240, 300))]).spans()
     == [(80, 100, 200, 230), (230, 240, 300, 330)]
-  expect usual(400, [(205, points(215, 300))]).spans()
+  expect record_phrase(400, [(205, points(215, 300))]).spans()
     == [(80, 100, 200, 215), (215, 215, 300, 330)]
-  expect usual(400, [(90, points(240, 300))]).spans() == [(80, 90, 90, 90), (220, 240, 300, 330)]
+  expect record_phrase(400, [(90, points(240, 300))]).spans()
+    == [(80, 90, 90, 90), (220, 240, 300, 330)]
 }
 
 test "punch points that move on at the punch's end make one take, and a sample later two" {
-  in_time = usual(400, [(200, points(200, 300))])
+  in_time = record_phrase(400, [(200, points(200, 300))])
   expect in_time.spans() == [(80, 100, 300, 330)]
   expect in_time.switches() == [(100, :live), (300, :playback)]
 
-  late = usual(400, [(201, points(200, 300))])
+  late = record_phrase(400, [(201, points(200, 300))])
   expect late.spans() == [(80, 100, 200, 201), (201, 201, 300, 330)]
   expect late.switches() == [(100, :live), (200, :playback), (201, :live), (300, :playback)]
 }
 
 test "with no tail, a lead that follows a punch at once is still a new take" {
-  expect usual(400, [(0, handles(20, 0)), (200, points(210, 300))]).spans()
+  expect record_phrase(400, [(0, handles(20, 0)), (200, points(210, 300))]).spans()
     == [(80, 100, 200, 200), (200, 210, 300, 300)]
 }
 
 test "a punch out leaves the tail to run, and a stop doesn't" {
-  expect usual(400, [(150, :punch_out)]).spans() == [(80, 100, 150, 180)]
-  expect usual(400, [(210, :punch_out)]).spans() == [(80, 100, 200, 230)]
-  expect usual(400, [(210, :stop)]).spans() == [(80, 100, 200, 210)]
-  expect usual(400, [(210, :stop), (210, :play)]).spans() == [(80, 100, 200, 210)]
+  expect record_phrase(400, [(150, :punch_out)]).spans() == [(80, 100, 150, 180)]
+  expect record_phrase(400, [(210, :punch_out)]).spans() == [(80, 100, 200, 230)]
+  expect record_phrase(400, [(210, :stop)]).spans() == [(80, 100, 200, 210)]
+  expect record_phrase(400, [(210, :stop), (210, :play)]).spans() == [(80, 100, 200, 210)]
 }
 
 test "a track that's armed late has a shorter lead, and one that's disarmed loses its tail" {
-  outcome = usual(400, [(95, :arm(1)), (210, :disarm(0)), (215, :arm(0))])
+  outcome = record_phrase(400, [(95, :arm(1)), (210, :disarm(0)), (215, :arm(0))])
   expect outcome.spans() == [(80, 100, 200, 210), (95, 100, 200, 230)]
   expect outcome.takes.map(each => each.track) == [0, 1]
 }
 
 test "one track can be in a tail while another is in the next lead" {
-  outcome = usual(400, [(205, points(240, 300)), (222, :arm(1))])
+  outcome = record_phrase(400, [(205, points(240, 300)), (222, :arm(1))])
   expect outcome.spans() == [(80, 100, 200, 230), (222, 240, 300, 330), (230, 240, 300, 330)]
   expect outcome.takes.map(each => each.track) == [0, 1, 0]
 }
 
 test "a new tail applies to an open take, and never reopens a closed one" {
-  expect usual(400, [(210, handles(20, 5))]).actions_at(210) == [close(0, 1, (80, 100, 200, 210))]
-  expect usual(400, [(230, handles(20, 50))]).spans() == [(80, 100, 200, 250)]
-  expect usual(400, [(231, handles(20, 50))]).spans() == [(80, 100, 200, 230)]
+  expect record_phrase(400, [(210, handles(20, 5))]).actions_at(210) == [close((80, 100, 200, 210))]
+  expect record_phrase(400, [(230, handles(20, 50))]).spans() == [(80, 100, 200, 250)]
+  expect record_phrase(400, [(231, handles(20, 50))]).spans() == [(80, 100, 200, 230)]
 }
 
 test "presses that cancel out on one sample don't break a handle" {
   time = each(90, 150, 210)
-  presses: List<(Int, Request)> = [
+  presses: List<Press> = [
     (time, :punch_out),
     (time, :disarm(0)),
     (time, handles(0, 0)),
@@ -174,7 +171,7 @@ test "presses that cancel out on one sample don't break a handle" {
     (time, :record),
   ]
 
-  expect usual(400, presses) == usual(400)
+  expect record_phrase(400, presses) == record_phrase(400)
 }
 
 test "the longest handles fit at the end of the timeline" {
@@ -184,7 +181,7 @@ test "the longest handles fit at the end of the timeline" {
     (0, handles(u32.max_value(), u32.max_value())),
     (0, points(last - 10, last - 5)),
     (0, :locate(last - 20)),
-    (0, :set_count_in(CountIn { beats: 2, samples: 40 })),
+    (0, count_in(2, 40)),
     (0, :record),
   ])
 
@@ -194,10 +191,10 @@ test "the longest handles fit at the end of the timeline" {
     (20, :click(2)),
     (40, play(1, last - 20)),
     (40, hear(:playback)),
-    (40, capture(0, 1, last - 20)),
+    (40, capture(last - 20)),
     (50, hear(:live)),
     (55, hear(:playback)),
-    (60, close(0, 1, (last - 20, last - 10, last - 5, last))),
+    (60, close((last - 20, last - 10, last - 5, last))),
     (60, :stop),
     (60, hear(:live)),
   ]
@@ -207,10 +204,14 @@ test "the longest handles are captured in full" {
   longest = u32.max_value()
   start = 2 * Int(longest)
   var controller = Controller.new(1, longest, 0)
-  presses: List<Request> = [:arm(0), handles(longest, longest), points(start, start + 1), :record]
-  controller.process(longest, presses.map(request => event_at(0, request)))
-  for _ in 0..3 { controller.process(longest, []) }
+  _ = block(edit controller, longest, [
+    (0, :arm(0)),
+    (0, handles(longest, longest)),
+    (0, points(start, start + 1)),
+    (0, :record),
+  ])
+  for _ in 0..2 { _ = block(edit controller, longest) }
 
-  expect controller.instructions().map(each => (each.offset, each.action))
-    == [(1, close(0, 1, (start - longest, start, start + 1, start + 1 + longest)))]
+  expect block(edit controller, longest)
+    == [(1, close((start - longest, start, start + 1, start + 1 + longest)))]
 }

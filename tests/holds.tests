@@ -1,25 +1,23 @@
-// Examples of holds. Times count samples since the session began.
+// Examples of holds.
 
-import /events { BadEvent, CountIn, Request, Span }
+import /events { BadEvent, Request }
 import /instructions { Source }
-import /punch { Controller }
 import ./commands { event_at }
-import ./examples { Outcome, capture, close, handles, hear, play, points, session }
-
-// Arms track 0, with the punch points 100 to 200, a lead of 20 and a tail of 30, and then gives the
-// other presses.
-fn usual(presses: [(Int, Request)]) -> Outcome {
-  setup: List<(Int, Request)> = [(0, :arm(0)), (0, handles(20, 30)), (0, points(100, 200))]
-  session(400, setup + presses)
+import ./helpers {
+  Outcome, Press, block, capture, close, count_in, handles, hear, looping, phrase, play, session,
+  two_tracks,
 }
 
+// Sets the phrase up, and then gives the other presses. Record is off until one of them presses it.
+fn cue_phrase(presses: [Press]) -> Outcome { session(400, phrase + presses) }
+
 test "a track that's held live is live before its punch, in its handles and after a stop" {
-  outcome = usual([(0, :hold_live(0)), (0, :record), (300, :stop)])
+  outcome = cue_phrase([(0, :hold_live(0)), (0, :record), (300, :stop)])
   expect outcome.instructions == [
     (0, play(1, 0)),
     (0, hear(:live)),
-    (80, capture(0, 1, 80)),
-    (230, close(0, 1, (80, 100, 200, 230))),
+    (80, capture(80)),
+    (230, close((80, 100, 200, 230))),
     (300, :stop),
   ]
 
@@ -34,19 +32,14 @@ test "clearing a hold gives the choice back to the song, on its own sample" {
   ]
 
   for (cleared, expected) in cases {
-    outcome = usual([(0, :hold_live(0)), (0, :record), (cleared, :clear_hold(0))])
+    outcome = cue_phrase([(0, :hold_live(0)), (0, :record), (cleared, :clear_hold(0))])
     expect outcome.switches() == expected
     expect outcome.spans() == [(80, 100, 200, 230)]
   }
 }
 
 test "a hold lasts through a loop" {
-  outcome = usual([
-    (0, :set_loop(Span { start: 90, end: 210 })),
-    (0, :hold_live(0)),
-    (0, :record),
-    (335, :stop),
-  ])
+  outcome = cue_phrase([(0, looping(90, 210)), (0, :hold_live(0)), (0, :record), (335, :stop)])
 
   expect outcome.switches() == [(0, :live)] and outcome.switches(track: 1) == []
   expect outcome.spans() == [(80, 100, 200, 210), (90, 100, 200, 210), (90, 95, 95, 95)]
@@ -54,8 +47,13 @@ test "a hold lasts through a loop" {
 }
 
 test "a hold on playback lasts through a stop and a locate, until another replaces it" {
-  outcome =
-    usual([(5, :hold_playback(0)), (10, :play), (60, :stop), (70, :locate(0)), (80, :hold_live(0))])
+  outcome = cue_phrase([
+    (5, :hold_playback(0)),
+    (10, :play),
+    (60, :stop),
+    (70, :locate(0)),
+    (80, :hold_live(0)),
+  ])
 
   expect outcome.instructions
     == [(0, hear(:live)), (5, hear(:playback)), (10, play(1, 0)), (60, :stop), (80, hear(:live))]
@@ -63,12 +61,8 @@ test "a hold on playback lasts through a stop and a locate, until another replac
 }
 
 test "a hold applies during a count-in" {
-  outcome = usual([
-    (0, :hold_playback(0)),
-    (0, :set_count_in(CountIn { beats: 2, samples: 40 })),
-    (10, :record),
-    (30, :clear_hold(0)),
-  ])
+  outcome =
+    cue_phrase([(0, :hold_playback(0)), (0, count_in(2, 40)), (10, :record), (30, :clear_hold(0))])
 
   expect outcome.instructions == [
     (10, :click(1)),
@@ -76,21 +70,22 @@ test "a hold applies during a count-in" {
     (30, hear(:live)),
     (50, play(1, 0)),
     (50, hear(:playback)),
-    (130, capture(0, 1, 80)),
+    (130, capture(80)),
     (150, hear(:live)),
     (250, hear(:playback)),
-    (280, close(0, 1, (80, 100, 200, 230))),
+    (280, close((80, 100, 200, 230))),
   ]
 }
 
 test "an unarmed track keeps its hold for whenever it's armed" {
-  outcome = usual([(0, :hold_live(1)), (0, :play), (10, :arm(1)), (20, :disarm(1)), (30, :arm(1))])
+  outcome =
+    cue_phrase([(0, :hold_live(1)), (0, :play), (10, :arm(1)), (20, :disarm(1)), (30, :arm(1))])
   expect outcome.switches(track: 1) == [(10, :live), (20, :playback), (30, :live)]
   expect outcome.switches() == []
 }
 
 test "holds on one sample have only their combined effect, and only a change is told" {
-  outcome = usual([
+  outcome = cue_phrase([
     (0, :play),
     (10, :hold_live(0)),
     (10, :clear_hold(0)),
@@ -106,15 +101,14 @@ test "holds on one sample have only their combined effect, and only a change is 
 test "a hold for an unknown track fails its block, and changes nothing" {
   track = each(2, -1)
   bad: Request = each(:hold_live(track), :hold_playback(track), :clear_hold(track))
-  var controller = Controller.new(2, 4096, 100)
-  presses: List<Request> = [:arm(0), handles(20, 30), points(100, 200), :hold_live(0), bad]
-  events = presses.map(request => event_at(0, request))
-  expect controller.process(u32(each(1, 7, 4096)), events) fails BadEvent {
-    index: 4,
-    flaw: :unknown_track,
-  }
+  var controller = two_tracks()
+  expect block(
+    edit controller,
+    each(1, 7, 4096),
+    phrase + [(0, :hold_live(0)), (0, bad)],
+  ) fails BadEvent { index: 4, flaw: :unknown_track }
 
-  expect controller == Controller.new(2, 4096, 100)
+  expect controller == two_tracks()
 }
 
 test "the holds are kinds 14, 15 and 16" {
@@ -124,14 +118,14 @@ test "the holds are kinds 14, 15 and 16" {
 
 // No hold may keep the microphone from the singer in the punch.
 test "a track that's held on playback is live for just its punch" {
-  outcome = usual([(0, :hold_playback(0)), (10, :record), (300, :stop)])
+  outcome = cue_phrase([(0, :hold_playback(0)), (10, :record), (300, :stop)])
   expect outcome.switches() == [(110, :live), (210, :playback)]
   expect outcome.spans() == [(80, 100, 200, 230)]
 }
 
 test "a hold on playback that's given in the punch waits for the punch to end" {
   ending: Request = each(:punch_out, :stop)
-  outcome = usual([(0, :hold_live(0)), (0, :record), (150, :hold_playback(0)), (170, ending)])
+  outcome = cue_phrase([(0, :hold_live(0)), (0, :record), (150, :hold_playback(0)), (170, ending)])
   expect outcome.switches() == [(0, :live), (170, :playback)]
 }
 
@@ -146,5 +140,5 @@ test "a track that's held on playback is live for just a punch on the fly, and n
 
   expect outcome.switches() == [(10, :live), (110, :playback)]
   expect outcome.spans() == [(0, 0, 100, 130)]
-  expect outcome.actions_at(140) == [close(0, 1, (0, 0, 100, 130))]
+  expect outcome.actions_at(140) == [close((0, 0, 100, 130))]
 }

@@ -1,13 +1,8 @@
 // Examples of loops.
 
-import /events { Request, Span }
-import ./examples { hear, play, session }
+import ./helpers { Press, hear, looping, play, session }
 
-const recording_a_loop: List<(Int, Request)> = [
-  (0, :arm(0)),
-  (0, :set_loop(Span { start: 0, end: 100 })),
-  (0, :record),
-]
+const recording_a_loop: List<Press> = [(0, :arm(0)), (0, looping(0, 100)), (0, :record)]
 
 test "a loop can be cleared on its last sample, but at its end that's too late for the jump" {
   expect session(400, recording_a_loop + [(99, :clear_loop), (250, :stop)]).spans()

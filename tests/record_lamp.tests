@@ -1,64 +1,63 @@
 // What the workstation is told when it asks whether record is on.
 
-import /events { BadEvent, CountIn, Request, end_of_timeline }
-import /instructions { Take }
+import /events { BadEvent, Request, end_of_timeline }
 import /punch { Controller }
-import ./commands { event_at }
-import ./examples { handles, play, points }
+import ./helpers { block, closed_take, count_in, handles, open_take, play, points, two_tracks }
 
-// Returns a controller that has been through one block, in which track 0 was armed.
-fn after_first_block(size: u32, presses: [Request]) -> Controller {
-  var controller = Controller.new(2, 4096, 100)
-  controller.process(size, [event_at(0, :arm(0))] + presses.map(press => event_at(0, press)))
+// Returns a controller that has recorded track 0 from 100 to 200, and rolled on to 300.
+fn after_the_phrase() -> Controller {
+  var controller = two_tracks()
+  _ = block(edit controller, 300, [(0, :arm(0)), (0, points(100, 200)), (0, :record)])
   controller
 }
 
-fn spans(of: Take) -> examples.Spans { (of.start, of.punch_start, of.punch_end, of.end) }
-
-test "record is off in a new controller" { expect not Controller.new(2, 4096, 100).is_record_on() }
+test "record is off in a new controller" { expect not two_tracks().is_record_on() }
 
 test "record is shown to be on after the phrase, and listening back records again" {
-  var controller = after_first_block(300, [points(100, 200), :record])
+  var controller = after_the_phrase()
   expect controller.is_record_on()
 
-  controller.process(300, [event_at(0, :locate(0)), event_at(0, :play)])
+  _ = block(edit controller, 300, [(0, :locate(0)), (0, :play)])
   expect controller.is_record_on()
-  expect controller.takes_of_pass(2).map(each => spans(each)) == [(100, 100, 200, 200)]
+  expect controller.takes_of_pass(2) == [closed_take((100, 100, 200, 200), id: 1, pass: 2)]
 }
 
 test "listening back after a punch out or a stop records nothing" {
   ending: Request = each(:punch_out, :stop)
-  var controller = after_first_block(300, [points(100, 200), :record])
+  var controller = after_the_phrase()
 
-  controller.process(1, [event_at(0, ending), event_at(0, :locate(0)), event_at(0, :play)])
+  expect block(edit controller, 1, [(0, ending), (0, :locate(0)), (0, :play)]) == [(0, play(2, 0))]
   expect not controller.is_record_on()
-  expect controller.instructions().map(each => each.action) == [play(2, 0)]
-
-  controller.process(299, [])
-  expect controller.instructions() == [] and controller.takes_of_pass(2) == []
+  expect block(edit controller, 299) == [] and controller.takes_of_pass(2) == []
 }
 
 test "record is on through a count-in and a refusal, and off in the tail after a punch out" {
-  count_in: Request = :set_count_in(CountIn { beats: 2, samples: 40 })
-  var controller = after_first_block(10, [handles(0, 30), count_in, :record])
+  var controller = two_tracks()
+  _ = block(edit controller, 10, [
+    (0, :arm(0)),
+    (0, handles(0, 30)),
+    (0, count_in(2, 40)),
+    (0, :record),
+  ])
   expect controller.is_record_on()
 
-  expect controller.process(4097, [event_at(0, :stop)]) fails BadEvent {
+  expect block(edit controller, 4097, [(0, :stop)]) fails BadEvent {
     index: -1,
     flaw: :block_too_large,
   }
 
   expect controller.is_record_on()
 
-  controller.process(150, [event_at(140, :punch_out)])
+  _ = block(edit controller, 150, [(140, :punch_out)])
   expect not controller.is_record_on()
-  expect controller.takes().map(each => (spans(each), each.is_open)) == [((0, 0, 110, 120), true)]
+  expect controller.takes() == [open_take((0, 0, 110, 120))]
 }
 
 test "record goes off at the song's end, and can't be turned on there" {
-  var controller = after_first_block(10, [:locate(end_of_timeline - 10), :record])
+  var controller = two_tracks()
+  _ = block(edit controller, 10, [(0, :arm(0)), (0, :locate(end_of_timeline - 10)), (0, :record)])
   expect not controller.is_record_on()
 
-  controller.process(10, [event_at(0, :record)])
+  _ = block(edit controller, 10, [(0, :record)])
   expect not controller.is_record_on()
 }
