@@ -18,8 +18,8 @@ pub data Limits { largest_block: u32 = u32.max_value(), shortest_loop: u32 = 0 }
 
 pub fn Limits.allow_block(self, size: u32) -> Bool { size <= @largest_block }
 
-pub fn Limits.allow(self, command: Request) -> Bool {
-  not (command is :set_loop(span) and span.end - span.start < @shortest_loop)
+pub fn Limits.allow(self, request: Request) -> Bool {
+  not (request is :set_loop(span) and span.end - span.start < @shortest_loop)
 }
 
 // Why a sample is captured.
@@ -49,8 +49,8 @@ pub type Model {
 
 pub fn Model.new(track_count: Int) -> Model { Model { track_count } }
 
-pub fn Model.apply(edit self, command: Request) {
-  match command {
+pub fn Model.apply(edit self, request: Request) {
+  match request {
     :play => @start(none)
     :record => {
       @is_record_on = @position < Int.max_value()

@@ -105,7 +105,7 @@ fn expect_refusal(edit controller: Controller, size: u32, events: [Event], refus
   expect controller.instructions() == []
 }
 
-// The script has the commands for each sample of the session. After a refusal, this gives the block
+// The script has the requests for each sample of the session. After a refusal, this gives the block
 // again with every other press, even a `record` that README.md would have it leave out. The model
 // never hears of the refusal, so it has to leave no trace.
 fn check_session(script: [List<Request>], block_sizes: [u32], limits: Limits = Limits {}) {
@@ -115,19 +115,19 @@ fn check_session(script: [List<Request>], block_sizes: [u32], limits: Limits = L
   while not rest.is_empty() {
     var size = u32(min(Int(block_sizes[block % block_sizes.size]), rest.size))
     while not limits.allow_block(size) {
-      presses = rest[0].map(command => event_at(0, command))
+      presses = rest[0].map(request => event_at(0, request))
       expect_refusal(edit controller, size, presses, BadEvent { index: -1, flaw: :block_too_large })
       size /= 2
     }
 
     var events = List<Event>(), expected = List<Sample>(), is_punch = List<Bool>()
     for offset in 0..size {
-      for command in rest[offset] {
-        event = event_at(offset, command)
-        if limits.allow(command) {
+      for request in rest[offset] {
+        event = event_at(offset, request)
+        if limits.allow(request) {
           events.push(event)
-          model.apply(command)
-          if command is :hold_live(track) { workstation.held_live.add(track) }
+          model.apply(request)
+          if request is :hold_live(track) { workstation.held_live.add(track) }
         } else {
           refusal = BadEvent { index: events.size, flaw: :loop_too_short }
           expect_refusal(edit controller, size, events + [event], refusal)
@@ -154,12 +154,12 @@ fn check_session(script: [List<Request>], block_sizes: [u32], limits: Limits = L
 }
 
 // Every position is within this many samples of the session's origin, so that boundaries often fall
-// on each other and on commands.
+// on each other and on requests.
 const reach = 19
 
 type Origin = Int where 0 <= it <= Int.max_value() - reach
 
-fn random_command(edit rng: random.Rng, origin: Origin) -> Request {
+fn random_request(edit rng: random.Rng, origin: Origin) -> Request {
   start = origin + rng.below(12)
   span = Span { start, end: start + 1 + rng.below(8) }
   beats = u16(1 + rng.below(4))
@@ -202,12 +202,12 @@ fn with_random_handles(
   script
 }
 
-// Returns each hold's time and command.
+// Returns each hold's time and request.
 fn random_holds(edit rng: random.Rng, length: Int) -> List<(Int, Request)> {
   List.filled_by(1 + rng.below(60), _ => {
     track = rng.below(track_count)
-    commands: List<Request> = [:hold_live(track), :hold_playback(track), :clear_hold(track)]
-    (rng.below(length), commands[rng.below(commands.size)])
+    requests: List<Request> = [:hold_live(track), :hold_playback(track), :clear_hold(track)]
+    (rng.below(length), requests[rng.below(requests.size)])
   })
 }
 
@@ -215,19 +215,19 @@ fn with_presses(
   take script: List<List<Request>>,
   presses: [(Int, Request)],
 ) -> List<List<Request>> {
-  for (at, command) in presses { script[at].push(command) }
+  for (at, request) in presses { script[at].push(request) }
   script
 }
 
 fn check_random_session(seed: Int, origin: Origin, limits: Limits = Limits {}) {
   var rng = random.new(seed)
 
-  // Some sessions are busy, with several commands on a sample, and some are quiet.
+  // Some sessions are busy, with several requests on a sample, and some are quiet.
   var script = List.filled(300, List<Request>())
   script[0].push(:locate(origin))
   for _ in 0..10 + rng.below(if seed % 2 == 0 { 40 } else { 400 }) {
     at = rng.below(script.size)
-    script[at].push(random_command(edit rng, origin))
+    script[at].push(random_request(edit rng, origin))
   }
 
   check_block_sizes(edit rng, script, limits)
@@ -269,8 +269,8 @@ data Performance {
 
 fn run_in_one_block(script: [List<Request>]) -> Controller {
   var events = List<Event>()
-  for offset, commands in script {
-    for command in commands { events.push(event_at(u32(offset), command)) }
+  for offset, requests in script {
+    for request in requests { events.push(event_at(u32(offset), request)) }
   }
 
   var controller = Controller.new(track_count, u32.max_value(), 0)
@@ -321,7 +321,7 @@ test "so does one whose loops are often too short" {
 test "every way that a small loop and punch can overlap matches the model" {
   loop_start = each(0..4)
   punch_start = each(0..5)
-  commands: List<Request> = [
+  requests: List<Request> = [
     :arm(1),
     :set_loop(Span { start: loop_start, end: each(loop_start + 1..5) }),
     :set_punch(Span { start: punch_start, end: each(punch_start + 1..6) }),
@@ -329,7 +329,7 @@ test "every way that a small loop and punch can overlap matches the model" {
     :record,
   ]
 
-  script = [commands] + List.filled(12, List<Request>())
+  script = [requests] + List.filled(12, List<Request>())
   for size in 1..=13 { check_session(script, [u32(size)]) }
 
   var with_handles = copy script
