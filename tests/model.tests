@@ -32,7 +32,7 @@ pub type Model {
   punch: Span? = none,
   loop_span: Span? = none,
   count_in: CountIn? = none,
-  pub readonly handles: Handles = Handles { lead: 0, tail: 0 },
+  handles: Handles = Handles { lead: 0, tail: 0 },
   // For each sample that's left of the count-in, its click.
   clicks: List<Int?> = [],
   is_running: Bool = false,

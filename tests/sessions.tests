@@ -3,102 +3,13 @@
 
 import random
 import /events { BadEvent, Request, CountIn, Event, Handles, Span }
-import /instructions { Action, Instruction, Source, Take }
+import /instructions { Instruction }
 import /punch { Controller }
 import ./commands { event_at }
 import ./model { Limits, Model, Sample }
+import ./workstation { Workstation }
 
 const track_count = 3
-
-// Does only what it's told, and fails the test on an instruction that makes no sense.
-type Workstation {
-  playing: (Int, Int)? = none,
-  sources: List<Source> = List.filled(track_count, Source.playback),
-  capturing: List<Int?> = List.filled(track_count, none),
-  takes: List<Take> = [],
-  // Whether the session has set a handle above 0. Until then, it's held to stricter rules.
-  has_handles: Bool = false,
-  // The tracks that have ever been held live. No other is live in a handle.
-  held_live: Set<Int> = Set(),
-}
-
-fn Workstation.run_block(
-  edit self,
-  size: u32,
-  instructions: [Instruction],
-  is_punch: [Bool],
-) -> List<Sample> {
-  expect instructions.map(each => each.offset).is_sorted()
-  expect instructions.all(each => each.offset < size)
-
-  var samples = List<Sample>()
-  for offset in 0..size {
-    var click: Int? = none
-    due = instructions.filter(each => each.offset == offset)
-
-    // Callers size `reserve` by this.
-    expect due.size <= (if @has_handles { 3 } else { 2 }) * track_count + 2
-    for instruction in due {
-      if instruction.action is :click(beat) { click = beat }
-      @carry_out(instruction.action)
-    }
-
-    samples.push(Sample { playing: @playing, click, sources: @sources, capturing: @capturing })
-    if @playing is some((pass, position)) { @playing = (pass, position + 1) }
-    for id in @capturing.filter_map(id => id) { @write_sample(id, is_punch[offset]) }
-  }
-
-  samples
-}
-
-// The workstation isn't told where a punch is until its take closes, so the model says. It's what
-// was heard live, though a track that's held live may be so in its handles too.
-fn Workstation.write_sample(edit self, id: Int, is_punch: Bool) {
-  edit open = @takes[id]
-  is_live = @sources[open.track] == :live
-  expect if is_punch { is_live } else { not is_live or @held_live.has(open.track) }
-  if is_punch {
-    expect open.punch_end == open.end
-    open.punch_end += 1
-  } else if open.punch_start == open.end {
-    open.punch_start += 1
-    open.punch_end += 1
-  }
-
-  open.end += 1
-}
-
-fn Workstation.carry_out(edit self, action: Action) {
-  match action {
-    :play(pass) => {
-      expect @capturing.all(id => id is none)
-      @playing = (pass.number, pass.start)
-    }
-    :stop => {
-      expect @playing is not none and @capturing.all(id => id is none)
-      @playing = none
-    }
-    :click(_) => expect @playing is none
-    :monitor(monitor) => {
-      expect @sources[monitor.track] != monitor.source
-      expect @has_handles or @capturing[monitor.track] is none
-      @sources[monitor.track] = monitor.source
-    }
-    :capture(opened) => {
-      expect @capturing[opened.track] is none
-      expect @has_handles or @sources[opened.track] == :live
-      expect opened.id == @takes.size and @playing == (opened.pass, opened.start)
-      @capturing[opened.track] = opened.id
-      @takes.push(opened)
-    }
-    :close_take(closed) => {
-      expect @capturing[closed.track] == closed.id and closed.start < closed.end
-      @capturing[closed.track] = none
-      @takes[closed.id].is_open = false
-      expect closed == @takes[closed.id]
-    }
-  }
-}
 
 fn expect_refusal(edit controller: Controller, size: u32, events: [Event], refusal: BadEvent) {
   expect controller.process(size, events) fails refusal
@@ -110,7 +21,7 @@ fn expect_refusal(edit controller: Controller, size: u32, events: [Event], refus
 // never hears of the refusal, so it has to leave no trace.
 fn check_session(script: [List<Request>], block_sizes: [u32], limits: Limits = Limits {}) {
   var controller = Controller.new(track_count, limits.largest_block, limits.shortest_loop)
-  var model = Model.new(track_count), workstation = Workstation {}
+  var model = Model.new(track_count), workstation = Workstation.new(track_count)
   var rest = script[..], block = 0
   while not rest.is_empty() {
     var size = u32(min(Int(block_sizes[block % block_sizes.size]), rest.size))
@@ -127,20 +38,18 @@ fn check_session(script: [List<Request>], block_sizes: [u32], limits: Limits = L
         if limits.allow(request) {
           events.push(event)
           model.apply(request)
-          if request is :hold_live(track) { workstation.held_live.add(track) }
         } else {
           refusal = BadEvent { index: events.size, flaw: :loop_too_short }
           expect_refusal(edit controller, size, events + [event], refusal)
         }
       }
 
-      if model.handles != Handles { lead: 0, tail: 0 } { workstation.has_handles = true }
       expected.push(model.next_sample())
       is_punch.push(model.was_in_punch)
     }
 
     controller.process(size, events)
-    expect workstation.run_block(size, controller.instructions(), is_punch) == expected
+    expect workstation.run_block(rest[..size], controller.instructions(), is_punch) == expected
     expect controller.takes() == model.takes and workstation.takes == model.takes
     expect controller.position() == model.position
     expect controller.is_record_on() == model.is_record_on
