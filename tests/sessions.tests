@@ -2,24 +2,26 @@
 // the model's.
 
 import random
-import /events { BadEvent, Request, CountIn, Event, Handles, Span }
+import /events { BadEvent, Request, Event, Handles, Span }
 import /instructions { Instruction }
 import /punch { Controller }
 import ./commands { event_at }
 import ./model { Limits, Model, Sample }
+import ./scripts {
+  Origin, Script, edge_origins, random_script, reach, track_count, without_any_holds,
+  without_handles, without_holds_on,
+}
 import ./workstation { Workstation }
-
-const track_count = 3
 
 fn expect_refusal(edit controller: Controller, size: u32, events: [Event], refusal: BadEvent) {
   expect controller.process(size, events) fails refusal
   expect controller.instructions() == []
 }
 
-// The script has the requests for each sample of the session. After a refusal, this gives the block
-// again with every other press, even a `record` that README.md would have it leave out. The model
-// never hears of the refusal, so it has to leave no trace.
-fn check_session(script: [List<Request>], block_sizes: [u32], limits: Limits = Limits {}) {
+// After a refusal, this gives the block again with every other press, even a `record` that
+// README.md would have it leave out. The model never hears of the refusal, so it has to leave no
+// trace.
+fn check_session(script: Script, block_sizes: [u32], limits: Limits = Limits {}) {
   var controller = Controller.new(track_count, limits.largest_block, limits.shortest_loop)
   var model = Model.new(track_count), workstation = Workstation.new(track_count)
   var rest = script[..], block = 0
@@ -62,102 +64,31 @@ fn check_session(script: [List<Request>], block_sizes: [u32], limits: Limits = L
   }
 }
 
-// Every position is within this many samples of the session's origin, so that boundaries often fall
-// on each other and on requests.
-const reach = 19
-
-type Origin = Int where 0 <= it <= Int.max_value() - reach
-
-fn random_request(edit rng: random.Rng, origin: Origin) -> Request {
-  start = origin + rng.below(12)
-  span = Span { start, end: start + 1 + rng.below(8) }
-  beats = u16(1 + rng.below(4))
-  match rng.below(19) {
-    0 => :play
-    1..=3 => :record
-    4 => :punch_out
-    5 => :stop
-    6..=7 => :locate(start)
-    8..=9 => :arm(rng.below(track_count))
-    10 => :disarm(rng.below(track_count))
-    11..=12 => :set_punch(span)
-    13 => :clear_punch
-    14..=15 => :set_loop(span)
-    16 => :clear_loop
-    17 => :set_count_in(CountIn { beats, samples: u32(beats + rng.below(8)) })
-    else => :clear_count_in
-  }
-}
-
-fn random_handle(edit rng: random.Rng) -> u32 {
-  match rng.below(8) {
-    0 => 0
-    1 => u32.max_value()
-    else => u32(1 + rng.below(8))
-  }
-}
-
-// Returns the script with the handles set at its start, and at other times too.
-fn with_random_handles(
-  edit rng: random.Rng,
-  take script: List<List<Request>>,
-) -> List<List<Request>> {
-  for count in 0..=rng.below(60) {
-    at = if count == 0 { 0 } else { rng.below(script.size) }
-    handles = Handles { lead: random_handle(edit rng), tail: random_handle(edit rng) }
-    script[at].push(:set_handles(handles))
-  }
-
-  script
-}
-
-// Returns each hold's time and request.
-fn random_holds(edit rng: random.Rng, length: Int) -> List<(Int, Request)> {
-  List.filled_by(1 + rng.below(60), _ => {
-    track = rng.below(track_count)
-    requests: List<Request> = [:hold_live(track), :hold_playback(track), :clear_hold(track)]
-    (rng.below(length), requests[rng.below(requests.size)])
-  })
-}
-
-fn with_presses(
-  take script: List<List<Request>>,
-  presses: [(Int, Request)],
-) -> List<List<Request>> {
-  for (at, request) in presses { script[at].push(request) }
-  script
-}
-
 fn check_random_session(seed: Int, origin: Origin, limits: Limits = Limits {}) {
   var rng = random.new(seed)
+  script = random_script(edit rng, origin)
 
-  // Some sessions are busy, with several requests on a sample, and some are quiet.
-  var script = List.filled(300, List<Request>())
-  script[0].push(:locate(origin))
-  for _ in 0..10 + rng.below(if seed % 2 == 0 { 40 } else { 400 }) {
-    at = rng.below(script.size)
-    script[at].push(random_request(edit rng, origin))
+  // The workstation checks more in a session without handles, or without holds.
+  unheld = without_any_holds(script)
+  for version in [script, without_handles(script), unheld, without_handles(unheld)] {
+    check_block_sizes(edit rng, version, limits)
   }
 
-  check_block_sizes(edit rng, script, limits)
-  with_handles = with_random_handles(edit rng, script)
-  check_block_sizes(edit rng, with_handles, limits)
-  expect performance(with_handles) == performance(script)
+  check_handles_never_change_the_punch(script)
+  check_a_hold_changes_nothing_else(script)
+}
 
-  holds = random_holds(edit rng, script.size)
-  held = with_presses(script, holds)
-  held_with_handles = with_presses(with_handles, holds)
-  check_block_sizes(edit rng, if rng.below(4) == 0 { held } else { held_with_handles }, limits)
-  expect performance(held_with_handles) == performance(held)
-  check_holds_change_nothing_else(with_handles, holds)
+fn check_handles_never_change_the_punch(script: Script) {
+  for version in [script, without_any_holds(script)] {
+    expect performance(version) == performance(without_handles(version))
+  }
 }
 
 // Leaving out a track's holds changes only what that track hears, whatever the others are held on.
-fn check_holds_change_nothing_else(script: List<List<Request>>, holds: [(Int, Request)]) {
-  held = run_in_one_block(with_presses(script, holds))
+fn check_a_hold_changes_nothing_else(script: Script) {
+  held = run_in_one_block(script)
   for track in 0..track_count {
-    own: List<Request> = [:hold_live(track), :hold_playback(track), :clear_hold(track)]
-    free = run_in_one_block(with_presses(script, holds.filter(((_, hold)) => not own.has(hold))))
+    free = run_in_one_block(without_holds_on(script, track))
     expect without_monitors(held.instructions(), track)
       == without_monitors(free.instructions(), track)
     expect held.takes() == free.takes() and held.position() == free.position()
@@ -176,7 +107,7 @@ data Performance {
   punches: List<(Int, Int, Int, Int)>,
 }
 
-fn run_in_one_block(script: [List<Request>]) -> Controller {
+fn run_in_one_block(script: Script) -> Controller {
   var events = List<Event>()
   for offset, requests in script {
     for request in requests { events.push(event_at(u32(offset), request)) }
@@ -187,7 +118,7 @@ fn run_in_one_block(script: [List<Request>]) -> Controller {
   controller
 }
 
-fn performance(script: [List<Request>]) -> Performance {
+fn performance(script: Script) -> Performance {
   controller = run_in_one_block(script)
   heard = controller.instructions().filter(each => each.action is not :capture(_) | :close_take(_))
   punches = controller.takes()
@@ -198,7 +129,7 @@ fn performance(script: [List<Request>]) -> Performance {
   Performance { heard, punches: punches.sorted() }
 }
 
-fn check_block_sizes(edit rng: random.Rng, script: [List<Request>], limits: Limits) {
+fn check_block_sizes(edit rng: random.Rng, script: Script, limits: Limits) {
   check_session(script, [1], limits)
   check_session(script, [300], limits)
   check_session(script, [u32(2 + rng.below(20))], limits)
@@ -210,8 +141,7 @@ test "a random session matches the model, whatever the block size" {
 }
 
 test "so does one that crosses a round number, or runs off the end of the timeline" {
-  edge = each(1 << 16, 100_000, 1 << 24, 1 << 31, 1 << 32, 1 << 53, Int.max_value())
-  check_random_session(each(0..20), edge - reach)
+  check_random_session(each(0..20), each(edge_origins))
 }
 
 test "so does one anywhere in the song" (seed: u32, origin: Origin) {
