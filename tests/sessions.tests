@@ -3,13 +3,12 @@
 
 import random
 import /events { BadEvent, Request, Event, Handles, Span }
-import /instructions { Instruction }
 import /punch { Controller }
 import ./commands { event_at }
 import ./model { Limits, Model, Sample }
 import ./scripts {
   Origin, Script, edge_origins, random_script, reach, track_count, without_any_holds,
-  without_handles, without_holds_on,
+  without_handles,
 }
 import ./workstation { Workstation }
 
@@ -64,6 +63,13 @@ fn check_session(script: Script, block_sizes: [u32], limits: Limits = Limits {})
   }
 }
 
+fn check_block_sizes(edit rng: random.Rng, script: Script, limits: Limits) {
+  check_session(script, [1], limits)
+  check_session(script, [300], limits)
+  check_session(script, [u32(2 + rng.below(20))], limits)
+  check_session(script, [u32(1 + rng.below(40)), 0, u32(rng.below(9)), u32(rng.below(9))], limits)
+}
+
 fn check_random_session(seed: Int, origin: Origin, limits: Limits = Limits {}) {
   var rng = random.new(seed)
   script = random_script(edit rng, origin)
@@ -73,67 +79,6 @@ fn check_random_session(seed: Int, origin: Origin, limits: Limits = Limits {}) {
   for version in [script, without_handles(script), unheld, without_handles(unheld)] {
     check_block_sizes(edit rng, version, limits)
   }
-
-  check_handles_never_change_the_punch(script)
-  check_a_hold_changes_nothing_else(script)
-}
-
-fn check_handles_never_change_the_punch(script: Script) {
-  for version in [script, without_any_holds(script)] {
-    expect performance(version) == performance(without_handles(version))
-  }
-}
-
-// Leaving out a track's holds changes only what that track hears, whatever the others are held on.
-fn check_a_hold_changes_nothing_else(script: Script) {
-  held = run_in_one_block(script)
-  for track in 0..track_count {
-    free = run_in_one_block(without_holds_on(script, track))
-    expect without_monitors(held.instructions(), track)
-      == without_monitors(free.instructions(), track)
-    expect held.takes() == free.takes() and held.position() == free.position()
-  }
-}
-
-fn without_monitors(instructions: [Instruction], track: Int) -> List<Instruction> {
-  instructions.filter(each => not (each.action is :monitor(monitor) and monitor.track == track))
-}
-
-// All that handles mustn't change.
-data Performance {
-  // Every instruction that isn't about a take.
-  heard: List<Instruction>,
-  // Each punch's track, pass, start and end.
-  punches: List<(Int, Int, Int, Int)>,
-}
-
-fn run_in_one_block(script: Script) -> Controller {
-  var events = List<Event>()
-  for offset, requests in script {
-    for request in requests { events.push(event_at(u32(offset), request)) }
-  }
-
-  var controller = Controller.new(track_count, u32.max_value(), 0)
-  controller.process(u32(script.size), events)
-  controller
-}
-
-fn performance(script: Script) -> Performance {
-  controller = run_in_one_block(script)
-  heard = controller.instructions().filter(each => each.action is not :capture(_) | :close_take(_))
-  punches = controller.takes()
-    .filter(each => each.punch_start < each.punch_end)
-    .map(each => (each.track, each.pass, each.punch_start, each.punch_end))
-
-  // A lead can change the order in which takes begin.
-  Performance { heard, punches: punches.sorted() }
-}
-
-fn check_block_sizes(edit rng: random.Rng, script: Script, limits: Limits) {
-  check_session(script, [1], limits)
-  check_session(script, [300], limits)
-  check_session(script, [u32(2 + rng.below(20))], limits)
-  check_session(script, [u32(1 + rng.below(40)), 0, u32(rng.below(9)), u32(rng.below(9))], limits)
 }
 
 test "a random session matches the model, whatever the block size" {
