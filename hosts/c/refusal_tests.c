@@ -58,10 +58,7 @@ static void test_record_is_left_out_with_a_refused_event(void) {
     Caller caller;
     begin(&caller);
     punch_Event events[] = {arm, {0, slips[i].command}, record};
-    punch_NothingOrBadEvent result =
-      punch_Controller_process(&caller.controller, BLOCK, (punch_EventSlice){events, COUNT(events)});
-    EXPECT(result.kind == punch_NothingOrBadEvent_failed);
-    EXPECT(result.failed.index == 1 && result.failed.flaw == slips[i].flaw);
+    EXPECT(is_refused(&caller.controller, BLOCK, events, COUNT(events), 1, slips[i].flaw));
 
     punch_InstructionSlice instructions = give(&caller, BLOCK, events, COUNT(events));
     expect_nothing_recorded(&caller.controller);
@@ -82,8 +79,8 @@ static void test_a_stop_that_is_stamped_early_closes_the_take_in_the_next_block(
     for (int i = 0; i < empty_blocks; i++) give(&caller, 0, NULL, 0);
     give(&caller, BLOCK, NULL, 0);
 
-    punch_TakeSlice takes = punch_Controller_takes(&caller.controller);
-    EXPECT(takes.size == 1 && !takes.data[0].is_open && has_spans(&takes.data[0], 0, 0, 1024, 1024));
+    const punch_Take *take = only_take(&caller.controller);
+    EXPECT(!take->is_open && has_spans(take, 0, 0, 1024, 1024));
     punch_drop_Controller(&caller.controller);
   }
 }
@@ -109,8 +106,8 @@ static void test_a_press_that_is_out_of_order_is_moved_to_its_place(void) {
   give(&caller, BLOCK, swapped, COUNT(swapped));
   EXPECT(told.refusals == 0 && caller.presses.count == 0);
 
-  punch_TakeSlice takes = punch_Controller_takes(&caller.controller);
-  EXPECT(takes.size == 1 && !takes.data[0].is_open && has_spans(&takes.data[0], 0, 0, 612, 642));
+  const punch_Take *take = only_take(&caller.controller);
+  EXPECT(!take->is_open && has_spans(take, 0, 0, 612, 642));
   EXPECT(punch_Controller_position(&caller.controller) == 812);
   punch_drop_Controller(&caller.controller);
 }
@@ -129,8 +126,8 @@ static void test_a_held_record_begins_a_take_in_the_next_block(void) {
   give(&caller, BLOCK, NULL, 0);
   give(&caller, BLOCK, NULL, 0);
 
-  punch_TakeSlice takes = punch_Controller_takes(&caller.controller);
-  EXPECT(takes.size == 1 && takes.data[0].is_open && has_spans(&takes.data[0], 0, 0, 1024, 1024));
+  const punch_Take *take = only_take(&caller.controller);
+  EXPECT(take->is_open && has_spans(take, 0, 0, 1024, 1024));
   punch_drop_Controller(&caller.controller);
 }
 
@@ -154,8 +151,8 @@ static void test_a_block_that_is_too_large_keeps_its_presses(void) {
   EXPECT(!process_presses(&caller.controller, -32, &caller.presses, tell_engineer));
 
   give(&caller, BLOCK, NULL, 0);
-  punch_TakeSlice takes = punch_Controller_takes(&caller.controller);
-  EXPECT(takes.size == 1 && has_spans(&takes.data[0], 0, 0, BLOCK, BLOCK));
+  const punch_Take *take = only_take(&caller.controller);
+  EXPECT(has_spans(take, 0, 0, BLOCK, BLOCK));
   punch_drop_Controller(&caller.controller);
 }
 

@@ -21,9 +21,24 @@ static inline punch_InstructionSlice process(punch_Controller *controller, uint3
   return punch_Controller_instructions(controller);
 }
 
+// Returns whether the block is refused for that event and flaw, and leaves no instructions.
+static inline bool is_refused(punch_Controller *controller, uint32_t block_size, const punch_Event *events,
+                              size_t event_count, int64_t index, punch_Flaw flaw) {
+  punch_EventSlice slice = {events, event_count};
+  punch_NothingOrBadEvent result = punch_Controller_process(controller, block_size, slice);
+  return result.kind == punch_NothingOrBadEvent_failed && result.failed.index == index && result.failed.flaw == flaw &&
+         punch_Controller_instructions(controller).size == 0;
+}
+
 static inline bool has_spans(const punch_Take *take, int64_t start, int64_t punch_start, int64_t punch_end,
                              int64_t end) {
   return take->start == start && take->punch_start == punch_start && take->punch_end == punch_end && take->end == end;
+}
+
+static inline const punch_Take *only_take(const punch_Controller *controller) {
+  punch_TakeSlice takes = punch_Controller_takes(controller);
+  EXPECT(takes.size == 1);
+  return &takes.data[0];
 }
 
 static long heap_calls;

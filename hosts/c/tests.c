@@ -17,6 +17,12 @@ _Static_assert(sizeof(punch_Take) == 64, "a take is 64 bytes");
 _Static_assert(offsetof(punch_Take, is_open) == 40 && offsetof(punch_Take, punch_start) == 48,
                "a take's punch comes after its older fields");
 
+// Arms track 0, and records the first block.
+static void begin_take(punch_Controller *controller, uint32_t block_size) {
+  punch_Event record[] = {{0, {.kind = punch_command_arm, .arm = 0}}, {0, {.kind = punch_command_record}}};
+  process(controller, block_size, record, COUNT(record));
+}
+
 static void test_a_bad_event_is_refused_and_the_song_goes_on(void) {
   punch_Controller controller;
   punch_Controller_new(2, UINT32_MAX, 0, &controller);
@@ -30,11 +36,7 @@ static void test_a_bad_event_is_refused_and_the_song_goes_on(void) {
     {0, {.kind = punch_command_stop}},
     {1, {.kind = punch_command_locate, .locate = INT64_MIN}},
   };
-  punch_NothingOrBadEvent result =
-    punch_Controller_process(&controller, 64, (punch_EventSlice){bad, COUNT(bad)});
-  EXPECT(result.kind == punch_NothingOrBadEvent_failed);
-  EXPECT(result.failed.index == 1 && result.failed.flaw == punch_Flaw_bad_position);
-  EXPECT(punch_Controller_instructions(&controller).size == 0);
+  EXPECT(is_refused(&controller, 64, bad, COUNT(bad), 1, punch_Flaw_bad_position));
 
   EXPECT(process(&controller, 64, NULL, 0).size == 0);
   EXPECT(punch_Controller_position(&controller) == 54 + 64);
@@ -44,57 +46,43 @@ static void test_a_bad_event_is_refused_and_the_song_goes_on(void) {
 static void test_an_unknown_kind_is_refused_and_the_take_goes_on(void) {
   punch_Controller controller;
   punch_Controller_new(1, UINT32_MAX, 0, &controller);
-
-  punch_Event record[] = {{0, {.kind = punch_command_arm, .arm = 0}}, {0, {.kind = punch_command_record}}};
-  process(&controller, 64, record, COUNT(record));
+  begin_take(&controller, 64);
 
   for (int kind = 17; kind <= UINT8_MAX; kind++) {
     punch_Event bad[] = {{0, {.kind = punch_command_stop}}, {1, {.kind = (uint8_t)kind}}};
-    punch_NothingOrBadEvent result =
-      punch_Controller_process(&controller, 64, (punch_EventSlice){bad, COUNT(bad)});
-    EXPECT(result.kind == punch_NothingOrBadEvent_failed);
-    EXPECT(result.failed.index == 1 && result.failed.flaw == punch_Flaw_unknown_kind);
+    EXPECT(is_refused(&controller, 64, bad, COUNT(bad), 1, punch_Flaw_unknown_kind));
   }
 
   EXPECT(process(&controller, 64, NULL, 0).size == 0);
-  punch_TakeSlice takes = punch_Controller_takes(&controller);
-  EXPECT(takes.size == 1 && takes.data[0].end == 128 && takes.data[0].is_open);
+  const punch_Take *take = only_take(&controller);
+  EXPECT(take->is_open && has_spans(take, 0, 0, 128, 128));
   punch_drop_Controller(&controller);
 }
 
 static void test_an_error_code_for_a_size_is_refused_and_the_take_goes_on(void) {
   punch_Controller controller;
   punch_Controller_new(1, 4096, 24000, &controller);
+  begin_take(&controller, 512);
 
-  punch_Event record[] = {{0, {.kind = punch_command_arm, .arm = 0}}, {0, {.kind = punch_command_record}}};
-  process(&controller, 512, record, COUNT(record));
-
-  punch_NothingOrBadEvent result = punch_Controller_process(&controller, -32, (punch_EventSlice){NULL, 0});
-  EXPECT(result.kind == punch_NothingOrBadEvent_failed);
-  EXPECT(result.failed.index == -1 && result.failed.flaw == punch_Flaw_block_too_large);
-  EXPECT(punch_Controller_instructions(&controller).size == 0);
+  EXPECT(is_refused(&controller, -32, NULL, 0, -1, punch_Flaw_block_too_large));
 
   EXPECT(process(&controller, 4096, NULL, 0).size == 0);
-  punch_TakeSlice takes = punch_Controller_takes(&controller);
-  EXPECT(takes.size == 1 && takes.data[0].end == 512 + 4096 && takes.data[0].is_open);
+  const punch_Take *take = only_take(&controller);
+  EXPECT(take->is_open && has_spans(take, 0, 0, 512 + 4096, 512 + 4096));
   punch_drop_Controller(&controller);
 }
 
 static void test_a_loop_of_one_sample_is_refused_and_the_take_goes_on(void) {
   punch_Controller controller;
   punch_Controller_new(1, 4096, 24000, &controller);
-
-  punch_Event record[] = {{0, {.kind = punch_command_arm, .arm = 0}}, {0, {.kind = punch_command_record}}};
-  process(&controller, 480, record, COUNT(record));
+  begin_take(&controller, 480);
 
   punch_Event slip = {0, {.kind = punch_command_set_loop, .set_loop = {480, 481}}};
-  punch_NothingOrBadEvent result = punch_Controller_process(&controller, 480, (punch_EventSlice){&slip, 1});
-  EXPECT(result.kind == punch_NothingOrBadEvent_failed);
-  EXPECT(result.failed.index == 0 && result.failed.flaw == punch_Flaw_loop_too_short);
+  EXPECT(is_refused(&controller, 480, &slip, 1, 0, punch_Flaw_loop_too_short));
 
   EXPECT(process(&controller, 480, NULL, 0).size == 0);
-  punch_TakeSlice takes = punch_Controller_takes(&controller);
-  EXPECT(takes.size == 1 && takes.data[0].end == 960 && takes.data[0].is_open);
+  const punch_Take *take = only_take(&controller);
+  EXPECT(take->is_open && has_spans(take, 0, 0, 960, 960));
   punch_drop_Controller(&controller);
 }
 
@@ -141,8 +129,7 @@ static void record_loop(punch_Controller *controller, int track_count, int64_t l
     EXPECT(takes.size == (size_t)track_count);
     for (int track = 0; track < track_count; track++) {
       const punch_Take *take = &takes.data[track];
-      EXPECT(take->track == track && take->start == 0 && take->end == loop_length && !take->is_open);
-      EXPECT(take->punch_start == 0 && take->punch_end == loop_length);
+      EXPECT(take->track == track && !take->is_open && has_spans(take, 0, 0, loop_length, loop_length));
     }
   }
 }
@@ -210,10 +197,7 @@ static void test_the_longest_handles_on_the_most_tracks_stay_within_the_reserve(
 
   punch_TakeSlice takes = punch_Controller_takes(&controller);
   EXPECT(takes.size == TRACKS * PASSES);
-  for (size_t id = 0; id < takes.size; id++) {
-    const punch_Take *take = &takes.data[id];
-    EXPECT(take->start == 0 && take->punch_start == 0 && take->punch_end == LOOP / 2 && take->end == LOOP);
-  }
+  for (size_t id = 0; id < takes.size; id++) EXPECT(has_spans(&takes.data[id], 0, 0, LOOP / 2, LOOP));
   punch_drop_Controller(&controller);
 }
 
@@ -285,9 +269,7 @@ static void test_a_reserve_in_the_middle_of_a_take_is_enough_even_after_a_refusa
     long before = heap_calls;
 
     punch_Event bad = {block_size, {.kind = punch_command_stop}};
-    punch_NothingOrBadEvent result =
-      punch_Controller_process(&controller, block_size, (punch_EventSlice){&bad, 1});
-    EXPECT(result.kind == punch_NothingOrBadEvent_failed);
+    EXPECT(is_refused(&controller, block_size, &bad, 1, 0, punch_Flaw_outside_block));
     EXPECT(process(&controller, block_size, NULL, 0).size == 3 * block_size);
     EXPECT(heap_calls == before);
   }
@@ -298,9 +280,7 @@ static void test_a_reserve_in_the_middle_of_a_take_is_enough_even_after_a_refusa
 static void test_a_wrong_reservation_is_refused_and_the_take_goes_on(void) {
   punch_Controller controller;
   punch_Controller_new(2, 4096, 100, &controller);
-
-  punch_Event record[] = {{0, {.kind = punch_command_arm, .arm = 0}}, {0, {.kind = punch_command_record}}};
-  process(&controller, 512, record, COUNT(record));
+  begin_take(&controller, 512);
 
   const struct {
     uint32_t takes, instructions;
@@ -327,8 +307,8 @@ static void test_a_wrong_reservation_is_refused_and_the_take_goes_on(void) {
 
   punch_Event stop = {100, {.kind = punch_command_stop}};
   process(&controller, 512, &stop, 1);
-  punch_TakeSlice takes = punch_Controller_takes(&controller);
-  EXPECT(takes.size == 1 && !takes.data[0].is_open && has_spans(&takes.data[0], 0, 0, 612, 612));
+  const punch_Take *take = only_take(&controller);
+  EXPECT(!take->is_open && has_spans(take, 0, 0, 612, 612));
   punch_drop_Controller(&controller);
 }
 
