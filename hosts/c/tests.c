@@ -105,20 +105,40 @@ static void test_record_is_shown_to_be_on_until_a_punch_out(void) {
   punch_drop_Controller(&controller);
 }
 
+// Processes a block that gives each track in turn a command of that kind, and then has the other events.
+static punch_InstructionSlice process_on_every_track(punch_Controller *controller, uint32_t block_size,
+                                                     int track_count, uint8_t kind, const punch_Event *others,
+                                                     size_t other_count) {
+  punch_Event *events = calloc(track_count + other_count, sizeof *events);
+  EXPECT(events);
+  for (int track = 0; track < track_count; track++) {
+    punch_Command *command = &events[track].command;
+    command->kind = kind;
+    if (kind == punch_command_arm) command->arm = track;
+    if (kind == punch_command_hold_live) command->hold_live = track;
+    if (kind == punch_command_hold_playback) command->hold_playback = track;
+    if (kind == punch_command_clear_hold) command->clear_hold = track;
+  }
+  for (size_t i = 0; i < other_count; i++) events[track_count + i] = others[i];
+
+  punch_InstructionSlice instructions = process(controller, block_size, events, track_count + other_count);
+  free(events);
+  return instructions;
+}
+
 // Arms every track, and records whole passes of a loop. Each pass has to leave a take on each track.
 static void record_loop(punch_Controller *controller, int track_count, int64_t loop_length,
                         int64_t pass_count, uint32_t block_size) {
-  punch_Event *events = calloc(track_count + 2, sizeof *events);
-  EXPECT(events);
-  for (int track = 0; track < track_count; track++) {
-    events[track].command = (punch_Command){.kind = punch_command_arm, .arm = track};
-  }
-  events[track_count].command = (punch_Command){.kind = punch_command_set_loop, .set_loop = {0, loop_length}};
-  events[track_count + 1].command = (punch_Command){.kind = punch_command_record};
-  process(controller, 1, events, track_count + 2);
-  free(events);
+  punch_Event record[] = {
+    {0, {.kind = punch_command_set_loop, .set_loop = {0, loop_length}}},
+    {0, {.kind = punch_command_record}},
+  };
 
-  int64_t left = loop_length * pass_count - 1;
+  // The first block has to end before the stop, which the largest wouldn't.
+  uint32_t first_size = block_size < loop_length ? block_size : loop_length;
+  process_on_every_track(controller, first_size, track_count, punch_command_arm, record, COUNT(record));
+
+  int64_t left = loop_length * pass_count - first_size;
   for (; left >= block_size; left -= block_size) process(controller, block_size, NULL, 0);
   punch_Event stop = {(uint32_t)left, {.kind = punch_command_stop}};
   process(controller, block_size, &stop, 1);
@@ -153,17 +173,8 @@ static void test_an_hour_of_a_half_second_loop_fits_what_is_reserved_for_it(void
   punch_Controller_new(TRACKS, 4096, 100, &controller);
   EXPECT(punch_Controller_reserve(&controller, 921600, 386).kind == punch_NothingOrBadReservation_ok);
 
-  punch_Event events[TRACKS + 2] = {
-    [TRACKS] = {0, {.kind = punch_command_set_loop, .set_loop = {0, LOOP}}},
-    [TRACKS + 1] = {0, {.kind = punch_command_record}},
-  };
-  for (int track = 0; track < TRACKS; track++) {
-    events[track].command = (punch_Command){.kind = punch_command_arm, .arm = track};
-  }
-
   long before = heap_calls;
-  process(&controller, BLOCK, events, COUNT(events));
-  for (int time = BLOCK; time < HOUR; time += BLOCK) process(&controller, BLOCK, NULL, 0);
+  record_loop(&controller, TRACKS, LOOP, HOUR / LOOP, BLOCK);
   EXPECT(heap_calls == before && punch_Controller_takes(&controller).size == 921600);
   punch_drop_Controller(&controller);
 }
@@ -176,19 +187,15 @@ static void test_the_longest_handles_on_the_most_tracks_stay_within_the_reserve(
   punch_Controller_new(TRACKS, BLOCK, LOOP, &controller);
   punch_Controller_reserve(&controller, TRACKS * PASSES, 3 * TRACKS + 2);
 
-  punch_Event *events = calloc(TRACKS + 4, sizeof *events);
-  EXPECT(events);
-  events[0].command = (punch_Command){.kind = punch_command_set_handles, .set_handles = {UINT32_MAX, UINT32_MAX}};
-  events[1].command = (punch_Command){.kind = punch_command_set_loop, .set_loop = {0, LOOP}};
-  events[2].command = (punch_Command){.kind = punch_command_set_punch, .set_punch = {0, LOOP / 2}};
-  events[3].command = (punch_Command){.kind = punch_command_record};
-  for (int track = 0; track < TRACKS; track++) {
-    events[4 + track].command = (punch_Command){.kind = punch_command_arm, .arm = track};
-  }
+  punch_Event record[] = {
+    {0, {.kind = punch_command_set_handles, .set_handles = {UINT32_MAX, UINT32_MAX}}},
+    {0, {.kind = punch_command_set_loop, .set_loop = {0, LOOP}}},
+    {0, {.kind = punch_command_set_punch, .set_punch = {0, LOOP / 2}}},
+    {0, {.kind = punch_command_record}},
+  };
 
   long before = heap_calls;
-  process(&controller, BLOCK, events, TRACKS + 4);
-  free(events);
+  process_on_every_track(&controller, BLOCK, TRACKS, punch_command_arm, record, COUNT(record));
   for (int time = BLOCK; time < PASSES * LOOP; time += BLOCK) {
     size_t instruction_count = process(&controller, BLOCK, NULL, 0).size;
     if (time % LOOP == 0) EXPECT(instruction_count == 3 * TRACKS + 1);
@@ -201,10 +208,9 @@ static void test_the_longest_handles_on_the_most_tracks_stay_within_the_reserve(
   punch_drop_Controller(&controller);
 }
 
-// Gives the commands in one block, and expects each track to be switched to that source and nothing else.
-static void expect_all_switched(punch_Controller *controller, const punch_Event *events, size_t track_count,
-                                punch_Source source) {
-  punch_InstructionSlice instructions = process(controller, 480, events, track_count);
+// Gives every track a command of that kind, and expects each to be switched to that source and nothing else.
+static void expect_all_switched(punch_Controller *controller, size_t track_count, uint8_t kind, punch_Source source) {
+  punch_InstructionSlice instructions = process_on_every_track(controller, 480, track_count, kind, NULL, 0);
   EXPECT(instructions.size == track_count);
   for (size_t track = 0; track < track_count; track++) {
     const punch_Action *action = &instructions.data[track].action;
@@ -219,35 +225,16 @@ static void test_holds_on_the_most_tracks_stay_within_the_reserve(void) {
   punch_Controller_new(TRACKS, 480, 24000, &controller);
   punch_Controller_reserve(&controller, 0, TRACKS);
 
-  punch_Event *events = calloc(TRACKS, sizeof *events);
-  EXPECT(events);
   long before = heap_calls;
-
-  for (int track = 0; track < TRACKS; track++) {
-    events[track].command = (punch_Command){.kind = punch_command_arm, .arm = track};
-  }
-  expect_all_switched(&controller, events, TRACKS, punch_Source_live);
-
-  for (int track = 0; track < TRACKS; track++) {
-    events[track].command = (punch_Command){.kind = punch_command_hold_playback, .hold_playback = track};
-  }
-  expect_all_switched(&controller, events, TRACKS, punch_Source_playback);
+  expect_all_switched(&controller, TRACKS, punch_command_arm, punch_Source_live);
+  expect_all_switched(&controller, TRACKS, punch_command_hold_playback, punch_Source_playback);
 
   punch_Event play = {0, {.kind = punch_command_play}};
   EXPECT(process(&controller, 480, &play, 1).size == 1);
 
-  for (int track = 0; track < TRACKS; track++) {
-    events[track].command = (punch_Command){.kind = punch_command_hold_live, .hold_live = track};
-  }
-  expect_all_switched(&controller, events, TRACKS, punch_Source_live);
-
-  for (int track = 0; track < TRACKS; track++) {
-    events[track].command = (punch_Command){.kind = punch_command_clear_hold, .clear_hold = track};
-  }
-  expect_all_switched(&controller, events, TRACKS, punch_Source_playback);
-
+  expect_all_switched(&controller, TRACKS, punch_command_hold_live, punch_Source_live);
+  expect_all_switched(&controller, TRACKS, punch_command_clear_hold, punch_Source_playback);
   EXPECT(heap_calls == before);
-  free(events);
   punch_drop_Controller(&controller);
 }
 
