@@ -34,12 +34,15 @@ for demo in dist/demo dist/demo_no_heap; do
 done
 
 # With a slip in the middle of its first take, the demo tells the engineer and records the same session.
+# Users start from the demo, so it has no slip and no switch for one. A copy is given one here, just ahead of the
+# press of stop, which keeps its script in order of time. demo.expected has the first punch from 145000 to 241000.
+slip_time=160000
 for slip in \
   '{.kind = punch_command_set_loop, .set_loop = {0, 1}}' \
   '{.kind = punch_command_locate, .locate = -5}' \
   '{.kind = 200}'
 do
-  sed "s/^  {560123, /  {160000, $slip}, &/" hosts/c/demo.c > dist/slip.c
+  sed "/{.kind = punch_command_stop}/ s/^/  {$slip_time, $slip},/" hosts/c/demo.c > dist/slip.c
   compile_no_heap dist/slip.c dist/demo_slip
   for block_size in 1 256 4096; do
     dist/demo_slip "$block_size" > dist/demo.printed 2> dist/demo.told
