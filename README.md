@@ -1,17 +1,23 @@
 # punch
-A library for C that tells a recording program when to roll, capture and switch what the musician hears, through count-ins, looped takes and last-second punches. The workstation keeps all the audio, the disk writing and the device timing.
+This library tells a recording program when to play, what to record and what the musician should hear, to the exact sample. It's written in Stet, and called from C.
 
-## Build and try it
-```sh
-stet release punch.stet --lib c -o out
-cc -O2 -iquote out hosts/c/demo.c out/punch_rt.c out/libpunch.a -pthread -o out/demo
-out/demo 256
-```
-[The demo](hosts/c/demo.c) is a small workstation to start from. It counts a singer in, loops one phrase, records it with handles, and stops partway through the third take. It prints [the same session](hosts/c/demo.expected) whatever block size it's given. It reserves for that session before rolling, and follows the [advice on refused events](#limits-and-refusals) by [refusals.h](hosts/c/refusals.h).
+When a singer wants to replace one phrase of a song, the engineer plays the song from a little earlier, records over just that phrase, and lets the song run on. That's called **punching in.** The singer hears the old recording up to the phrase, and her own microphone during it. The engineer may count her in first, loop the phrase so that she can try it several times, or press record at the last second.
 
-## Calling it
-For each block, report its events and carry out the instructions. Both take effect just before the block's sample at their `offset`. Give offset 0 to a press that came between blocks.
+The recording program, which is called the **workstation** here, keeps all the audio, the disk writing and the device timing. It handles audio in **blocks** of samples. Before each block, it reports the engineer's presses to the library's controller as **events,** and gets back **instructions** to carry out.
+
+These are the other words that you'll need:
+- A **position** counts samples from the start of the song, and an **offset** counts them from the start of a block. A span of positions includes its start but not its end.
+- The song **rolls** while it's playing. A **count-in** is a few clicks that come before it starts to roll.
+- A track is **armed** when the engineer has chosen it for recording. Only an armed track ever **captures,** which means that its input is written to disk.
+- The **punch** is the part that replaces the phrase. It's where the song rolls and record is on. If the engineer has set **punch points,** it's limited to the span between them.
+- A **pass** is one unbroken run of the song. Every start and every jump begins one, whether the jump is a loop's or a move to another position, and even if nothing is captured.
+- A **take** is what one track captured without a break, within one pass. It's **open** until the library closes it. So each pass of a loop makes its own take, and a track that's punched in twice in a pass has two.
+- A track is **live** when the musician hears its microphone, and on **playback** when she hears what's already recorded on it.
+
+## Try it
+[This example](hosts/c/example.c) arms track 3, sets the punch points to 100 and 400, and presses record 10 samples into a block of 512.
 ```c
+#include <inttypes.h>
 #include <stdio.h>
 #include "punch.h"
 
@@ -25,25 +31,62 @@ int main(void) {
   punch_NothingOrBadReservation room = punch_Controller_reserve(&controller, 8000 * 8, 16 * (3 * 8 + 2));
   if (room.kind == punch_NothingOrBadReservation_failed) return 1;
 
+  // Each event begins with its offset in the block.
   punch_Event events[] = {
     {0, {.kind = punch_command_arm, .arm = 3}},
     {0, {.kind = punch_command_set_punch, .set_punch = {.start = 100, .end = 400}}},
     {10, {.kind = punch_command_record}},
   };
   punch_NothingOrBadEvent result = punch_Controller_process(&controller, 512, (punch_EventSlice){events, 3});
-  if (result.kind == punch_NothingOrBadEvent_failed) puts("refused");  // See "Limits and refusals" for what to do.
+  if (result.kind == punch_NothingOrBadEvent_failed) puts("refused");  // README.md's "Limits and refusals" has advice.
 
   punch_InstructionSlice instructions = punch_Controller_instructions(&controller);
   for (size_t i = 0; i < instructions.size; i++) {
-    const punch_Instruction *next = &instructions.data[i];
-    if (next->action.kind == punch_Action_capture) printf("capture at %u\n", next->offset);   // 110
-    if (next->action.kind == punch_Action_close_take) printf("close at %u\n", next->offset);  // 410
+    const punch_Action *action = &instructions.data[i].action;
+    printf("at %3" PRIu32 ": ", instructions.data[i].offset);
+    switch (action->kind) {
+      case punch_Action_play: printf("play from %" PRId64 "\n", action->play.start); break;
+      case punch_Action_stop: puts("stop"); break;
+      case punch_Action_click: puts("click"); break;
+      case punch_Action_monitor:
+        puts(action->monitor.source == punch_Source_live ? "hear live" : "hear playback");
+        break;
+      case punch_Action_capture: printf("capture track %" PRId64 "\n", action->capture.track); break;
+      case punch_Action_close_take:
+        printf("close the take from %" PRId64 " to %" PRId64 "\n", action->close_take.start, action->close_take.end);
+        break;
+    }
   }
 
   punch_drop_Controller(&controller);
 }
 ```
-Positions count samples from the start of the song, and a span includes its start but not its end.
+With `stet` and a C compiler installed, run these commands in this folder. The first builds the library and its header into out/.
+```sh
+stet release punch.stet --lib c -o out
+cc -O2 -iquote out hosts/c/example.c out/punch_rt.c out/libpunch.a -pthread -o out/example
+out/example
+```
+The example prints:
+```text
+at   0: hear live
+at  10: play from 0
+at  10: hear playback
+at 110: hear live
+at 110: capture track 3
+at 410: close the take from 100 to 400
+at 410: hear playback
+```
+The song starts at offset 10, so it reaches position 100 at offset 110. The armed track is live while the song is stopped, and again for the punch.
+
+[The demo](hosts/c/demo.c) is a small workstation to start your own from. It counts a singer in, loops one phrase, records it with a little extra on each side, and stops partway through the third take. It prints [the same session](hosts/c/demo.expected) whatever block size it's given. It reserves memory for that session before rolling, and follows the [advice on refused events](#limits-and-refusals) by [refusals.h](hosts/c/refusals.h), so copy the two files together.
+```sh
+cc -O2 -iquote out hosts/c/demo.c out/punch_rt.c out/libpunch.a -pthread -o out/demo
+out/demo 256
+```
+
+## Calling it
+For each block, give its events to `punch_Controller_process` in order of offset, and then carry out the instructions. Both take effect just before the block's sample at their `offset`. Give offset 0 to a press that came between blocks. Events on one sample apply in order, and only their combined effect is carried out.
 
 | Event | What it does |
 |-|-|
@@ -55,8 +98,8 @@ Positions count samples from the start of the song, and a span includes its star
 | `set_punch`, `clear_punch` | Limit the punch to a span |
 | `set_loop`, `clear_loop` | Repeat a span |
 | `set_count_in`, `clear_count_in` | Give the count-in's beats, and its whole length in samples |
-| `set_handles` | Gives the `lead` and the `tail` to capture on each side of the punch |
-| `hold_live`, `hold_playback`, `clear_hold` | Choose what one track hears outside the punch, or give that choice back to the song |
+| `set_handles` | Gives the [`lead` and the `tail`](#handles) to capture on each side of the punch |
+| `hold_live`, `hold_playback`, `clear_hold` | Choose [what one track hears](#holds) outside the punch, or give that choice back to the song |
 
 | Instruction, in the order that they come on one sample | What the workstation does |
 |-|-|
@@ -74,9 +117,9 @@ Positions count samples from the start of the song, and a span includes its star
 `punch_Controller_is_record_on` says whether record is on, so light the record lamp by it. The answer is as of the last accepted block's end. It's on from `record`, count-in included, until `punch_out`, `stop` or the song's end. While it's off no take begins, though an open one may still be capturing its tail.
 
 ### Handles
-The **punch** is where the song rolls, record is on, and the position is inside any punch points. **Handles** are audio that's captured on each side of it, for crossfades and for an early breath or a held note. The singer hears playback during both unless her track is [held live](#holds), and the live microphone throughout the punch.
+**Handles** are audio that's captured on each side of the punch, for crossfades and for an early breath or a held note. The **lead** is the handle just before the punch points' start, and the **tail** is the one after the punch. The singer hears playback during both unless her track is [held live](#holds), and the live microphone throughout the punch.
 
-`set_handles` gives a `lead` and a `tail` for all tracks. Each is in samples, from 0 to 4,294,967,295, and begins at 0. It applies from its own sample, to open takes too. With a lead of 20, a tail of 30 and the punch points 100 to 200:
+`set_handles` gives a `lead` and a `tail` for all tracks. Each is in samples, from 0 to 4,294,967,295, and begins at 0. It applies from its own sample, to open takes too, but never reopens a closed one. With a lead of 20, a tail of 30 and the punch points 100 to 200:
 
 | Position | Instruction | The take's field |
 |-|-|-|
@@ -114,7 +157,7 @@ punch_Event hold = {0, {.kind = punch_command_hold_live, .hold_live = 3}};
 - **The limits are fixed for the controller's life.** `new` takes the largest block and the shortest loop after the track count. Both are in samples, from 0 to 4,294,967,295. Give the largest block that your device can deliver. **Half a second is a good shortest loop,** which is 24,000 at 48 kHz. It limits only what `set_loop` accepts, so a punch, a take or a pass may still be one sample long.
 - **A block above the largest is refused** with `block_too_large`, before its events are looked at. The index is -1, so look up no event by it. Nothing has changed, so **keep the presses,** and give them again with a true size. If there really are that many samples, give them in smaller blocks, with each offset counted from its own block's start.
 - **A bad event fails the whole block,** and the failure has its index and flaw. Nothing has changed, so give the block again as follows, until it's accepted. That goes for any bytes in an event, even an unknown `kind`. [refusals.h](hosts/c/refusals.h) does all of this.
-  - For `outside_block`, **hold that press and those that follow it in its block,** since it may be a good `stop` or `record`. Give them in the same order, at offset 0 of the next block that isn't empty, ahead of that block's own presses. Don't work out a new offset from the old one, since -1 arrives as 4,294,967,295. No press fits in an empty block.
+  - For `outside_block`, **hold that press and those that follow it in its block,** since it may be a good `stop` or `record`. Give them in the same order, at offset 0 of the next block that isn't empty, ahead of that block's own presses. Don't work out a new offset from the old one, since -1 arrives as 4,294,967,295. A block may be empty, but then no press fits in it.
   - For `out_of_order`, **keep the press,** and move it back to its place by offset, after any that have the same one. Don't sort the whole block, which would put a `record` at offset -1 behind the `stop` that followed it.
   - For any other flaw, even `loop_too_short` for a loop below the shortest, **leave out the event and every `record` in that block, and tell the engineer.** Keep the other presses. The old position, punch points or loop stay, so a `record` there could replace the wrong part of the song. **This doesn't guard a record that's already on, or that's pressed in a later block.** After a refused `set_punch`, that one punches between the old punch points, or everywhere if there were none.
 - **The library can't check a pointer, a slice's size, or a wrong block size that's within the largest,** and running out of memory aborts the process.

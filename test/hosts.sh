@@ -1,5 +1,5 @@
 #!/bin/sh
-# Releases the library for C, and runs the C tests and the demo. It runs in the package's folder.
+# Releases the library for C, and runs the example, the C tests and the demo. It runs in the package's folder.
 set -eu
 
 stet release --no-tests --lib c punch.stet -o dist/c
@@ -11,6 +11,17 @@ if grep -A3 'not proved:' dist/c/punch.h; then exit 1; fi
 compile() {
   cc -O2 -Wall -Wextra -Werror -iquote dist/c "$@" dist/c/punch_rt.c dist/c/libpunch.a -pthread
 }
+
+# Prints README.md's first block of code in that language.
+shown_as() {
+  awk -v fence='```' -v language="$1" 'on && $0 == fence { exit } on; $0 == fence language { on = 1 }' README.md
+}
+
+# README.md shows the example as it is, and what it prints.
+shown_as c | diff - hosts/c/example.c
+compile hosts/c/example.c -o dist/example
+dist/example > dist/example.printed
+shown_as text | diff - dist/example.printed
 
 compile hosts/c/tests.c -o dist/tests
 dist/tests
