@@ -181,38 +181,54 @@ That's just enough for that hour. Allow more for restarts, and for a press, a ha
 - **The time that `process` takes grows with the number of tracks.** For 128, it was measured at about 0.55 microseconds a block in the punch, and 1.1 during a handle.
 
 ## What's proved
-[rules/](rules) says what a session has to do, one sample at a time: what each button does, when the count-in clicks, when the loop jumps, who captures, where the handles fall, what's heard with each hold or none, and which instructions are due. For any events, any block sizes and anywhere in the song:
-- **`process` follows those rules.** It runs each sample of a block exactly once, and each event takes effect on its own sample. The position, the pass count, the takes and whether record is on are as the rules say.
-- **The instructions are exactly those that are due,** each once and at its own sample's offset, inside the block. They come by offset, then in the order of the table above, and then by track.
-- **The block size doesn't matter,** up to the largest. Joining two blocks into one gives the same instructions on the same samples, and leaves the same session.
-- **Handles never change the punch.** With any handles, the song, the clicks, what's heard, and the tracks, passes and spans that are punched are just as with none. Takes may get other ids, since a lead can change the order in which they begin.
-- **A hold changes nothing but what its own track hears.** With a track's holds left out, the song, the takes and every instruction other than that track's `monitor` are the same.
-- On each sample, a track captures exactly when it's armed, and the sample is in the lead, the punch or the tail of its open take. A track that's capturing is live in the punch, whatever its hold. In a handle it's on playback, unless it's held live.
-- Rolling to the loop's end starts a new pass at its start. A take grows only in its own pass, and a pass's list has all its takes and no others.
-- A block is refused exactly when it's above the largest or has a bad event. One that's too large gives `block_too_large` and the index -1, and any other gives its first bad event's index. A refusal empties the instructions, and changes nothing else.
-- The limits never change. No block above the largest is run, and the song never has a loop below the shortest. A loop of exactly the shortest is accepted.
-- A reservation is refused exactly when a count is above 16,777,216. Refused or not, it changes nothing in the session, its takes or its instructions, and never crashes unless memory runs out.
-- `process` always returns and never crashes, unless memory runs out or there have been 2^63 - 1 passes.
+These promises are proved for any events, any block sizes and anywhere in the song. The first rests on [rules/](rules), which says what a session has to do, one sample at a time: what each button does, when the count-in clicks, when the loop jumps, who captures, where the handles fall, what's heard with each hold or none, and which instructions are due. Those rules could be wrong themselves, so the other promises are stated and proved as well.
 
-The rules could be wrong themselves, so these are proved as well:
+**Everything happens on the right sample, whatever the block size.**
+- `process` follows the rules. It runs each sample of a block exactly once, and each event takes effect on its own sample. The position, the pass count, the takes and whether record is on are as the rules say.
+- The instructions are exactly those that are due, each once and at its own sample's offset, inside the block. They come by offset, then in the order of the table above, and then by track.
+- Joining two blocks into one, up to the largest, gives the same instructions on the same samples, and leaves the same session.
+- Rolling to the loop's end starts a new pass at its start.
+
+**Only what the engineer asked for is recorded.**
+- On each sample, a track captures exactly when it's armed, and the sample is in the lead, the punch or the tail of its open take.
 - No take begins unless its track was armed and record was pressed.
 - While record is reported off, it stays off and no take begins until it's pressed again.
-- An unarmed track is never live. One that's held on playback is live only while it captures a punch.
 - After a `stop`, nothing is captured until record is pressed again. After a `punch_out`, no take begins until then, and an open one gains only its tail. If the tail's setting changes meanwhile, the longest setting is the limit.
-- Whatever size is reported, no take gains more than the largest block in one call.
-- With no events, the song can't flood the list with passes. In the time that N of the shortest loops would take, it begins at most N + 2.
+
+**The singer hears her microphone throughout the punch.**
+- A track that's capturing is live in the punch, whatever its hold. In a handle it's on playback, unless it's held live.
+- An unarmed track is never live. One that's held on playback is live only while it captures a punch.
+
+**Nothing that was captured is lost or misreported.**
 - No take is ever dropped or shortened, nor is its punch, and a closed one never changes. A take's punch lies within it.
+- A take grows only in its own pass, and a pass's list has all its takes and no others.
 - A `close_take` has the very take that the list of takes has. A `capture` has that take's id, track, pass and start.
 - When a block changes a track's source or its open take, the last instruction about that says what it now is.
 
+**Handles and holds change nothing else.**
+- With any handles, the song, the clicks, what's heard, and the tracks, passes and spans that are punched are just as with none. Takes may get other ids, since a lead can change the order in which they begin.
+- With a track's holds left out, the song, the takes and every instruction other than that track's `monitor` are the same.
+
+**A bad report is refused, and spoils nothing.**
+- A block is refused exactly when it's above the largest or has a bad event. One that's too large gives `block_too_large` and the index -1, and any other gives its first bad event's index. A refusal empties the instructions, and changes nothing else.
+- The limits never change. No block above the largest is run, and the song never has a loop below the shortest. A loop of exactly the shortest is accepted.
+- A reservation is refused exactly when a count is above 16,777,216. Refused or not, it changes nothing in the session, its takes or its instructions.
+
+**The library doesn't crash, hang or run away.**
+- `process` always returns and never crashes, unless memory runs out or there have been 2^63 - 1 passes. `reserve` never crashes unless memory runs out.
+- Whatever size is reported, no take gains more than the largest block in one call.
+- With no events, the song can't flood the list with passes. In the time that N of the shortest loops would take, it begins at most N + 2.
+
 **The proofs cover the Stet source, from a command to its instructions and takes.** They don't cover the compiler or the C interface. They also take as given which command an event's `kind` and fields stand for, so only a test would notice if two commands were swapped.
 
-The header from `stet release` lists the claims on each function as proved. One from `stet build` lists them as not proved, since that command doesn't prove them. Those that compare calls, such as the one on block sizes, are in [proved.stet](proved.stet) and not in the header.
+The header from `stet release` lists the claims on each function as proved. One from `stet build` lists them as not proved, since that command doesn't prove them. Those that compare calls, such as the one on block sizes, are in [proved.stet](proved.stet) and not in the header. [terms.stet](terms.stet) defines the terms that they use, beside those of rules/.
 
 ## What's only tested
-- That a workstation which does just what it's told plays, hears and writes the right thing on every sample, and is never given an empty take. [tests/](tests) runs one against a separate model, at the song's start, at its end and in between, with and without handles and holds, and with blocks and loops refused along the way.
-- Which command an event's `kind` and fields stand for, that an unknown `kind` counts as bad, which `flaw` a bad event gives, and which count a refused reservation blames.
-- That one sample gives at most 3 instructions for each track, and 2 more. If handles are never set, it's 2 for each track.
-- That if handles are never set, `punch_start` and `punch_end` equal `start` and `end`.
-- The advice on refusals. [hosts/c/refusal_tests.c](hosts/c/refusal_tests.c) follows it through 20,000 random sessions with slips, wrong offsets and empty blocks. No block that has an event left out turns record on, and no press waits past the next block that isn't empty.
-- The C interface, that a refused reservation allocates nothing, and that `process` doesn't allocate within the reserve. [hosts/c/tests.c](hosts/c/tests.c) records an hour of a half-second loop on 128 tracks, 65,535 tracks at once with and without handles, and a million passes in one block. It also gives each hold to 65,535 tracks, and reports every unknown `kind` in the middle of a take.
+- A workstation that does just what it's told plays, hears and writes the right thing on every sample, and is never given an empty take. [tests/sessions.tests](tests/sessions.tests) runs one against a separate model, at the song's start, at its end and in between, with and without handles and holds, and with blocks and loops refused along the way.
+- An event's `kind` and fields stand for the right command, and an unknown `kind` counts as bad. A bad event gives the right `flaw`, and a refused reservation blames the right count.
+- One sample gives at most 3 instructions for each track, and 2 more. If handles are never set, it's 2 for each track.
+- If handles are never set, `punch_start` and `punch_end` equal `start` and `end`.
+- The advice on refusals works. [hosts/c/refusal_tests.c](hosts/c/refusal_tests.c) follows it through 20,000 random sessions with slips, wrong offsets and empty blocks. No block that has an event left out turns record on, and no press waits past the next block that isn't empty.
+- The C interface works, a refused reservation allocates nothing, and `process` doesn't allocate within the reserve. [hosts/c/tests.c](hosts/c/tests.c) records an hour of a half-second loop on 128 tracks, 65,535 tracks at once with and without handles, and a million passes in one block. It also gives each hold to 65,535 tracks, and reports every unknown `kind` in the middle of a take.
+
+To check all of this yourself, run `stet prove --thorough` and then `stet test --thorough --scripts`.
